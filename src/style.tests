@@ -1,0 +1,39 @@
+fn names_of(style: Style, path: Str) -> List<Text> {
+  style.split(path).map(name => name.utf8_lossy())
+}
+
+test names_of {
+  :posix, ""                 => []
+  :posix, "/"                => [""]
+  :posix, "/a/b/"            => ["", "a", "b"]
+  :posix, `a\b//..`          => [`a\b`, "", ".."]
+  :posix, "file:///é"        => ["file:", "", "", "é"]
+  :windows, `C:\a/b`         => ["C:", "a", "b"]
+  :windows, `\\server\share` => ["", "", "server", "share"]
+}
+
+test "joining a path's names gives the path back" (path: Text) {
+  style = Style.posix
+  expect style.join(style.split(path), style.ends_in_separator(path)) == path
+}
+
+test "a joined path has the same names" (style: Style, path: Text, has_final_separator: Bool) {
+  names = style.split(path)
+  expect style.split(style.join(names, has_final_separator)) == names
+}
+
+test "a root keeps its separator, and the empty path doesn't become the root" {
+  expect Style.windows.join(Style.windows.split("C:")) == `C:\`
+  expect Style.posix.join(Style.posix.split("C:")) == "C:"
+  expect Style.posix.join(Style.posix.split("/")) == "/"
+  expect Style.posix.join([], has_final_separator: true) == ""
+}
+
+test Style.is_same_path {
+  :posix, "a/b", "a/b/"        => true
+  :posix, "a/b", "a/B"         => false
+  :posix, "a/b", "/a/b"        => false
+  :posix, "", "/"              => false
+  :windows, `C:\Src`, "c:/src" => true
+  :windows, `C:\src`, `D:\src` => false
+}
