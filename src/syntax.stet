@@ -1,0 +1,118 @@
+// Reads patterns, and checks that the two sides of a rule fit together.
+
+import ./pattern { NamePattern, Pattern, folder_contents }
+import ./style { Style }
+import ./template { Template }
+
+// What's wrong with a rule. A case that holds text names a wildcard.
+pub type Mistake =
+  | empty_pattern
+  | unpaired_bracket
+  | bad_name(Text)
+  | many_inside_name(Text)
+  | adjacent_wildcards
+  | repeated(Text)
+  | on_one_side(Text)
+  | many_on_one_side(Text)
+  | folder_on_one_side
+
+Mistake is Shown {
+  fn text(self) -> Text {
+    match self {
+      :empty_pattern => "a pattern is empty"
+      :unpaired_bracket => "a < or > has no partner (write << or >> for the character itself)"
+      :bad_name(name) => "the wildcard <{name}> needs a name made of letters, digits and _"
+      :many_inside_name(name) =>
+        "<{name}...> stands for whole folders, so it can't be part of a name"
+      :adjacent_wildcards => "nothing marks where one wildcard ends and the next begins"
+      :repeated(name) => "<{name}> is used twice in one pattern"
+      :on_one_side(name) => "<{name}> is on one side only"
+      :many_on_one_side(name) => "<{name}> has ... on one side only"
+      :folder_on_one_side => "only one side ends in a separator"
+    }
+  }
+}
+
+const name_characters = ascii_set_where(c => c is 'a'..='z' | 'A'..='Z' | '0'..='9' | '_')
+
+pub fn parse(text: Str, style: Style) -> Pattern fails Mistake {
+  if text.is_empty() { fail :empty_pattern }
+
+  var names = Template<NamePattern>.new()
+  for name in style.split(text) {
+    if many_wildcard(name) is some(wildcard) {
+      add_wildcard(edit names, wildcard_name(wildcard))
+    } else {
+      names.push(parse_name(name))
+    }
+  }
+
+  if style.ends_in_separator(text) { add_wildcard(edit names, folder_contents) }
+
+  pattern = Pattern { style, names }
+  var seen = Set<Text>()
+  for (wildcard, _) in pattern.wildcards() {
+    if seen.has(wildcard) { fail :repeated(wildcard) }
+    seen.add(wildcard)
+  }
+
+  pattern
+}
+
+// Returns "dirs" for "<dirs...>".
+fn many_wildcard(name: [u8]) -> [u8]? {
+  inside = try (try name.strip_prefix("<")).strip_suffix("...>")
+  if inside.has('<') or inside.has('>') { none } else { inside }
+}
+
+fn parse_name(text: [u8]) -> NamePattern fails Mistake {
+  var name = NamePattern.new(), rest = text
+  while rest.first() is some(byte) {
+    decreases rest.size
+
+    if byte is not '<' | '>' {
+      name.push(byte)
+      rest = rest[1..]
+    } else if rest.get(1) == byte {
+      name.push(byte)
+      rest = rest[2..]
+    } else {
+      if byte == '>' { fail :unpaired_bracket }
+      end = rest.find('>') else fail :unpaired_bracket
+      inside = rest[1..end]
+      if inside.strip_suffix("...") is some(many) { fail :many_inside_name(wildcard_name(many)) }
+      add_wildcard(edit name, wildcard_name(inside))
+      rest = rest[end + 1..]
+    }
+  }
+
+  name
+}
+
+fn wildcard_name(text: [u8]) -> Text fails Mistake {
+  name = text.utf8_lossy()
+  if text.is_empty() or not text.all(byte => name_characters.has(byte)) { fail :bad_name(name) }
+  name
+}
+
+fn add_wildcard<T: Owned>(edit template: Template<T>, name: Str) fails Mistake {
+  if template.ends_in_wildcard() { fail :adjacent_wildcards }
+  template.push_wildcard(name)
+}
+
+// Each side is written from what the other captured, so they need the same wildcards.
+pub fn check_pair(left: Pattern, right: Pattern) fails Mistake {
+  check_has_wildcards_of(left, right)
+  check_has_wildcards_of(right, left)
+}
+
+fn check_has_wildcards_of(pattern: Pattern, other: Pattern) fails Mistake {
+  reaches = Map.of_pairs(pattern.wildcards())
+  for (wildcard, reach) in other.wildcards() {
+    own_reach = reaches.get(wildcard) else {
+      fail if wildcard == folder_contents { :folder_on_one_side } else { :on_one_side(wildcard) }
+    }
+
+    if own_reach != reach { fail :many_on_one_side(wildcard) }
+  }
+}
