@@ -1,7 +1,7 @@
 // One side of a rule.
 
-import ./style { Style }
-import ./template { Template }
+import ./style { Name, Style }
+import ./template { Span, Template }
 
 pub type NamePattern = Template<u8>
 
@@ -23,4 +23,50 @@ pub fn Pattern.wildcards(self) -> List<(Text, Reach)> {
   }
 
   found
+}
+
+// The names that each wildcard stands for. A wildcard inside one name has a list of one.
+pub type Captures = Map<Text, List<Name>>
+
+pub fn Pattern.matches(self, path: [Name]) -> Bool { @find_spans(path) is not none }
+
+pub fn Pattern.capture(self, path: [Name]) -> Captures? {
+  spans = try @find_spans(path)
+  var captures = Captures()
+  for index, span in spans {
+    captures[@names.wildcards[index]] = path[span.start..span.end]
+  }
+
+  for index, block in @names.blocks {
+    start = if index == 0 { 0 } else { spans[index - 1].end }
+    for offset, pattern in block {
+      name = path[start + offset]
+      parts = find_parts(pattern, name, @style) else panic("the whole path matched")
+      for at, part in parts {
+        captures[pattern.wildcards[at]] = [copy name[part.start..part.end]]
+      }
+    }
+  }
+
+  captures
+}
+
+fn Pattern.find_spans(self, path: [Name]) -> List<Span>? {
+  @names.find_spans(
+    path,
+    0,
+    (pattern, name) => find_parts(pattern, name, @style) is not none,
+    name => @style.can_capture_name(name),
+  )
+}
+
+// A name such as ".." is only matched by a pattern that spells it out.
+fn find_parts(pattern: NamePattern, name: [u8], style: Style) -> List<Span>? {
+  if not pattern.wildcards.is_empty() and style.is_navigation(name) { return none }
+  pattern.find_spans(
+    name,
+    1,
+    (a, b) => style.fold(a) == style.fold(b),
+    byte => style.can_capture(byte),
+  )
 }

@@ -51,3 +51,25 @@ pub fn Style.is_same_path(self, a: Str, b: Str) -> Bool { @folded_names(a) == @f
 fn Style.folded_names(self, path: Str) -> List<Name> {
   @split(path).map(name => name.map(byte => @fold(byte)))
 }
+
+// A captured byte mustn't end a name or a C string. On Windows a colon would name a drive or a
+// stream, and no file's name has the others.
+internal fn Style.can_capture(self, byte: u8) -> Bool {
+  match self {
+    :posix => byte is not 0 | '/'
+    :windows => byte is not 0..=31 | '/' | '\\' | ':' | '*' | '?' | '"' | '<' | '>' | '|'
+  }
+}
+
+// Whether a name moves about the tree, as "", "." and ".." do, and isn't a file's or a folder's
+// own. Windows drops dots and spaces from the end of a name, so there ".. " counts too.
+internal fn Style.is_navigation(self, name: [u8]) -> Bool {
+  match self {
+    :posix => name.size <= 2 and name.all(byte => byte == '.')
+    :windows => name.all(byte => byte is '.' | ' ')
+  }
+}
+
+internal fn Style.can_capture_name(self, name: [u8]) -> Bool {
+  not @is_navigation(name) and name.all(byte => @can_capture(byte))
+}

@@ -20,3 +20,63 @@ pub fn Template.push_wildcard(edit self, take name: Text) {
 pub fn Template.ends_in_wildcard(self) -> Bool {
   not @wildcards.is_empty() and @blocks[@wildcards.size].is_empty()
 }
+
+// The items that one wildcard stands for.
+pub data Span { start: Size, end: Size }
+
+// Matches all of `items`, and returns a span of at least `min_span` items for each wildcard. If
+// there are several ways, earlier wildcards take as much as they can.
+//
+// Each block goes as far to the right as it can, with no backtracking. That misses no match as long
+// as whatever one fixed item matches can either all be captured, or none of it can.
+pub fn Template.find_spans<T: Owned, Item>(
+  self,
+  items: [Item],
+  min_span: Size,
+  matches: pure fn(T, Item) -> Bool,
+  can_capture: pure fn(Item) -> Bool,
+) -> List<Span>? {
+  first = @blocks[0]
+  last = @blocks[@wildcards.size]
+  if @wildcards.is_empty() and first.size != items.size { return none }
+  if not ends_at(first, items, first.size, matches) { return none }
+  if not ends_at(last, items, items.size, matches) { return none }
+
+  var spans = List.filled(@wildcards.size, Span { start: 0, end: 0 }), end = items.size - last.size
+  for index in reverse 0..@wildcards.size {
+    block = @blocks[index]
+    var start = end
+    loop {
+      decreases start
+
+      follows_block = if index == 0 {
+        start == block.size
+      } else {
+        ends_at(block, items, start, matches)
+      }
+
+      if follows_block and end - start >= min_span { break }
+      if start == 0 or not can_capture(items[start - 1]) { return none }
+      start -= 1
+    }
+
+    spans[index] = Span { start, end }
+    end = start - block.size
+  }
+
+  spans
+}
+
+fn ends_at<T, Item>(
+  block: [T],
+  items: [Item],
+  end: Int,
+  matches: pure fn(T, Item) -> Bool,
+) -> Bool {
+  if not (block.size <= end <= items.size) { return false }
+  for index, fixed in block {
+    if not matches(fixed, items[end - block.size + index]) { return false }
+  }
+
+  true
+}

@@ -1,0 +1,73 @@
+// A slow, plain reading of README.md, which works on a pattern's text and tries every split. It
+// calls nothing of the package's.
+
+import ./style { Style }
+
+// Each wildcard's text. Many names are each followed by a slash.
+pub type Pieces = Map<Text, Text>
+
+pub fn names_in(path: Str, style: Style) -> List<Text> {
+  slashed = if style == :windows { path.replace(`\`, "/") } else { copy path }
+  if slashed.is_empty() { return [] }
+  slashed.trim_suffix("/").split('/').map(name => copy name)
+}
+
+fn pattern_names(pattern: Str, style: Style) -> List<Text> {
+  names_in(if pattern.ends_with("/") { "{pattern}<inside...>" } else { copy pattern }, style)
+}
+
+pub fn fold(text: Str, style: Style) -> Text {
+  if style == :windows { text.lower_ascii() } else { copy text }
+}
+
+fn is_piece(text: Str, style: Style) -> Bool {
+  forbidden = if style == :windows { `/\:*?"<>|` } else { "/" }
+  not text.is_empty() and not text.bytes.any(byte => forbidden.has(byte))
+}
+
+fn is_dots(name: Str, style: Style) -> Bool {
+  name is "" | "." | ".." or (style == :windows and name.replace(".", " ").is_blank())
+}
+
+pub fn pieces_of(pattern: Str, path: Str, style: Style) -> Pieces? {
+  match_names(pattern_names(pattern, style), names_in(path, style), style)
+}
+
+fn match_names(patterns: [Text], names: [Text], style: Style) -> Pieces? {
+  pattern = patterns.first() else return if names.is_empty() { Pieces() } else { none }
+  if pattern.strip_suffix("...>") is some(opening) {
+    for size in reverse 0..=names.size {
+      taken = names[..size]
+      if taken.any(name => is_dots(name, style) or not is_piece(name, style)) { continue }
+      var pieces = match_names(patterns[1..], names[size..], style) else continue
+      pieces[opening[1..]] = taken.map(name => "{name}/").join("")
+      return pieces
+    }
+
+    return none
+  }
+
+  name = try names.first()
+  if pattern.has('<') and is_dots(name, style) { return none }
+  own = try match_name(pattern, name, style)
+  var pieces = try match_names(patterns[1..], names[1..], style)
+  for wildcard, piece in own { pieces[wildcard] = piece }
+  pieces
+}
+
+fn match_name(pattern: Str, name: Str, style: Style) -> Pieces? {
+  (literal, after) = pattern.cut('<')
+  if fold(try name.slice(0, literal.size), style) != fold(literal, style) { return none }
+  rest = name[literal.size..]
+  opened = after else return if rest.is_empty() { Pieces() } else { none }
+  (wildcard, later) = opened.cut('>')
+  for size in reverse 0..=rest.size {
+    piece = rest.slice(0, size) else continue
+    if not is_piece(piece, style) { continue }
+    var pieces = match_name(try later, rest[size..], style) else continue
+    pieces[wildcard] = piece
+    return pieces
+  }
+
+  none
+}
