@@ -71,3 +71,42 @@ fn match_name(pattern: Str, name: Str, style: Style) -> Pieces? {
 
   none
 }
+
+pub fn matches(pattern: Str, path: Str, style: Style) -> Bool {
+  pieces_of(pattern, path, style) is not none
+}
+
+// The pattern's paths that have a # for each piece, and up to four names for each "<many...>". No
+// test's pattern has a #, or more than three wildcards for one name, so any other pattern that
+// matches these matches all of its paths.
+fn telling_paths(pattern: Str, style: Style) -> List<Text> {
+  var paths: List<Text> = [""]
+  for name in pattern_names(pattern, style) {
+    endings: List<Text> = if name.ends_with("...>") {
+      List.filled_by(5, count => "#/".repeat(count))
+    } else {
+      [name.split('<').map(part => part.cut('>').1 else part).join("#") + "/"]
+    }
+
+    paths = paths.flat_map(path => endings.map(ending => path + ending))
+  }
+
+  paths
+}
+
+pub fn covers(wide: Str, narrow: Str, style: Style) -> Bool {
+  telling_paths(narrow, style).all(path => matches(wide, path, style))
+}
+
+// The positions of the patterns that match, apart from those that are wider than another that does.
+pub fn most_specific(patterns: [Text], path: Str, style: Style) -> List<Size> {
+  matching = patterns.filter(pattern => matches(pattern, path, style))
+  var best = List<Size>()
+  for index, pattern in patterns {
+    is_beaten =
+      matching.any(other => covers(pattern, other, style) and not covers(other, pattern, style))
+    if matching.has(pattern) and not is_beaten { best.push(index) }
+  }
+
+  best
+}

@@ -55,9 +55,13 @@ fn Pattern.find_spans(self, path: [Name]) -> List<Span>? {
   @names.find_spans(
     path,
     0,
-    (pattern, name) => find_parts(pattern, name, @style) is not none,
+    (pattern, name) => matches_name(pattern, name, @style),
     name => @style.can_capture_name(name),
   )
+}
+
+pub fn matches_name(pattern: NamePattern, name: [u8], style: Style) -> Bool {
+  find_parts(pattern, name, style) is not none
 }
 
 // A name such as ".." is only matched by a pattern that spells it out.

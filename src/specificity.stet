@@ -1,0 +1,94 @@
+// Decides which pattern is the most specific. One is narrower than another if the other matches
+// all of its paths, and more.
+
+import ./pattern { NamePattern, Pattern, matches_name }
+import ./style { Name }
+import ./template { Template }
+
+// A pattern, with what it takes to compare it worked out in advance.
+pub type Ranked {
+  pub readonly pattern: Pattern,
+  outline: List<Step>,
+  loosened: Template<NamePattern>,
+}
+
+// A pattern is compared by treating it as a path, whose unknown parts only a wildcard can match.
+type Step = name(Name) | many_names
+
+// Stands for an unknown part of a name. No text has this byte, so no pattern spells it out.
+const unknown_part: [u8] = [0xff]
+
+pub fn Ranked.new(take pattern: Pattern) -> Ranked {
+  Ranked { outline: outline_of(pattern.names), loosened: loosen(pattern.names), pattern }
+}
+
+fn outline_of(names: Template<NamePattern>) -> List<Step> {
+  var steps = List<Step>()
+  for index, block in names.blocks {
+    if index > 0 { steps.push(:many_names) }
+    for name in block { steps.push(:name(name.blocks.join(unknown_part))) }
+  }
+
+  steps
+}
+
+// "<one>/<many...>" and "<many...>/<one>" match the same paths. So that neither order matters, this
+// puts a wildcard for many names on both sides of each such <one>.
+fn loosen(names: Template<NamePattern>) -> Template<NamePattern> {
+  var loosened = Template<NamePattern>.new()
+  for index, block in names.blocks {
+    if index > 0 { loosened.push_wildcard("") }
+    for at, name in block {
+      is_loose = (index > 0 and block[..at + 1].all(is_any_name))
+        or (index < names.wildcards.size and block[at..].all(is_any_name))
+
+      if is_loose { loosened.push_wildcard("") }
+      loosened.push(name)
+      if is_loose { loosened.push_wildcard("") }
+    }
+  }
+
+  loosened
+}
+
+fn is_any_name(name: NamePattern) -> Bool {
+  name.wildcards.size == 1 and name.blocks.all(block => block.is_empty())
+}
+
+// Whether this matches every path that the other does. They have to be of one style.
+pub fn Ranked.covers(self, other: Ranked) -> Bool {
+  style = @pattern.style
+  spans = @loosened.find_spans(
+    other.outline,
+    0,
+    (pattern, step) => step is :name(name) and matches_name(pattern, name, style),
+    step => step is not :name(name) or style.can_capture_name(name),
+  )
+
+  spans is not none
+}
+
+pub fn Ranked.is_narrower_than(self, other: Ranked) -> Bool {
+  other.covers(self) and not @covers(other)
+}
+
+// A tie lists the patterns that match, apart from those that are wider than another that does.
+pub type Choice = winner(Size) | tie(List<Size>) | no_match
+
+pub fn choose(patterns: [Ranked], path: [Name]) -> Choice {
+  var matching = List<Size>()
+  for index, ranked in patterns {
+    if ranked.pattern.matches(path) { matching.push(index) }
+  }
+
+  if matching.is_empty() { return :no_match }
+  for index in matching {
+    if matching.all(other => other == index or patterns[index].is_narrower_than(patterns[other])) {
+      return :winner(index)
+    }
+  }
+
+  :tie(matching.filter(index => {
+    not matching.any(other => patterns[other].is_narrower_than(patterns[index]))
+  }))
+}
