@@ -1,7 +1,7 @@
 // A slow, plain reading of README.md, which works on a pattern's text and tries every split. It
 // calls nothing of the package's.
 
-import ./style { Style }
+import ../style { Style }
 
 // Each wildcard's text. Many names are each followed by a slash.
 pub type Pieces = Map<Text, Text>
@@ -109,4 +109,28 @@ pub fn most_specific(patterns: [Text], path: Str, style: Style) -> List<Size> {
   }
 
   best
+}
+
+// The names of the pattern's path with these pieces, unless one of them doesn't belong there.
+pub fn written(pattern: Str, pieces: Pieces, style: Style) -> List<Text>? {
+  var path = List<Text>()
+  for name in pattern_names(pattern, style) {
+    if name.strip_suffix("...>") is some(opening) {
+      for taken in names_in(pieces[opening[1..]], :posix) {
+        if is_dots(taken, style) or not is_piece(taken, style) { return none }
+        path.push(taken)
+      }
+    } else {
+      var filled = copy name
+      for wildcard, piece in pieces {
+        if name.contains("<{wildcard}>") and not is_piece(piece, style) { return none }
+        filled = filled.replace("<{wildcard}>", piece)
+      }
+
+      if name.has('<') and is_dots(filled, style) { return none }
+      path.push(filled)
+    }
+  }
+
+  path
 }

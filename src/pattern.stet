@@ -1,6 +1,6 @@
 // One side of a rule.
 
-import ./style { Name, Style }
+import ../style { Name, Style }
 import ./template { Span, Template }
 
 pub type NamePattern = Template<u8>
@@ -73,4 +73,36 @@ fn find_parts(pattern: NamePattern, name: [u8], style: Style) -> List<Span>? {
     (a, b) => style.fold(a) == style.fold(b),
     byte => style.can_capture(byte),
   )
+}
+
+// Writes the captures into the pattern. It returns none if the pattern couldn't have captured them
+// from the result: a piece has a byte that means something else here, or makes a name such as "..".
+pub fn Pattern.fill(self, captures: Captures) -> List<Name>? {
+  var path = List<Name>()
+  for index, block in @names.blocks {
+    for pattern in block { path.push(try fill_name(pattern, captures, @style)) }
+    if @names.wildcards.get(index) is some(wildcard) {
+      names = captured_by(captures, wildcard)
+      if not names.all(name => @style.can_capture_name(name)) { return none }
+      path.extend(names)
+    }
+  }
+
+  path
+}
+
+fn fill_name(pattern: NamePattern, captures: Captures, style: Style) -> Name? {
+  var name = pattern.blocks[0]
+  for index, wildcard in pattern.wildcards {
+    [piece] = captured_by(captures, wildcard) else panic("a wildcard has one reach on both sides")
+    if not piece.all(byte => style.can_capture(byte)) { return none }
+    name.extend(piece)
+    name.extend(pattern.blocks[index + 1])
+  }
+
+  if not pattern.wildcards.is_empty() and style.is_navigation(name) { none } else { name }
+}
+
+fn captured_by(captures: Captures, wildcard: Str) -> [Name] {
+  captures.get(wildcard) else panic("a rule's sides have the same wildcards")
 }

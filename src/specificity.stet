@@ -2,7 +2,7 @@
 // all of its paths, and more.
 
 import ./pattern { NamePattern, Pattern, matches_name }
-import ./style { Name }
+import ../style { Name }
 import ./template { Template }
 
 // A pattern, with what it takes to compare it worked out in advance.

@@ -1,6 +1,6 @@
 import random
 import ./model
-import ./style { Style }
+import ../style { Style }
 import ./syntax { parse }
 import ./worlds
 

@@ -1,7 +1,7 @@
 // Reads patterns, and checks that the two sides of a rule fit together.
 
 import ./pattern { NamePattern, Pattern, folder_contents }
-import ./style { Style }
+import ../style { Style }
 import ./template { Template }
 
 // What's wrong with a rule. A case that holds text names a wildcard.

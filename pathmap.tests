@@ -1,0 +1,130 @@
+import random { Rng }
+import ./src/model
+import ./src/worlds
+
+fn map_of(pairs: List<(Text, Text)>, left: Style = :posix, right: Style = :posix) -> PathMap {
+  PathMap(pairs.map(pair => Rule { left: pair.0, right: pair.1 }), left, right)
+}
+
+test "pieces are carried across in both directions" {
+  map = map_of([("pkg/<name>/src/<dirs...>/<stem>.ts", "out/<dirs...>/<name>-<stem>.js")])
+  expect map.translate("pkg/ui/src/a/b/é.ts", :to_right) == "out/a/b/ui-é.js"
+  expect map.translate("out/ui-main.js", :to_left) == "pkg/ui/src/main.ts"
+  expect map.translate("out/ui-main.js", :to_right) fails :no_rule
+}
+
+test "a folder pattern matches only whole folder names" {
+  map = map_of([("src/", "/app/")])
+  expect map.translate("src/a.c", :to_right) == "/app/a.c"
+  expect map.translate("src", :to_right) == "/app"
+  expect map.translate("src/a/", :to_right) == "/app/a/"
+  expect map.translate(
+    each("src2", "src2/a.c", "mysrc/a.c", "/src/a.c", ""),
+    :to_right,
+  ) fails :no_rule
+}
+
+test "each direction has its own most specific rule, and its own ties" {
+  map = map_of([("a/", "x/"), ("a/b/", "y/"), ("c/", "y/")])
+  expect map.explain("a/b/f", :to_right) == Translation { path: "y/f", rule: 1 }
+  expect map.explain("x/b/f", :to_left) == Translation { path: "a/b/f", rule: 0 }
+  expect map.translate("y/f", :to_left) fails :tie([1, 2])
+}
+
+test "Windows paths are read in any spelling, and written in one" {
+  map = map_of([(`<drive>:\`, "/mnt/<drive>/"), (`\\nas\Code\`, "/code/")], left: :windows)
+  expect map.translate(`c:\Users/Ann`, :to_right) == "/mnt/c/Users/Ann"
+  expect map.translate(`\\NAS\code\Main.c`, :to_right) == "/code/Main.c"
+  expect map.translate("/code/a/Main.c", :to_left) == `\\nas\Code\a\Main.c`
+  expect map.translate("/mnt/c", :to_left) == `c:\`
+  expect map.translate("/Code/a", :to_left) fails :no_rule
+}
+
+test "a URL is a path like any other" {
+  map = map_of([("webpack:///./", "/home/ann/site/"), ("file:///", "/")])
+  expect map.translate("webpack:///./src/a.js", :to_right) == "/home/ann/site/src/a.js"
+  expect map.translate("/etc/hosts", :to_left) == "file:///etc/hosts"
+  expect map.translate("/", :to_left) == "file:///"
+}
+
+test "no path gets out of the folder that its rule names" {
+  map = map_of(
+    [("in/", `out\`), ("<stem>.ts", `out\<stem>\index.js`), ("all/<a...>", "<a...>")],
+    right: :windows,
+  )
+  expect map.translate("in/../secret", :to_right) fails :no_rule
+  expect map.translate(`in/..\secret`, :to_right) fails :unwritable(0)
+  expect map.translate("in/.. /secret", :to_right) fails :unwritable(0)
+  expect map.translate("...ts", :to_right) fails :unwritable(1)
+  expect map.translate("all/C:/Windows", :to_right) fails :unwritable(2)
+  expect map.translate("all/", :to_right) == ""
+}
+
+test "a bad rule and a refusal say which rules they're about" {
+  expect map_of([("a", "b"), ("<x>", "y")]) fails BadRule { rule: 1, mistake: :on_one_side("x") }
+  expect "{BadRule { rule: 1, mistake: :on_one_side("x") }}" == "rules[1]: <x> is on one side only"
+  expect "{Refusal.tie([0, 2])}" == "rules[0] and rules[2] tie"
+}
+
+// A few small rules, and paths that are likely to match their left sides.
+data World { lefts: List<Text>, rights: List<Text>, left: Style, right: Style, paths: List<Text> }
+
+fn World.new(seed: u32, left: Style, right: Style) -> World {
+  var rng = random.new(seed), world = World { lefts: [], rights: [], left, right, paths: [] }
+  for _ in 0..=rng.below(5) {
+    wildcards = worlds.some_wildcards(edit rng)
+    pattern = worlds.pattern_with(edit rng, wildcards)
+    for _ in 0..25 { world.paths.push(worlds.path_like(edit rng, pattern)) }
+    world.lefts.push(pattern)
+    world.rights.push(worlds.pattern_with(edit rng, wildcards))
+  }
+
+  world
+}
+
+fn World.rules(self) -> List<Rule> {
+  List.filled_by(@lefts.size, index => Rule { left: @lefts[index], right: @rights[index] })
+}
+
+fn World.map(self) -> PathMap { PathMap(@rules(), @left, @right) }
+
+fn World.mirrored(self) -> World {
+  World { lefts: @rights, rights: @lefts, left: @right, right: @left, paths: [] }
+}
+
+// The names that the model gives a path on the right side.
+fn World.translate(self, path: Str) -> List<Text> fails Refusal {
+  best = model.most_specific(@lefts, path, @left)
+  [rule] = best else fail if best.is_empty() { :no_rule } else { :tie(best) }
+  pieces = model.pieces_of(@lefts[rule], path, @left) else panic("it matched")
+  model.written(@rights[rule], pieces, @right) else fail :unwritable(rule)
+}
+
+type Outcome = names(List<Text>) | refused(Refusal)
+
+fn outcome_of(translate: fn() -> List<Text> fails Refusal) -> Outcome {
+  :names(translate() catch refusal { return :refused(refusal) })
+}
+
+test "translating agrees with the model, from either side" (seed: u32, left: Style, right: Style) {
+  world = World(seed, left, right)
+  map = world.map()
+  mirror = world.mirrored().map()
+  for path in world.paths {
+    expected = outcome_of(() => world.translate(path))
+    expect outcome_of(() => model.names_in(map.translate(path, :to_right), right)) == expected
+    expect outcome_of(() => model.names_in(mirror.translate(path, :to_left), right)) == expected
+  }
+}
+
+test "the order of the rules changes nothing" (seed: u32, left: Style, right: Style, order: u32) {
+  world = World(seed, left, right)
+  var rng = random.new(order), rules = world.rules()
+  rng.shuffle(edit rules)
+  map = world.map()
+  shuffled = PathMap(rules, left, right)
+  for path in world.paths {
+    expected = some(map.translate(path, :to_right)) catch _ { none }
+    expect (some(shuffled.translate(path, :to_right)) catch _ { none }) == expected
+  }
+}
