@@ -113,3 +113,33 @@ pub fn PathMap.explain(self, path: Str, direction: Direction) -> Translation fai
   written = target.patterns[rule].pattern.fill(captures) else fail :unwritable(rule)
   Translation { path: target.style.join(written, source.style.ends_in_separator(path)), rule }
 }
+
+// A path that translates, but doesn't translate back to itself.
+pub data Stray { path: Text, there: Translation, back: ReturnTrip }
+
+pub type ReturnTrip = elsewhere(Translation) | refused(Refusal)
+
+Stray is Shown {
+  fn text(self) -> Text {
+    ending = match @back {
+      :elsewhere(back) => "which comes back as {back.path} by rules[{back.rule}]"
+      :refused(refusal) => "which can't come back: {refusal}"
+    }
+
+    "{@path} goes to {@there.path} by rules[{@there.rule}], {ending}"
+  }
+}
+
+// Translates a path only if it translates back to the same path, as `Style.is_same_path` sees it.
+pub fn PathMap.translate_strict(self, path: Str, direction: Direction) -> Text
+    fails Refusal | Stray {
+  there = @explain(path, direction)
+  if @wrong_return(path, there.path, direction) is some(back) { fail Stray { path, there, back } }
+  there.path
+}
+
+// Returns none if the translated path comes back to where it started.
+fn PathMap.wrong_return(self, start: Str, translated: Str, direction: Direction) -> ReturnTrip? {
+  back = @explain(translated, direction.reversed()) catch refusal { return :refused(refusal) }
+  if @source(direction).style.is_same_path(start, back.path) { none } else { :elsewhere(back) }
+}

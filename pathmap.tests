@@ -66,6 +66,32 @@ test "a bad rule and a refusal say which rules they're about" {
   expect "{Refusal.tie([0, 2])}" == "rules[0] and rules[2] tie"
 }
 
+test "strict mode refuses a path that another rule would bring back" {
+  map = map_of([("src/", "/app/"), ("vendor/", "/app/lib/")])
+  expect map.translate_strict("src/a.c", :to_right) == "/app/a.c"
+  expect map.translate_strict("vendor/a.c", :to_right) == "/app/lib/a.c"
+  expect map.translate_strict("src2/a.c", :to_right) fails Refusal.no_rule
+  expect map.translate("src/lib/a.c", :to_right) == "/app/lib/a.c"
+  expect map.translate_strict("src/lib/a.c", :to_right) fails Stray {
+    path: "src/lib/a.c",
+    there: Translation { path: "/app/lib/a.c", rule: 0 },
+    back: :elsewhere(Translation { path: "vendor/a.c", rule: 1 }),
+  }
+}
+
+test "strict mode refuses a path that would be split differently, or tie, on the way back" {
+  map = map_of([("<a>/<b>", "<a>-<b>"), ("x/y/", "out/"), ("x/z/", "out/")])
+  expect map.translate_strict("my-app/log", :to_right) == "my-app-log"
+  expect map.translate_strict("app/my-log", :to_right) fails Stray { back: :elsewhere(_), .. }
+  expect map.translate_strict("x/y/f", :to_right) fails Stray { back: :refused(:tie([1, 2])), .. }
+}
+
+test "strict mode accepts another spelling of the same path" {
+  map = map_of([(`C:\Code\`, "/app/"), (`D:\`, "/mnt/d/")], left: :windows)
+  expect map.translate_strict("c:/code/Main.c", :to_right) == "/app/Main.c"
+  expect map.translate_strict("/mnt/d", :to_left) == `D:\`
+}
+
 // A few small rules, and paths that are likely to match their left sides.
 data World { lefts: List<Text>, rights: List<Text>, left: Style, right: Style, paths: List<Text> }
 
@@ -126,5 +152,22 @@ test "the order of the rules changes nothing" (seed: u32, left: Style, right: St
   for path in world.paths {
     expected = some(map.translate(path, :to_right)) catch _ { none }
     expect (some(shuffled.translate(path, :to_right)) catch _ { none }) == expected
+  }
+}
+
+// Whether the model translates a path, and then doesn't bring it back.
+fn World.goes_astray(self, path: Str) -> Bool {
+  there = @translate(path) catch _ { return false }
+  back = @mirrored().translate(there.join("/")) catch _ { return true }
+  model.fold(back.join("/"), @left) != model.fold(model.names_in(path, @left).join("/"), @left)
+}
+
+test "strict mode refuses just the paths that go astray" (seed: u32, left: Style, right: Style) {
+  world = World(seed, left, right)
+  map = world.map()
+  for path in world.paths {
+    lenient = map.translate(path, :to_right) catch _ { continue }
+    strict = some(map.translate_strict(path, :to_right)) catch Stray(_) { none }
+    expect strict == if world.goes_astray(path) { none } else { some(lenient) }
   }
 }
