@@ -5,6 +5,11 @@ import ./template { Span, Template }
 
 pub type NamePattern = Template<u8>
 
+// Whether it's a wildcard and nothing else.
+pub fn is_any_name(name: NamePattern) -> Bool {
+  name.wildcards.size == 1 and name.blocks.all(block => block.is_empty())
+}
+
 // The wildcard for what a folder pattern's folder holds. No wildcard that's written has this name.
 pub const folder_contents = ""
 

@@ -1,7 +1,7 @@
 // Decides which pattern is the most specific. One is narrower than another if the other matches
 // all of its paths, and more.
 
-import ./pattern { NamePattern, Pattern, matches_name }
+import ./pattern { NamePattern, Pattern, is_any_name, matches_name }
 import ../style { Name }
 import ./template { Template }
 
@@ -49,10 +49,6 @@ fn loosen(names: Template<NamePattern>) -> Template<NamePattern> {
   }
 
   loosened
-}
-
-fn is_any_name(name: NamePattern) -> Bool {
-  name.wildcards.size == 1 and name.blocks.all(block => block.is_empty())
 }
 
 // Whether this matches every path that the other does. They have to be of one style.

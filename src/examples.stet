@@ -1,0 +1,161 @@
+// Builds the paths that two patterns share.
+//
+// There may be endlessly many, but there are only so many ways to line the patterns up. Each way
+// gets one example, with characters that no rule uses wherever both patterns allow anything. A rule
+// that matches such an example matches every path that lines up that way, so if any of those paths
+// slips past the other rules, the example does too.
+
+import ../style { Name }
+import ./automaton { Automaton, shared_by }
+import ./pattern { Captures, Pattern, is_any_name }
+
+// The search used up its tries, or the rules left it no characters to build examples from.
+pub data GaveUp {}
+
+// What has to be known about all of the rules, to build examples that stand for other paths.
+pub type Vocabulary {
+  // Letters are in lower case.
+  characters: Set<Char> = Set(),
+  // A run of this many names can't be matched without a wildcard for many.
+  long_run: Size = 1,
+}
+
+pub fn Vocabulary.new() -> Vocabulary { Vocabulary {} }
+
+pub fn Vocabulary.add(edit self, pattern: Pattern) {
+  var wildcard_names = 0
+  for block in pattern.names.blocks {
+    for name in block {
+      if is_any_name(name) { wildcard_names += 1 }
+      for literal in name.blocks {
+        for character in literal.utf8_lossy().chars { @characters.add(character.lower_ascii()) }
+      }
+    }
+  }
+
+  @long_run = max(@long_run, wildcard_names + 1)
+}
+
+const plain_fillers: List<Char> = "xyzqwvkjuhgfdcbaeimnoprstl123456789αβγδεζηθλμξπστφψω".char_list()
+const first_ideograph = 0x4e00
+const last_character = 0x10_ffff
+
+// Returns the next character that no rule uses. `position` starts at 0.
+fn Vocabulary.next_filler(self, edit position: Int) -> Char fails GaveUp {
+  while position <= last_character - first_ideograph {
+    candidate = plain_fillers.get(position) else Char.of(u32(first_ideograph + position))
+    position += 1
+    if candidate is some(character) and not @characters.has(character) { return character }
+  }
+
+  fail GaveUp {}
+}
+
+// A position in each of the two automata.
+type Pair = (Size, Size)
+
+// One step of the current walk, with the steps that are still to be tried from it, last first.
+data Step { pair: Pair, untried: List<Pair>, has_led_to_end: Bool = false }
+
+// A depth-first walk through two automata at once.
+pub type Examples {
+  first: read Automaton,
+  second: read Automaton,
+  vocabulary: read Vocabulary,
+  tries_left: Size,
+  untried_starts: List<Pair>,
+  walk: List<Step> = [],
+  // Remembering these keeps the time from one example to the next polynomial.
+  dead_ends: Set<Pair> = Set(),
+}
+
+pub fn Examples.new(
+  first: Automaton,
+  second: Automaton,
+  vocabulary: Vocabulary,
+  max_tries: Size,
+) -> Examples {
+  untried_starts: List<Pair> = if first.starts_unlike(second) {
+    []
+  } else {
+    pairs_of(first.starts, second.starts)
+  }
+
+  Examples { first, second, vocabulary, tries_left: max_tries, untried_starts }
+}
+
+fn pairs_of(firsts: [Size], seconds: [Size]) -> List<Pair> {
+  var pairs = List<Pair>()
+  for a in reverse firsts {
+    for b in reverse seconds { pairs.push((a, b)) }
+  }
+
+  pairs
+}
+
+// Returns what the first pattern's wildcards stand for in the next example. A few can't be written,
+// since they'd make a name such as "..".
+pub fn Examples.next(edit self) -> Captures? fails GaveUp {
+  while @next_pair() is some(pair) {
+    if not @can_step_to(pair) { continue }
+    a = @first.nodes[pair.0]
+    b = @second.nodes[pair.1]
+    if a.token is not :end {
+      @walk.push(Step { pair, untried: pairs_of(a.next, b.next) })
+      continue
+    }
+
+    if @tries_left == 0 { fail GaveUp {} }
+    @tries_left -= 1
+    for edit step in @walk { step.has_led_to_end = true }
+    return @captures()
+  }
+
+  none
+}
+
+// Backs up to the latest step that has something left to try.
+fn Examples.next_pair(edit self) -> Pair? {
+  while not @walk.is_empty() {
+    if @walk[@walk.size - 1].untried.pop() is some(pair) { return pair }
+    step = @walk.remove(@walk.size - 1)
+    if not step.has_led_to_end { @dead_ends.add(step.pair) }
+  }
+
+  @untried_starts.pop()
+}
+
+// Where two wildcards meet, one character stands for any number, and a long run for any longer one.
+fn Examples.can_step_to(self, pair: Pair) -> Bool {
+  a = @first.nodes[pair.0].token
+  b = @second.nodes[pair.1].token
+  if shared_by(a, b, @first.style) is none or @dead_ends.has(pair) { return false }
+  if @walk.last()?.pair == pair { return false }
+  not (a is :many(_) and b is :many(_))
+    or @walk.count(step => step.pair == pair) < @vocabulary.long_run
+}
+
+fn Examples.captures(self) -> Captures fails GaveUp {
+  var captures = Captures(), piece = Name(), filler_position = 0
+  for node in @first.nodes {
+    if node.token is :part(wildcard) | :many(wildcard) { captures[wildcard] = [] }
+  }
+
+  for index, step in @walk {
+    token = @first.nodes[step.pair.0].token
+    if token is :part(wildcard) | :many(wildcard) {
+      if @second.nodes[step.pair.1].token is :capturable(byte) {
+        piece.push(byte)
+      } else {
+        piece.extend("{@vocabulary.next_filler(edit filler_position)}")
+      }
+
+      // A walk's last step is a separator, so there's always one after this.
+      if @walk[index + 1].pair.0 != step.pair.0 {
+        captures.get_or_insert(wildcard, []).push(piece.take())
+      }
+    }
+  }
+
+  captures
+}
