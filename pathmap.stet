@@ -9,6 +9,10 @@
 
 pub module
 
+part overlaps
+
+import ./src/automaton { Automaton }
+import ./src/examples { Examples, GaveUp, Vocabulary }
 import ./src/pattern { Pattern }
 import ./src/specificity { Ranked, choose }
 import ./style

@@ -1,0 +1,105 @@
+// Compares rules with each other, for the paths that more than one of them matches.
+
+part of pathmap
+
+// Two rules that both match `example`. `first` is the earlier one.
+pub data Overlap { first: Size, second: Size, relation: Relation, example: Text }
+
+pub type Relation =
+  | first_is_narrower
+  | second_is_narrower
+  // Neither is more specific, so translating the example fails.
+  | tie
+  // Neither is more specific, but on every path that they share, a third rule beats one of them.
+  | settled
+
+Overlap is Shown {
+  fn text(self) -> Text {
+    verdict = match @relation {
+      :first_is_narrower => "rules[{@first}] is more specific"
+      :second_is_narrower => "rules[{@second}] is more specific"
+      :tie => "they tie"
+      :settled => "another rule settles it"
+    }
+
+    "rules[{@first}] and rules[{@second}] both match {@example}, and {verdict}"
+  }
+}
+
+// How many examples a search tries for one pair of rules. Most pairs have fewer than a hundred, but
+// the number grows exponentially with their wildcards.
+pub const default_max_tries = 100_000
+
+// A search couldn't finish with these two rules, which may be the same one.
+pub data TooComplex { first: Size, second: Size, max_tries: Size }
+
+TooComplex is Shown {
+  fn text(self) -> Text {
+    "gave up comparing rules[{@first}] with rules[{@second}] (max_tries is {@max_tries})"
+  }
+}
+
+// Lists each pair of rules that match a common path, on the side that `direction` starts from.
+pub fn PathMap.overlaps(
+  self,
+  direction: Direction,
+  max_tries: Size = default_max_tries,
+) -> List<Overlap> fails TooComplex {
+  side = @source(direction)
+  automata = side.automata()
+  vocabulary = @vocabulary()
+  var overlaps = List<Overlap>()
+  for first in 0..automata.size {
+    for second in first + 1..automata.size {
+      examples = Examples(automata[first], automata[second], vocabulary, max_tries)
+      found = side.overlap(first, second, examples) catch _ {
+        fail TooComplex { first, second, max_tries }
+      }
+
+      if found is some(overlap) { overlaps.push(overlap) }
+    }
+  }
+
+  overlaps
+}
+
+fn Side.overlap(self, first: Size, second: Size, take examples: Examples) -> Overlap? fails GaveUp {
+  var settled: Overlap? = none
+  while examples.next() is some(captures) {
+    example = @style.join(@patterns[first].pattern.fill(captures) else continue)
+    relation = @relation_at(first, second, example)
+    overlap = Overlap { first, second, relation, example }
+    if relation != :settled { return overlap }
+    if settled is none { settled = overlap }
+  }
+
+  settled
+}
+
+// How two rules stand on one path that they both match.
+fn Side.relation_at(self, first: Size, second: Size, path: Str) -> Relation {
+  a = @patterns[first]
+  b = @patterns[second]
+  names = @style.split(path)
+  if not (a.pattern.matches(names) and b.pattern.matches(names)) {
+    panic("an example matches both patterns")
+  }
+
+  if a.is_narrower_than(b) { return :first_is_narrower }
+  if b.is_narrower_than(a) { return :second_is_narrower }
+
+  is_settled = @patterns.any(third => {
+    third.pattern.matches(names) and (third.is_narrower_than(a) or third.is_narrower_than(b))
+  })
+
+  if is_settled { :settled } else { :tie }
+}
+
+fn Side.automata(self) -> List<Automaton> { @patterns.map(ranked => Automaton(ranked.pattern)) }
+
+fn PathMap.vocabulary(self) -> Vocabulary {
+  var vocabulary = Vocabulary()
+  for ranked in @left.patterns { vocabulary.add(ranked.pattern) }
+  for ranked in @right.patterns { vocabulary.add(ranked.pattern) }
+  vocabulary
+}
