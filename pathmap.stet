@@ -9,7 +9,7 @@
 
 pub module
 
-part overlaps
+part overlaps, strays
 
 import ./src/automaton { Automaton }
 import ./src/examples { Examples, GaveUp, Vocabulary }

@@ -119,6 +119,60 @@ test "overlaps are found on the side that the direction starts from" {
   expect map.overlaps(:to_left, max_tries: 0) fails TooComplex { first: 0, second: 1, max_tries: 0 }
 }
 
+fn strays_of(pairs: List<(Text, Text)>, right: Style = :posix) -> List<Text> {
+  map_of(pairs, right: right).strays(:to_right).map(stray => "{stray}")
+}
+
+test "rules that keep out of each other's way have no strays" {
+  expect strays_of([]).is_empty()
+  expect strays_of([("src/", "/app/"), ("src2/", "/app2/")]).is_empty()
+  expect strays_of([("src/", "/app/"), ("src/gen/", "/app/gen/")]).is_empty()
+  expect strays_of([("src/", "/app/"), ("src/a/", "/app/b/"), ("src/b/", "/app/a/")]).is_empty()
+  expect strays_of([("<a...>/lib/<b>.<c>", "<a...>/out/<b>.<c>")], :windows).is_empty()
+}
+
+test "a path strays when a narrower rule claims its translation" {
+  expect strays_of([("src/", "/app/"), ("vendor/", "/app/lib/")])
+    == ["src/lib goes to /app/lib by rules[0], which comes back as vendor by rules[1]"]
+
+  // The same rules have no strays from the other side.
+  expect map_of([("src/", "/app/"), ("vendor/", "/app/lib/")]).strays(:to_left).is_empty()
+}
+
+test "a path strays when its own rule cuts its translation differently" {
+  expect strays_of([("<a>/<b>", "<a>-<b>")])
+    == ["x/-y goes to x--y by rules[0], which comes back as x-/y by rules[0]"]
+}
+
+test "a path strays when its translation ties" {
+  expect strays_of([("a/", "out/"), ("b/", "out/")]) == [
+    "a/x goes to out/x by rules[0], which can't come back: rules[0] and rules[1] tie",
+    "b/x goes to out/x by rules[1], which can't come back: rules[0] and rules[1] tie",
+  ]
+}
+
+test "a path strays when the other side ignores its case" {
+  expect strays_of([("src/", `C:\`), ("src/gen/", `C:\gen\`)], :windows)
+    == [`src/Gen goes to C:\Gen by rules[0], which comes back as src/gen by rules[1]`]
+}
+
+test "a stray is found even if only deep paths go astray" {
+  map = map_of([
+    ("a/", "out/"),
+    ("b/", "out/b/"),
+    ("a/b", "0"),
+    ("a/b/<p>", "1/<p>"),
+    ("a/b/<p>/<q>", "2/<p>/<q>"),
+  ])
+  expect map.strays(:to_right).map(stray => stray.path) == ["a/b/x/y/z"]
+}
+
+test "a search that runs out of tries says so" {
+  map = map_of([("<a>-<b>-<c>", "<a>-<b>-<c>")])
+  expect map.strays(:to_right).is_empty()
+  expect map.strays(:to_right, max_tries: 3) fails TooComplex { first: 0, second: 0, max_tries: 3 }
+}
+
 // A few small rules, and paths that are likely to match their left sides.
 data World { lefts: List<Text>, rights: List<Text>, left: Style, right: Style, paths: List<Text> }
 
@@ -223,5 +277,16 @@ test "each overlap is real, and none is missed" (seed: u32, left: Style, right: 
         if best.has(first) and best.has(second) { expect found?.relation == :tie }
       }
     }
+  }
+}
+
+test "each stray is real, and no rule's strays are missed" (seed: u32, left: Style, right: Style) {
+  world = World(seed, left, right)
+  map = world.map()
+  strays = map.strays(:to_right)
+  for stray in strays { expect world.goes_astray(stray.path) }
+  for path in world.paths.filter(path => world.goes_astray(path)) {
+    rule = map.explain(path, :to_right).rule
+    expect strays.any(stray => stray.there.rule == rule)
   }
 }

@@ -51,6 +51,32 @@ fn Vocabulary.next_filler(self, edit position: Int) -> Char fails GaveUp {
   fail GaveUp {}
 }
 
+// Trying every case of a long name would never end, so letters this far apart change together.
+const independent_letters = 6
+
+// An example as it is, and then with the letters that it took from a rule in other cases.
+pub fn Vocabulary.respellings(self, example: Captures) -> List<Captures> {
+  var spellings = List<Captures>()
+  for changes in 0..1 << independent_letters {
+    var spelling = example, letter_count = 0
+    for _, edit names in spelling {
+      for edit name in names {
+        for edit byte in name {
+          if not (byte.is_letter() and @characters.has(Char(byte.lower_ascii()))) { continue }
+          if (changes >> (letter_count % independent_letters)) & 1 == 1 { byte ^= 'a' ^ 'A' }
+          letter_count += 1
+        }
+      }
+    }
+
+    // With only a few letters, the spellings now start to repeat.
+    if changes > 0 and spelling == example { break }
+    spellings.push(spelling)
+  }
+
+  spellings
+}
+
 // A position in each of the two automata.
 type Pair = (Size, Size)
 

@@ -1,0 +1,75 @@
+// Finds paths that translate, but don't come back.
+//
+// That takes a second reading of the translated path: by another rule, or by the same rule with its
+// pieces cut elsewhere. So the candidates are the paths that two target patterns share, written
+// back into the source's layout. Each is then sent on the real trip.
+
+part of pathmap
+
+// Lists paths that `translate` accepts and `translate_strict` refuses. For each rule, there's one
+// for each rule that gets in its way on the trip back.
+pub fn PathMap.strays(
+  self,
+  direction: Direction,
+  max_tries: Size = default_max_tries,
+) -> List<Stray> fails TooComplex {
+  targets = @target(direction).patterns
+  automata = @target(direction).automata()
+  vocabulary = @vocabulary()
+  var strays = List<Stray>()
+  for rule in 0..automata.size {
+    var known_rivals = Set<Size>()
+    for rival in 0..automata.size {
+      if known_rivals.has(rival) or targets[rule].is_narrower_than(targets[rival]) { continue }
+      examples = Examples(automata[rule], automata[rival], vocabulary, max_tries)
+      found = @find_stray(rule, rival, direction, examples, vocabulary) catch _ {
+        fail TooComplex { first: rule, second: rival, max_tries }
+      }
+
+      if found is some(stray) {
+        known_rivals.extend(stray.rivals())
+        strays.push(stray)
+      }
+    }
+  }
+
+  strays
+}
+
+fn PathMap.find_stray(
+  self,
+  rule: Size,
+  rival: Size,
+  direction: Direction,
+  take examples: Examples,
+  vocabulary: Vocabulary,
+) -> Stray? fails GaveUp {
+  source = @source(direction)
+
+  // Then "Gen" can slip past the rule for "gen" on the way out, and meet it on the way back.
+  loses_case = @target(direction).style.ignores_case and not source.style.ignores_case
+  while examples.next() is some(example) {
+    for captures in if loses_case { vocabulary.respellings(example) } else { [example] } {
+      path = source.style.join(source.patterns[rule].pattern.fill(captures) else continue)
+      stray = @stray_at(path, direction) else continue
+      if stray.there.rule == rule and stray.rivals().has(rival) { return stray }
+    }
+  }
+
+  none
+}
+
+fn PathMap.stray_at(self, path: Str, direction: Direction) -> Stray? {
+  there = @explain(path, direction) catch _ { return none }
+  Stray { path, there, back: try @wrong_return(path, there.path, direction) }
+}
+
+// The rules that got in the way on the trip back.
+fn Stray.rivals(self) -> List<Size> {
+  match @back {
+    :elsewhere(back) => [back.rule]
+    :refused(:tie(rules)) => rules.filter(rule => rule != @there.rule)
+    :refused(:unwritable(rule)) => [rule]
+    :refused(:no_rule) => panic("a rule matches what it wrote")
+  }
+}
