@@ -27,8 +27,8 @@ Overlap is Shown {
 }
 
 // How many examples a search tries for one pair of rules. Most pairs have fewer than a hundred, but
-// the number grows exponentially with their wildcards.
-pub const default_max_tries = 100_000
+// the number grows exponentially with their wildcards. A million take some seconds.
+pub const default_max_tries = 1_000_000
 
 // A search couldn't finish with these two rules, which may be the same one.
 pub data TooComplex { first: Size, second: Size, max_tries: Size }

@@ -173,6 +173,12 @@ test "a search that runs out of tries says so" {
   expect map.strays(:to_right, max_tries: 3) fails TooComplex { first: 0, second: 0, max_tries: 3 }
 }
 
+test "a thousand rules and a very deep path need no limits" {
+  map = map_of(List.filled_by(1000, n => ("/work/pkg{n}/", "/app/{n}/")) + [("/work/", "/rest/")])
+  deep = "a/".repeat(20_000) + "b"
+  expect map.translate_strict("/work/pkg99/" + deep, :to_right) == "/app/99/" + deep
+}
+
 // A few small rules, and paths that are likely to match their left sides.
 data World { lefts: List<Text>, rights: List<Text>, left: Style, right: Style, paths: List<Text> }
 

@@ -74,7 +74,9 @@ fn ends_at<T, Item>(
   matches: pure fn(T, Item) -> Bool,
 ) -> Bool {
   if not (block.size <= end <= items.size) { return false }
-  for index, fixed in block {
+
+  // Rules tend to share their first folders, so the last ones tell them apart sooner.
+  for index, fixed in reverse block {
     if not matches(fixed, items[end - block.size + index]) { return false }
   }
 
