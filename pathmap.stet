@@ -9,12 +9,12 @@
 
 pub module
 
-part overlaps, strays
+part overlaps, strays, laws
 
 import ./src/automaton { Automaton }
 import ./src/examples { Examples, GaveUp, Vocabulary }
 import ./src/pattern { Pattern }
-import ./src/specificity { Ranked, choose }
+import ./src/specificity { Ranked, choose, wins }
 import ./style
 import ./src/syntax
 
@@ -104,6 +104,18 @@ pub fn PathMap.translate(self, path: Str, direction: Direction) -> Text fails Re
 
 // Like `translate`, and also says which rule won.
 pub fn PathMap.explain(self, path: Str, direction: Direction) -> Translation fails Refusal {
+  spec patterns = @source(direction).patterns
+  spec parts = @source(direction).style.split(path)
+
+  // Only the most specific rule is used. A tie is reported just when rules match and none wins.
+  claim if succeeds {
+    result.rule < patterns.size and wins(patterns, result.rule, parts)
+  }
+
+  claim (fails :no_rule) == every ranked in patterns { not ranked.pattern.matches(parts) }
+  claim (succeeds or fails :unwritable(_))
+    == any index in 0..patterns.size { wins(patterns, index, parts) }
+
   source = @source(direction)
   target = @target(direction)
   names = source.style.split(path)
@@ -137,9 +149,18 @@ Stray is Shown {
 // Translates a path only if it translates back to the same path, as `Style.is_same_path` sees it.
 pub fn PathMap.translate_strict(self, path: Str, direction: Direction) -> Text
     fails Refusal | Stray {
+  claim succeeds == @comes_back(path, direction)
+  claim if succeeds { result == @translate(path, direction) }
+
   there = @explain(path, direction)
   if @wrong_return(path, there.path, direction) is some(back) { fail Stray { path, there, back } }
   there.path
+}
+
+spec fn PathMap.comes_back(self, path: Str, direction: Direction) -> Bool {
+  @translate(path, direction) returns there
+    and @translate(there, direction.reversed()) returns back
+    and @source(direction).style.is_same_path(path, back)
 }
 
 // Returns none if the translated path comes back to where it started.

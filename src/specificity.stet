@@ -72,8 +72,19 @@ pub fn Ranked.is_narrower_than(self, other: Ranked) -> Bool {
 pub type Choice = winner(Size) | tie(List<Size>) | no_match
 
 pub fn choose(patterns: [Ranked], path: [Name]) -> Choice {
+  claim (result is :no_match) == every ranked in patterns { not ranked.pattern.matches(path) }
+  claim if result is :winner(index) { index < patterns.size and wins(patterns, index, path) }
+  claim every index in 0..patterns.size {
+    if wins(patterns, index, path) { result == :winner(index) }
+  }
+
   var matching = List<Size>()
   for index, ranked in patterns {
+    invariant every at in matching { at < index and patterns[at].pattern.matches(path) }
+    invariant every at in 0..index {
+      if patterns[at].pattern.matches(path) { matching.has(at) }
+    }
+
     if ranked.pattern.matches(path) { matching.push(index) }
   }
 
@@ -87,4 +98,31 @@ pub fn choose(patterns: [Ranked], path: [Name]) -> Choice {
   :tie(matching.filter(index => {
     not matching.any(other => patterns[other].is_narrower_than(patterns[index]))
   }))
+}
+
+// The pattern matches, and is narrower than every other that does. Its position plays no part.
+pub spec fn wins(patterns: [Ranked], index: Size, path: [Name]) -> Bool {
+  patterns[index].pattern.matches(path) and every at, other in patterns {
+    if at != index and other.pattern.matches(path) { patterns[index].is_narrower_than(other) }
+  }
+}
+
+// The pattern that wins still wins after a shuffle. `origins` says where each pattern came from.
+pub proof fn order_is_ignored(
+  patterns: [Ranked],
+  shuffled: [Ranked],
+  origins: [Size],
+  at: Size,
+  path: [Name],
+) {
+  require at < shuffled.size and origins.size == shuffled.size
+  require every i, origin in origins {
+    origin < patterns.size and identical(shuffled[i], patterns[origin])
+  }
+
+  require every i, origin in origins { i == at or origin != origins[at] }
+
+  claim if choose(patterns, path) == :winner(origins[at]) { choose(shuffled, path) == :winner(at) }
+
+  prove if wins(patterns, origins[at], path) { wins(shuffled, at, path) }
 }

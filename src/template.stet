@@ -36,6 +36,9 @@ pub fn Template.find_spans<T: Owned, Item>(
   matches: pure fn(T, Item) -> Bool,
   can_capture: pure fn(Item) -> Bool,
 ) -> List<Span>? {
+  claim never panics
+  claim terminates
+
   first = @blocks[0]
   last = @blocks[@wildcards.size]
   if @wildcards.is_empty() and first.size != items.size { return none }
