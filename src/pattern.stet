@@ -1,7 +1,7 @@
 // One side of a rule.
 
 import ../style { Name, Style }
-import ./template { Span, Template }
+import ./template { Span, Template, block_start }
 
 pub type NamePattern = Template<u8>
 
@@ -33,7 +33,33 @@ pub fn Pattern.wildcards(self) -> List<(Text, Reach)> {
 // The names that each wildcard stands for. A wildcard inside one name has a list of one.
 pub type Captures = Map<Text, List<Name>>
 
-pub fn Pattern.matches(self, path: [Name]) -> Bool { @find_spans(path) is not none }
+pub fn Pattern.matches(self, path: [Name]) -> Bool {
+  // A name that the pattern spells out is the whole of one of the path's names. Those before the
+  // first wildcard for many names are in the same places too.
+  claim if result {
+    every at, name in @names.blocks[0] {
+      at < path.size and is_whole_if_literal(name, path[at], @style)
+    }
+  }
+
+  claim if result {
+    every block in @names.blocks {
+      every name in block {
+        any whole in path { is_whole_if_literal(name, whole, @style) }
+      }
+    }
+  }
+
+  @find_spans(path) is not none
+}
+
+spec fn is_whole_if_literal(pattern: NamePattern, name: [u8], style: Style) -> Bool {
+  literal = pattern.blocks[0]
+  pattern.wildcards.size > 0
+    or (name.size == literal.size and every at, byte in literal {
+      name[at] == byte or (style == :windows and name[at].lower_ascii() == byte.lower_ascii())
+    })
+}
 
 pub fn Pattern.capture(self, path: [Name]) -> Captures? {
   spans = try @find_spans(path)
@@ -43,7 +69,7 @@ pub fn Pattern.capture(self, path: [Name]) -> Captures? {
   }
 
   for index, block in @names.blocks {
-    start = if index == 0 { 0 } else { spans[index - 1].end }
+    start = block_start(spans, index)
     for offset, pattern in block {
       name = path[start + offset]
       parts = find_parts(pattern, name, @style) else panic("the whole path matched")
@@ -66,6 +92,8 @@ fn Pattern.find_spans(self, path: [Name]) -> List<Span>? {
 }
 
 pub fn matches_name(pattern: NamePattern, name: [u8], style: Style) -> Bool {
+  claim if result { is_whole_if_literal(pattern, name, style) }
+
   find_parts(pattern, name, style) is not none
 }
 

@@ -39,6 +39,21 @@ pub fn Template.find_spans<T: Owned, Item>(
   claim never panics
   claim terminates
 
+  // The blocks and the spans take turns to cover the items, with nothing left over.
+  claim if result is some(found) {
+    found.size == @wildcards.size and every at, block in @blocks {
+      ends_at(block, items, block_end(found, at, items.size), matches)
+        and block_start(found, at) + block.size == block_end(found, at, items.size)
+    }
+  }
+
+  claim if result is some(found) {
+    every span in found {
+      span.start + min_span <= span.end <= items.size
+        and every at in span.start..span.end { can_capture(items[at]) }
+    }
+  }
+
   first = @blocks[0]
   last = @blocks[@wildcards.size]
   if @wildcards.is_empty() and first.size != items.size { return none }
@@ -47,10 +62,27 @@ pub fn Template.find_spans<T: Owned, Item>(
 
   var spans = List.filled(@wildcards.size, Span { start: 0, end: 0 }), end = items.size - last.size
   for index in reverse 0..@wildcards.size {
+    invariant spans.size == @wildcards.size
+    invariant end + @blocks[index].size == block_end(spans, index, items.size)
+    invariant index > 0 or end == 0
+    invariant every at in index..@blocks.size {
+      ends_at(@blocks[at], items, block_end(spans, at, items.size), matches)
+    }
+
+    invariant every at in index + 1..@blocks.size {
+      block_start(spans, at) + @blocks[at].size == block_end(spans, at, items.size)
+    }
+
+    invariant every at in index..spans.size {
+      spans[at].start + min_span <= spans[at].end <= items.size
+        and every i in spans[at].start..spans[at].end { can_capture(items[i]) }
+    }
+
     block = @blocks[index]
     var start = end
     loop {
       decreases start
+      invariant 0 <= start <= end and every i in start..end { can_capture(items[i]) }
 
       follows_block = if index == 0 {
         start == block.size
@@ -68,6 +100,17 @@ pub fn Template.find_spans<T: Owned, Item>(
   }
 
   spans
+}
+
+// Where the block at a position starts, given the wildcards' spans.
+pub fn block_start(spans: [Span], at: Size) -> Size {
+  require at <= spans.size
+
+  if at == 0 { 0 } else { spans[at - 1].end }
+}
+
+spec fn block_end(spans: [Span], at: Int, size: Int) -> Int {
+  if 0 <= at < spans.size { spans[at].start } else { size }
 }
 
 fn ends_at<T, Item>(
