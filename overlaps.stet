@@ -45,12 +45,20 @@ pub fn PathMap.overlaps(
   direction: Direction,
   max_tries: Size = default_max_tries,
 ) -> List<Overlap> fails TooComplex {
+  claim if succeeds {
+    every overlap in result { @source(direction).has_overlap(overlap) }
+  }
+
   side = @source(direction)
   automata = side.automata()
   vocabulary = @vocabulary()
   var overlaps = List<Overlap>()
   for first in 0..automata.size {
+    invariant every overlap in overlaps { side.has_overlap(overlap) }
+
     for second in first + 1..automata.size {
+      invariant every overlap in overlaps { side.has_overlap(overlap) }
+
       examples = Examples(automata[first], automata[second], vocabulary, max_tries)
       found = side.overlap(first, second, examples) catch _ {
         fail TooComplex { first, second, max_tries }
@@ -64,8 +72,13 @@ pub fn PathMap.overlaps(
 }
 
 fn Side.overlap(self, first: Size, second: Size, take examples: Examples) -> Overlap? fails GaveUp {
+  require first < second < @patterns.size
+  claim if succeeds and result is some(found) { @has_overlap(found) }
+
   var settled: Overlap? = none
   while examples.next() is some(captures) {
+    invariant if settled is some(earlier) { @has_overlap(earlier) }
+
     example = @style.join(@patterns[first].pattern.fill(captures) else continue)
     relation = @relation_at(first, second, example)
     overlap = Overlap { first, second, relation, example }
@@ -102,4 +115,14 @@ fn PathMap.vocabulary(self) -> Vocabulary {
   for ranked in @left.patterns { vocabulary.add(ranked.pattern) }
   for ranked in @right.patterns { vocabulary.add(ranked.pattern) }
   vocabulary
+}
+
+// Both rules match the example, and if they're said to tie, no rule wins it.
+spec fn Side.has_overlap(self, overlap: Overlap) -> Bool {
+  names = @style.split(overlap.example)
+  overlap.first < overlap.second < @patterns.size
+    and @patterns[overlap.first].pattern.matches(names)
+    and @patterns[overlap.second].pattern.matches(names)
+    and (overlap.relation != :tie
+      or every index in 0..@patterns.size { not wins(@patterns, index, names) })
 }

@@ -13,13 +13,21 @@ pub fn PathMap.strays(
   direction: Direction,
   max_tries: Size = default_max_tries,
 ) -> List<Stray> fails TooComplex {
+  claim if succeeds {
+    every stray in result { @sends_astray(stray, direction) }
+  }
+
   targets = @target(direction).patterns
   automata = @target(direction).automata()
   vocabulary = @vocabulary()
   var strays = List<Stray>()
   for rule in 0..automata.size {
+    invariant every stray in strays { @sends_astray(stray, direction) }
+
     var known_rivals = Set<Size>()
     for rival in 0..automata.size {
+      invariant every stray in strays { @sends_astray(stray, direction) }
+
       if known_rivals.has(rival) or targets[rule].is_narrower_than(targets[rival]) { continue }
       examples = Examples(automata[rule], automata[rival], vocabulary, max_tries)
       found = @find_stray(rule, rival, direction, examples, vocabulary) catch _ {
@@ -44,6 +52,8 @@ fn PathMap.find_stray(
   take examples: Examples,
   vocabulary: Vocabulary,
 ) -> Stray? fails GaveUp {
+  claim if succeeds and result is some(found) { @sends_astray(found, direction) }
+
   source = @source(direction)
 
   // Then "Gen" can slip past the rule for "gen" on the way out, and meet it on the way back.
@@ -60,6 +70,8 @@ fn PathMap.find_stray(
 }
 
 fn PathMap.stray_at(self, path: Str, direction: Direction) -> Stray? {
+  claim if result is some(stray) { @sends_astray(stray, direction) }
+
   there = @explain(path, direction) catch _ { return none }
   Stray { path, there, back: try @wrong_return(path, there.path, direction) }
 }
@@ -72,4 +84,10 @@ fn Stray.rivals(self) -> List<Size> {
     :refused(:unwritable(rule)) => [rule]
     :refused(:no_rule) => panic("a rule matches what it wrote")
   }
+}
+
+spec fn PathMap.sends_astray(self, stray: Stray, direction: Direction) -> Bool {
+  @translate(stray.path, direction) returns there
+    and there == stray.there.path
+    and not @comes_back(stray.path, direction)
 }

@@ -176,10 +176,8 @@ fn Examples.captures(self) -> Captures fails GaveUp {
         piece.extend("{@vocabulary.next_filler(edit filler_position)}")
       }
 
-      // A walk's last step is a separator, so there's always one after this.
-      if @walk[index + 1].pair.0 != step.pair.0 {
-        captures.get_or_insert(wildcard, []).push(piece.take())
-      }
+      following = @walk.get(index + 1) else panic("a walk ends in a separator")
+      if following.pair.0 != step.pair.0 { captures.get_or_insert(wildcard, []).push(piece.take()) }
     }
   }
 

@@ -111,9 +111,22 @@ fn find_parts(pattern: NamePattern, name: [u8], style: Style) -> List<Span>? {
 // Writes the captures into the pattern. It returns none if the pattern couldn't have captured them
 // from the result: a piece has a byte that means something else here, or makes a name such as "..".
 pub fn Pattern.fill(self, captures: Captures) -> List<Name>? {
+  // Whatever was captured, each name is one step down, unless the pattern's own text says
+  // otherwise.
+  claim if result is some(filled) {
+    every name in filled { @accounts_for(name) }
+  }
+
   var path = List<Name>()
   for index, block in @names.blocks {
-    for pattern in block { path.push(try fill_name(pattern, captures, @style)) }
+    invariant every name in path { @accounts_for(name) }
+
+    for pattern in block {
+      invariant every name in path { @accounts_for(name) }
+
+      path.push(try fill_name(pattern, captures, @style))
+    }
+
     if @names.wildcards.get(index) is some(wildcard) {
       names = captured_by(captures, wildcard)
       if not names.all(name => @style.can_capture_name(name)) { return none }
@@ -125,8 +138,15 @@ pub fn Pattern.fill(self, captures: Captures) -> List<Name>? {
 }
 
 fn fill_name(pattern: NamePattern, captures: Captures, style: Style) -> Name? {
+  claim if result is some(filled) {
+    steps_down(filled, style) or is_to_blame(pattern, filled, style)
+  }
+
   var name = pattern.blocks[0]
   for index, wildcard in pattern.wildcards {
+    invariant not has_separator(name, style)
+      or any block in pattern.blocks { has_separator(block, style) }
+
     [piece] = captured_by(captures, wildcard) else panic("a wildcard has one reach on both sides")
     if not piece.all(byte => style.can_capture(byte)) { return none }
     name.extend(piece)
@@ -138,4 +158,24 @@ fn fill_name(pattern: NamePattern, captures: Captures, style: Style) -> Name? {
 
 fn captured_by(captures: Captures, wildcard: Str) -> [Name] {
   captures.get(wildcard) else panic("a rule's sides have the same wildcards")
+}
+
+spec fn Pattern.accounts_for(self, name: [u8]) -> Bool {
+  steps_down(name, @style) or any block in @names.blocks {
+    any pattern in block { is_to_blame(pattern, name, @style) }
+  }
+}
+
+spec fn steps_down(name: [u8], style: Style) -> Bool {
+  name.size > 0 and name != ['.'] and name != ['.', '.'] and not has_separator(name, style)
+}
+
+// The pattern spells the name out, or has a separator inside a name, which no parsed one does.
+spec fn is_to_blame(pattern: NamePattern, name: [u8], style: Style) -> Bool {
+  (pattern.wildcards.size == 0 and name == pattern.blocks[0])
+    or any block in pattern.blocks { has_separator(block, style) }
+}
+
+spec fn has_separator(name: [u8], style: Style) -> Bool {
+  any byte in name { byte == '/' or (style == :windows and byte == '\\') }
 }
