@@ -57,8 +57,6 @@ pub fn PathMap.overlaps(
     invariant every overlap in overlaps { side.has_overlap(overlap) }
 
     for second in first + 1..automata.size {
-      invariant every overlap in overlaps { side.has_overlap(overlap) }
-
       examples = Examples(automata[first], automata[second], vocabulary, max_tries)
       found = side.overlap(first, second, examples) catch _ {
         fail TooComplex { first, second, max_tries }
@@ -77,8 +75,6 @@ fn Side.overlap(self, first: Size, second: Size, take examples: Examples) -> Ove
 
   var settled: Overlap? = none
   while examples.next() is some(captures) {
-    invariant if settled is some(earlier) { @has_overlap(earlier) }
-
     example = @style.join(@patterns[first].pattern.fill(captures) else continue)
     relation = @relation_at(first, second, example)
     overlap = Overlap { first, second, relation, example }

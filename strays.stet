@@ -26,8 +26,6 @@ pub fn PathMap.strays(
 
     var known_rivals = Set<Size>()
     for rival in 0..automata.size {
-      invariant every stray in strays { @sends_astray(stray, direction) }
-
       if known_rivals.has(rival) or targets[rule].is_narrower_than(targets[rival]) { continue }
       examples = Examples(automata[rule], automata[rival], vocabulary, max_tries)
       found = @find_stray(rule, rival, direction, examples, vocabulary) catch _ {

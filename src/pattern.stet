@@ -119,13 +119,7 @@ pub fn Pattern.fill(self, captures: Captures) -> List<Name>? {
 
   var path = List<Name>()
   for index, block in @names.blocks {
-    invariant every name in path { @accounts_for(name) }
-
-    for pattern in block {
-      invariant every name in path { @accounts_for(name) }
-
-      path.push(try fill_name(pattern, captures, @style))
-    }
+    for pattern in block { path.push(try fill_name(pattern, captures, @style)) }
 
     if @names.wildcards.get(index) is some(wildcard) {
       names = captured_by(captures, wildcard)

@@ -62,9 +62,7 @@ pub fn Template.find_spans<T: Owned, Item>(
 
   var spans = List.filled(@wildcards.size, Span { start: 0, end: 0 }), end = items.size - last.size
   for index in reverse 0..@wildcards.size {
-    invariant spans.size == @wildcards.size
     invariant end + @blocks[index].size == block_end(spans, index, items.size)
-    invariant index > 0 or end == 0
     invariant every at in index..@blocks.size {
       ends_at(@blocks[at], items, block_end(spans, at, items.size), matches)
     }
