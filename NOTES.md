@@ -12,3 +12,14 @@
 4. What a wildcard captured arrives unchanged, and can't take the path out of the folder that the rule names.
 5. Every example that I'm shown is real: both rules match an overlap's example, and a stray path does go astray.
 6. If my rules overlap, tie or send a path astray, the search tells me, or says that it gave up.
+
+## Other rules that a user would notice
+- A path's final separator is carried across. A root always gets one, so `/mnt/c` becomes `c:\`.
+- The empty path has no names. It's what `src` becomes under the rule `src/<rest...>` to `<rest...>`.
+- Rules tie even if they'd give the same answer, and a map that has ties can still be made and used.
+- Two wildcards of one kind can't be side by side, as in `<a><b>` or `<a...>/<b...>`. Nor can a folder pattern end in `<a...>/`.
+- A wildcard's name is made of ASCII letters, digits and `_`.
+- No wildcard captures or writes a zero byte. On Windows, nor does it a control character, any of `:*?"<>|`, or a name made only of dots and spaces.
+- Windows's other aliases aren't known: `CON`, `a.` and short names are names like any other.
+- `strays` leaves out paths that are refused on the way out, since those go nowhere. It gives one example for each rule and each rule that gets in its way, and one example serves for a whole tie.
+- Examples use characters that no rule has, so with many rules they may have digits, Greek or Chinese in them.
