@@ -86,6 +86,15 @@ test "strict mode refuses a path that would be split differently, or tie, on the
   expect map.translate_strict("x/y/f", :to_right) fails Stray { back: :refused(:tie([1, 2])), .. }
 }
 
+test "strict mode refuses a path that couldn't be written on the way back" {
+  map = map_of([("<a>/<b>", "<a>-<b>")])
+  expect map.translate("x/y-..", :to_right) == "x-y-.."
+  expect map.translate_strict("x/y-..", :to_right) fails Stray {
+    back: :refused(:unwritable(0)),
+    ..,
+  }
+}
+
 test "strict mode accepts another spelling of the same path" {
   map = map_of([(`C:\Code\`, "/app/"), (`D:\`, "/mnt/d/")], left: :windows)
   expect map.translate_strict("c:/code/Main.c", :to_right) == "/app/Main.c"

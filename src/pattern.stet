@@ -117,6 +117,15 @@ pub fn Pattern.fill(self, captures: Captures) -> List<Name>? {
     every name in filled { @accounts_for(name) }
   }
 
+  // A pattern that spells out ".." doesn't excuse its wildcards for many names.
+  claim if result is not none {
+    every wildcard in @names.wildcards {
+      if captures.get(wildcard) is some(taken) {
+        every name in taken { steps_down(name, @style) }
+      }
+    }
+  }
+
   var path = List<Name>()
   for index, block in @names.blocks {
     for pattern in block { path.push(try fill_name(pattern, captures, @style)) }

@@ -23,6 +23,17 @@ fn mistake_in(left: Str, right: Str) -> Mistake? {
   none
 }
 
+test "a mistake's message names its wildcard" {
+  mistake = each(
+    Mistake.bad_name("dirs"),
+    :many_inside_name("dirs"),
+    :repeated("dirs"),
+    :on_one_side("dirs"),
+    :many_on_one_side("dirs"),
+  )
+  expect "{mistake}".contains("<dirs")
+}
+
 test mistake_in {
   "<a>/<b>", "<b>-<a>" => none
   "/", "mnt/"          => none
