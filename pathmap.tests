@@ -195,10 +195,10 @@ fn World.new(seed: u32, left: Style, right: Style) -> World {
   var rng = random.new(seed), world = World { lefts: [], rights: [], left, right, paths: [] }
   for _ in 0..=rng.below(5) {
     wildcards = worlds.some_wildcards(edit rng)
-    pattern = worlds.pattern_with(edit rng, wildcards)
-    for _ in 0..25 { world.paths.push(worlds.path_like(edit rng, pattern)) }
+    pattern = worlds.pattern_with(edit rng, wildcards, left)
+    for _ in 0..25 { world.paths.push(worlds.path_like(edit rng, pattern, left)) }
     world.lefts.push(pattern)
-    world.rights.push(worlds.pattern_with(edit rng, wildcards))
+    world.rights.push(worlds.pattern_with(edit rng, wildcards, right))
   }
 
   world
@@ -214,18 +214,18 @@ fn World.mirrored(self) -> World {
   World { lefts: @rights, rights: @lefts, left: @right, right: @left, paths: [] }
 }
 
-// The names that the model gives a path on the right side.
-fn World.translate(self, path: Str) -> List<Text> fails Refusal {
+fn World.explain(self, path: Str) -> Translation fails Refusal {
   best = model.most_specific(@lefts, path, @left)
   [rule] = best else fail if best.is_empty() { :no_rule } else { :tie(best) }
   pieces = model.pieces_of(@lefts[rule], path, @left) else panic("it matched")
-  model.written(@rights[rule], pieces, @right) else fail :unwritable(rule)
+  names = model.written(@rights[rule], pieces, @right) else fail :unwritable(rule)
+  Translation { path: model.text_of(names, @right, model.ends_in_separator(path, @left)), rule }
 }
 
-type Outcome = names(List<Text>) | refused(Refusal)
+type Outcome = translated(Translation) | refused(Refusal)
 
-fn outcome_of(translate: fn() -> List<Text> fails Refusal) -> Outcome {
-  :names(translate() catch refusal { return :refused(refusal) })
+fn outcome_of(explain: fn() -> Translation fails Refusal) -> Outcome {
+  :translated(explain() catch refusal { return :refused(refusal) })
 }
 
 test "translating agrees with the model, from either side" (seed: u32, left: Style, right: Style) {
@@ -233,9 +233,9 @@ test "translating agrees with the model, from either side" (seed: u32, left: Sty
   map = world.map()
   mirror = world.mirrored().map()
   for path in world.paths {
-    expected = outcome_of(() => world.translate(path))
-    expect outcome_of(() => model.names_in(map.translate(path, :to_right), right)) == expected
-    expect outcome_of(() => model.names_in(mirror.translate(path, :to_left), right)) == expected
+    expected = outcome_of(() => world.explain(path))
+    expect outcome_of(() => map.explain(path, :to_right)) == expected
+    expect outcome_of(() => mirror.explain(path, :to_left)) == expected
   }
 }
 
@@ -253,9 +253,9 @@ test "the order of the rules changes nothing" (seed: u32, left: Style, right: St
 
 // Whether the model translates a path, and then doesn't bring it back.
 fn World.goes_astray(self, path: Str) -> Bool {
-  there = @translate(path) catch _ { return false }
-  back = @mirrored().translate(there.join("/")) catch _ { return true }
-  model.fold(back.join("/"), @left) != model.fold(model.names_in(path, @left).join("/"), @left)
+  there = @explain(path) catch _ { return false }
+  back = @mirrored().explain(there.path) catch _ { return true }
+  not model.is_same_path(path, back.path, @left)
 }
 
 test "strict mode refuses just the paths that go astray" (seed: u32, left: Style, right: Style) {

@@ -57,15 +57,15 @@ test "examples match both patterns, and there's one if they share a path" (
 ) {
   var rng = random.new(seed)
   for _ in 0..10 {
-    first = worlds.any_pattern(edit rng)
-    second = worlds.any_pattern(edit rng)
+    first = worlds.any_pattern(edit rng, style)
+    second = worlds.any_pattern(edit rng, style)
     paths = shared_paths(first, second, style)
     for path in paths {
       expect model.matches(first, path, style) and model.matches(second, path, style)
     }
 
     for _ in 0..20 {
-      path = worlds.path_like(edit rng, first)
+      path = worlds.path_like(edit rng, first, style)
       if model.matches(first, path, style) and model.matches(second, path, style) {
         expect not paths.is_empty()
       }

@@ -12,17 +12,43 @@ pub fn names_in(path: Str, style: Style) -> List<Text> {
   slashed.trim_suffix("/").split('/').map(name => copy name)
 }
 
-fn pattern_names(pattern: Str, style: Style) -> List<Text> {
-  names_in(if pattern.ends_with("/") { "{pattern}<inside...>" } else { copy pattern }, style)
+// The path as the package is to write it.
+pub fn text_of(names: [Text], style: Style, has_final_separator: Bool) -> Text {
+  separator = if style == :windows { `\` } else { "/" }
+  text = names.map(name => name + separator).join("")
+  is_drive = style == :windows and names is [only] and only.ends_with(":")
+  if has_final_separator or is_drive or names.last() == "" { return text }
+  text.trim_suffix(separator)
 }
 
-pub fn fold(text: Str, style: Style) -> Text {
+pub fn ends_in_separator(path: Str, style: Style) -> Bool {
+  path.ends_with("/") or (style == :windows and path.ends_with(`\`))
+}
+
+// These have « and » for doubled brackets, so that the brackets that are left are the wildcards'.
+fn pattern_names(pattern: Str, style: Style) -> List<Text> {
+  text = pattern.replace("<<", "«").replace(">>", "»")
+
+  // In ">>>", it's the first that ends a wildcard.
+  var marked = if ends_in_separator(pattern, style) { "{text}<...>" } else { text }
+  while marked.contains("»>") { marked = marked.replace("»>", ">»") }
+  names_in(marked, style)
+}
+
+fn with_brackets(text: Str) -> Text { text.replace("«", "<").replace("»", ">") }
+
+pub fn is_same_path(a: Str, b: Str, style: Style) -> Bool {
+  names_in(fold(a, style), style) == names_in(fold(b, style), style)
+}
+
+fn fold(text: Str, style: Style) -> Text {
   if style == :windows { text.lower_ascii() } else { copy text }
 }
 
 fn is_piece(text: Str, style: Style) -> Bool {
   forbidden = if style == :windows { `/\:*?"<>|` } else { "/" }
-  not text.is_empty() and not text.bytes.any(byte => forbidden.has(byte))
+  lowest = if style == :windows { 32 } else { 1 }
+  not text.is_empty() and not text.bytes.any(byte => byte < lowest or forbidden.has(byte))
 }
 
 fn is_dots(name: Str, style: Style) -> Bool {
@@ -56,7 +82,8 @@ fn match_names(patterns: [Text], names: [Text], style: Style) -> Pieces? {
 }
 
 fn match_name(pattern: Str, name: Str, style: Style) -> Pieces? {
-  (literal, after) = pattern.cut('<')
+  (before, after) = pattern.cut('<')
+  literal = with_brackets(before)
   if fold(try name.slice(0, literal.size), style) != fold(literal, style) { return none }
   rest = name[literal.size..]
   opened = after else return if rest.is_empty() { Pieces() } else { none }
@@ -88,7 +115,7 @@ fn telling_paths(pattern: Str, style: Style) -> List<Text> {
       [name.split('<').map(part => part.cut('>').1 else part).join("#") + "/"]
     }
 
-    paths = paths.flat_map(path => endings.map(ending => path + ending))
+    paths = paths.flat_map(path => endings.map(ending => path + with_brackets(ending)))
   }
 
   paths
@@ -128,7 +155,7 @@ pub fn written(pattern: Str, pieces: Pieces, style: Style) -> List<Text>? {
       }
 
       if name.has('<') and is_dots(filled, style) { return none }
-      path.push(filled)
+      path.push(with_brackets(filled))
     }
   }
 

@@ -49,9 +49,12 @@ test "no wildcard captures a root, a drive or a step out of its folder" {
 test "matching agrees with the model" (seed: u32, style: Style) {
   var rng = random.new(seed)
   for _ in 0..20 {
-    pattern = worlds.any_pattern(edit rng)
-    other = worlds.any_pattern(edit rng)
-    for path in [worlds.path_like(edit rng, pattern), worlds.path_like(edit rng, other)] {
+    pattern = worlds.any_pattern(edit rng, style)
+    other = worlds.any_pattern(edit rng, style)
+    for path in [
+      worlds.path_like(edit rng, pattern, style),
+      worlds.path_like(edit rng, other, style),
+    ] {
       expect pieces_of(pattern, path, style) == model.pieces_of(pattern, path, style)
     }
   }

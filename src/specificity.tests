@@ -26,7 +26,7 @@ test covers {
 
 test "one pattern covers another just when the model says so" (seed: u32, style: Style) {
   var rng = random.new(seed)
-  patterns = List.filled_by(8, _ => worlds.any_pattern(edit rng))
+  patterns = List.filled_by(8, _ => worlds.any_pattern(edit rng, style))
   for wide in patterns {
     for narrow in patterns {
       expect covers(wide, narrow, style) == model.covers(wide, narrow, style)

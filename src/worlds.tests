@@ -1,16 +1,29 @@
 // Makes patterns and paths from very few characters, so that they often match each other.
 
 import random { Rng }
+import ../style { Style }
 
 const words: List<Text> = ["a", "a", "a", "b", "b", "A", "ab", "é", ".", "..", "a:"]
+const odd_words: List<Text> = [" ", "a ", `a\b`, "<<", ">>"]
 
-fn word(edit rng: Rng) -> Text { copy words[rng.below(words.size)] }
+// A word as a pattern spells it.
+fn word(edit rng: Rng) -> Text {
+  choices = if rng.below(8) == 0 { odd_words } else { words }
+  copy choices[rng.below(choices.size)]
+}
+
+// In a list of wildcards, this asks for a folder pattern.
+const folder = "/"
 
 // A pattern that has the given wildcards in any order, such as "<x>" and "<m...>".
-pub fn pattern_with(edit rng: Rng, wildcards: [Text]) -> Text {
-  var shuffled = copy wildcards, names = List<Text>()
+pub fn pattern_with(edit rng: Rng, wildcards: [Text], style: Style) -> Text {
+  var shuffled = wildcards.filter(wildcard => wildcard != folder), names = List<Text>()
   rng.shuffle(edit shuffled)
-  if shuffled.is_empty() or rng.below(2) == 0 { names.push(word(edit rng)) }
+
+  // One empty name makes a root, and two make a network share.
+  while names.size < 2 and rng.below(6) == 0 { names.push("") }
+  needs_name = shuffled.is_empty() and (names.is_empty() or not wildcards.has(folder))
+  if needs_name or rng.below(2) == 0 { names.push(word(edit rng)) }
   for wildcard in shuffled {
     last = copy (names.last() else "")
     follows_many = last.ends_with("...>")
@@ -26,23 +39,45 @@ pub fn pattern_with(edit rng: Rng, wildcards: [Text]) -> Text {
     if rng.below(4) == 0 { names.push(word(edit rng)) }
   }
 
-  names.join("/")
+  if wildcards.has(folder) {
+    if names[names.size - 1].ends_with("...>") { names.push(word(edit rng)) }
+    names.push("")
+  }
+
+  joined(edit rng, names, style)
+}
+
+// On Windows, each separator is either kind of slash.
+fn joined(edit rng: Rng, names: [Text], style: Style) -> Text {
+  var text = ""
+  for index, name in names {
+    if index > 0 {
+      text.add(if style == :windows and rng.below(2) == 0 { `\` } else { "/" })
+    }
+
+    text.add(name)
+  }
+
+  text
 }
 
 pub fn some_wildcards(edit rng: Rng) -> List<Text> {
   all: List<Text> = ["<x>", "<y>", "<m...>", "<n...>"]
+  if rng.below(5) < 2 { return all[..3].filter(_ => rng.below(4) == 0) + [folder] }
   all.filter(_ => rng.below(5) < 2)
 }
 
-pub fn any_pattern(edit rng: Rng) -> Text {
+pub fn any_pattern(edit rng: Rng, style: Style) -> Text {
   wildcards = some_wildcards(edit rng)
-  pattern_with(edit rng, wildcards)
+  pattern_with(edit rng, wildcards, style)
 }
 
 // The pattern with words in place of its wildcards. It may not match, since a word can be "..".
-pub fn path_like(edit rng: Rng, pattern: Str) -> Text {
+pub fn path_like(edit rng: Rng, pattern: Str, style: Style) -> Text {
   var names = List<Text>()
-  for name in pattern.split('/') {
+  var slashed = if style == :windows { pattern.replace(`\`, "/") } else { copy pattern }
+  if slashed.ends_with("/") { slashed.add("<inside...>") }
+  for name in slashed.split('/') {
     if name.ends_with("...>") {
       for _ in 0..rng.below(4) { names.push(piece(edit rng)) }
     } else {
@@ -50,7 +85,9 @@ pub fn path_like(edit rng: Rng, pattern: Str) -> Text {
     }
   }
 
-  names.join("/")
+  // A second final separator adds an empty name.
+  while rng.below(8) == 0 { names.push("") }
+  joined(edit rng, names, style).replace("<<", "<").replace(">>", ">")
 }
 
 fn piece(edit rng: Rng) -> Text {
