@@ -60,6 +60,29 @@ test "no path gets out of the folder that its rule names" {
   expect map.translate("all/", :to_right) == ""
 }
 
+test "each ASCII character is carried across, unless it means something else on one side" {
+  style = each(Style.all)
+  pattern = each("in/", "in/<name>", "in/a<part>b")
+  from_style = map_of([(pattern, pattern)], left: style)
+  to_style = map_of([(pattern, pattern)], right: style)
+  for code in 0..128 {
+    byte = u8(code)
+    if byte == '/' { continue }
+    name = "a{Char(byte)}b"
+    if byte == 0 {
+      expect from_style.translate("in/{name}", :to_right) fails :no_rule
+    } else if style == :windows and (byte < 32 or `\:*?"<>|`.has(byte)) {
+      expect to_style.translate("in/{name}", :to_right) fails :unwritable(0)
+      if byte != '\\' {
+        expect from_style.translate("in/{name}", :to_right) fails :no_rule
+      }
+    } else {
+      expect to_style.translate("in/{name}", :to_right) == "in{style.separator}{name}"
+      expect from_style.translate("in/{name}", :to_right) == "in/{name}"
+    }
+  }
+}
+
 test "a bad rule and a refusal say which rules they're about" {
   expect map_of([("a", "b"), ("<x>", "y")]) fails BadRule { rule: 1, mistake: :on_one_side("x") }
   expect "{BadRule { rule: 1, mistake: :on_one_side("x") }}" == "rules[1]: <x> is on one side only"
