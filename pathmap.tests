@@ -218,10 +218,14 @@ fn World.new(seed: u32, left: Style, right: Style) -> World {
   var rng = random.new(seed), world = World { lefts: [], rights: [], left, right, paths: [] }
   for _ in 0..=rng.below(5) {
     wildcards = worlds.some_wildcards(edit rng)
+    var replay = copy rng
     pattern = worlds.pattern_with(edit rng, wildcards, left)
     for _ in 0..25 { world.paths.push(worlds.path_like(edit rng, pattern, left)) }
     world.lefts.push(pattern)
-    world.rights.push(worlds.pattern_with(edit rng, wildcards, right))
+
+    // Some rules have the same names on both sides, so that their paths only just go astray.
+    if rng.below(4) > 0 { replay = random.new(rng.below(1 << 32)) }
+    world.rights.push(worlds.pattern_with(edit replay, wildcards, right))
   }
 
   world
@@ -274,11 +278,15 @@ test "the order of the rules changes nothing" (seed: u32, left: Style, right: St
   }
 }
 
-// Whether the model translates a path, and then doesn't bring it back.
-fn World.goes_astray(self, path: Str) -> Bool {
-  there = @explain(path) catch _ { return false }
-  back = @mirrored().explain(there.path) catch _ { return true }
-  not model.is_same_path(path, back.path, @left)
+// Returns none unless the model translates the path, and then doesn't bring it back.
+fn World.stray_at(self, path: Str) -> Stray? {
+  there = @explain(path) catch _ { return none }
+  back = @mirrored().explain(there.path) catch refusal {
+    return Stray { path, there, back: :refused(refusal) }
+  }
+
+  if model.is_same_path(path, back.path, @left) { return none }
+  Stray { path, there, back: :elsewhere(back) }
 }
 
 test "strict mode refuses just the paths that go astray" (seed: u32, left: Style, right: Style) {
@@ -286,8 +294,12 @@ test "strict mode refuses just the paths that go astray" (seed: u32, left: Style
   map = world.map()
   for path in world.paths {
     lenient = map.translate(path, :to_right) catch _ { continue }
-    strict = some(map.translate_strict(path, :to_right)) catch Stray(_) { none }
-    expect strict == if world.goes_astray(path) { none } else { some(lenient) }
+    strict = map.translate_strict(path, :to_right) catch Stray(stray) {
+      expect world.stray_at(path) == stray
+      continue
+    }
+
+    expect world.stray_at(path) is none and strict == lenient
   }
 }
 
@@ -318,13 +330,24 @@ test "each overlap is real, and none is missed" (seed: u32, left: Style, right: 
   }
 }
 
-test "each stray is real, and no rule's strays are missed" (seed: u32, left: Style, right: Style) {
+fn is_in_the_way(rule: Size, stray: Stray) -> Bool {
+  match stray.back {
+    :elsewhere(back) => back.rule == rule
+    :refused(:tie(rules)) => rules.has(rule) and rule != stray.there.rule
+    :refused(refusal) => refusal == :unwritable(rule)
+  }
+}
+
+test "each stray is real, and each rule in the way has one" (seed: u32, left: Style, right: Style) {
   world = World(seed, left, right)
-  map = world.map()
-  strays = map.strays(:to_right)
-  for stray in strays { expect world.goes_astray(stray.path) }
-  for path in world.paths.filter(path => world.goes_astray(path)) {
-    rule = map.explain(path, :to_right).rule
-    expect strays.any(stray => stray.there.rule == rule)
+  strays = world.map().strays(:to_right)
+  expect world.mirrored().map().strays(:to_left) == strays
+  for stray in strays { expect world.stray_at(stray.path) == stray }
+  for path in world.paths {
+    known = world.stray_at(path) else continue
+    examples = strays.filter(stray => stray.there.rule == known.there.rule)
+    for rival in 0..world.lefts.size {
+      if is_in_the_way(rival, known) { expect examples.any(stray => is_in_the_way(rival, stray)) }
+    }
   }
 }
