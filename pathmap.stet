@@ -13,7 +13,7 @@ part overlaps, strays, laws
 
 import ./src/automaton { Automaton }
 import ./src/examples { Examples, GaveUp, Vocabulary }
-import ./src/pattern { Pattern }
+import ./src/pattern { Captures, Pattern }
 import ./src/specificity { Ranked, choose, wins }
 import ./style
 import ./src/syntax

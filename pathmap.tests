@@ -188,6 +188,15 @@ test "a path strays when the other side ignores its case" {
     == [`src/Gen goes to C:\Gen by rules[0], which comes back as src/gen by rules[1]`]
 }
 
+test "a stray is found even if only a few spellings of a long name go astray" {
+  map = map_of(
+    [("src/", `C:\`), ("docs", `C:\sources`), ("src/s<x>s", `D:\<x>`), ("src/S<x>S", `E:\<x>`)],
+    right: :windows,
+  )
+  expect map.translate_strict("src/Sources", :to_right) fails Stray { .. }
+  expect map.strays(:to_right).map(stray => stray.path) == ["src/Sources"]
+}
+
 test "a stray is found even if only deep paths go astray" {
   map = map_of([
     ("a/", "out/"),
@@ -203,6 +212,22 @@ test "a search that runs out of tries says so" {
   map = map_of([("<a>-<b>-<c>", "<a>-<b>-<c>")])
   expect map.strays(:to_right).is_empty()
   expect map.strays(:to_right, max_tries: 3) fails TooComplex { first: 0, second: 0, max_tries: 3 }
+}
+
+test "a search that runs out of tries for a name's spellings says so" {
+  map = map_of(
+    [("src/", `C:\`), ("docs", `C:\sources`), ("src/s<x>", `D:\<x>`), ("src/S<x>", `E:\<x>`)],
+    right: :windows,
+  )
+  expect map.strays(:to_right).is_empty()
+  expect map.strays(:to_right, max_tries: 50) fails TooComplex { first: 0, second: 1, .. }
+}
+
+test "a long name's spellings aren't all tried" {
+  name = "generated".repeat(10)
+  pairs: List<(Text, Text)> = [("src/", `C:\`), ("docs", "C:/{name}")]
+  expect strays_of(pairs + [("src/<x>", `D:\<x>`)], :windows).is_empty()
+  expect strays_of(pairs + [("src/{name}", `D:\a`)], :windows).size == 1
 }
 
 test "a thousand rules and a very deep path need no limits" {

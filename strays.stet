@@ -28,7 +28,7 @@ pub fn PathMap.strays(
     for rival in 0..automata.size {
       if known_rivals.has(rival) or targets[rule].is_narrower_than(targets[rival]) { continue }
       examples = Examples(automata[rule], automata[rival], vocabulary, max_tries)
-      found = @find_stray(rule, rival, direction, examples, vocabulary) catch _ {
+      found = @find_stray(rule, rival, direction, examples) catch _ {
         fail TooComplex { first: rule, second: rival, max_tries }
       }
 
@@ -48,7 +48,6 @@ fn PathMap.find_stray(
   rival: Size,
   direction: Direction,
   take examples: Examples,
-  vocabulary: Vocabulary,
 ) -> Stray? fails GaveUp {
   claim if succeeds and result is some(found) { @sends_astray(found, direction) }
 
@@ -57,7 +56,14 @@ fn PathMap.find_stray(
   // Then "Gen" can slip past the rule for "gen" on the way out, and meet it on the way back.
   loses_case = @target(direction).style.ignores_case and not source.style.ignores_case
   while examples.next() is some(example) {
-    for captures in if loses_case { vocabulary.respellings(example) } else { [example] } {
+    // All the spellings come back as one path, so of any two, one goes astray.
+    spellings: List<Captures> = if loses_case {
+      examples.spellings(example, 2, captures => source.reads_back(rule, captures))
+    } else {
+      [example]
+    }
+
+    for captures in spellings {
       path = source.style.join(source.patterns[rule].pattern.fill(captures) else continue)
       stray = @stray_at(path, direction) else continue
       if stray.there.rule == rule and stray.rivals().has(rival) { return stray }
@@ -65,6 +71,13 @@ fn PathMap.find_stray(
   }
 
   none
+}
+
+// Whether the rule wins the path that has these captures, and cuts it into the same ones.
+fn Side.reads_back(self, rule: Size, captures: Captures) -> Bool {
+  pattern = @patterns[rule].pattern
+  names = pattern.fill(captures) else return false
+  pattern.capture(names) == captures and choose(@patterns, names) == :winner(rule)
 }
 
 fn PathMap.stray_at(self, path: Str, direction: Direction) -> Stray? {

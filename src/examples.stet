@@ -51,30 +51,39 @@ fn Vocabulary.next_filler(self, edit position: Int) -> Char fails GaveUp {
   fail GaveUp {}
 }
 
-// Trying every case of a long name would never end, so letters this far apart change together.
-const independent_letters = 6
+// Whether an example took this byte from a rule, and it has another case.
+fn Vocabulary.has_letter(self, byte: u8) -> Bool {
+  byte.is_letter() and @characters.has(Char(byte.lower_ascii()))
+}
 
-// An example as it is, and then with the letters that it took from a rule in other cases.
-pub fn Vocabulary.respellings(self, example: Captures) -> List<Captures> {
-  var spellings = List<Captures>()
-  for changes in 0..1 << independent_letters {
-    var spelling = example, letter_count = 0
-    for _, edit names in spelling {
-      for edit name in names {
-        for edit byte in name {
-          if not (byte.is_letter() and @characters.has(Char(byte.lower_ascii()))) { continue }
-          if (changes >> (letter_count % independent_letters)) & 1 == 1 { byte ^= 'a' ^ 'A' }
-          letter_count += 1
+fn Vocabulary.letter_count(self, example: Captures) -> Int {
+  example.values().sum(names => names.sum(name => name.count(byte => @has_letter(byte))))
+}
+
+// `flips` says which of the example's letters change case, starting from its last. Those that it
+// doesn't reach become a character that no rule uses.
+fn Vocabulary.respell(self, example: Captures, flips: [Bool]) -> Captures fails GaveUp {
+  var spelling = example, letters_left = @letter_count(example), filler_position = 0
+  filler = "{@next_filler(edit filler_position)}"
+  for _, edit names in spelling {
+    for edit name in names {
+      for byte in name.take() {
+        if not @has_letter(byte) {
+          name.push(byte)
+          continue
+        }
+
+        letters_left -= 1
+        match flips.get(letters_left) {
+          some(true) => name.push(byte ^ 'a' ^ 'A')
+          some(false) => name.push(byte)
+          none => name.extend(filler)
         }
       }
     }
-
-    // With only a few letters, the spellings now start to repeat.
-    if changes > 0 and spelling == example { break }
-    spellings.push(spelling)
   }
 
-  spellings
+  spelling
 }
 
 // A position in each of the two automata.
@@ -131,13 +140,44 @@ pub fn Examples.next(edit self) -> Captures? fails GaveUp {
       continue
     }
 
-    if @tries_left == 0 { fail GaveUp {} }
-    @tries_left -= 1
+    @use_try()
     for edit step in @walk { step.has_led_to_end = true }
     return @captures()
   }
 
   none
+}
+
+fn Examples.use_try(edit self) fails GaveUp {
+  if @tries_left == 0 { fail GaveUp {} }
+  @tries_left -= 1
+}
+
+// Finds up to `count` usable ways to spell an example in upper and lower case. It decides one
+// letter at a time, so what's unusable with some letters undecided has to stay unusable.
+pub fn Examples.spellings(
+  edit self,
+  example: Captures,
+  count: Size,
+  is_usable: fn(Captures) -> Bool,
+) -> List<Captures> fails GaveUp {
+  letter_count = @vocabulary.letter_count(example)
+  var spellings = List<Captures>(), untried: List<List<Bool>> = [[]]
+  while spellings.size < count and untried.pop() is some(flips) {
+    if not is_usable(@vocabulary.respell(example, flips)) { continue }
+
+    // The undecided letters are tried as they are, and each is left to be flipped later.
+    var kept = flips
+    while kept.size < letter_count {
+      untried.push(kept + [true])
+      kept.push(false)
+    }
+
+    spelling = @vocabulary.respell(example, kept)
+    if kept == flips or is_usable(spelling) { spellings.push(spelling) } else { @use_try() }
+  }
+
+  spellings
 }
 
 // Backs up to the latest step that has something left to try.
