@@ -26,6 +26,7 @@ pub fn PathMap.strays(
 
     var known_rivals = Set<Size>()
     for rival in 0..automata.size {
+      if automata[rule].is_plainly_unlike(automata[rival]) { continue }
       if known_rivals.has(rival) or targets[rule].is_narrower_than(targets[rival]) { continue }
       examples = Examples(automata[rule], automata[rival], vocabulary, max_tries)
       found = @find_stray(rule, rival, direction, examples) catch _ {

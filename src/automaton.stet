@@ -82,14 +82,32 @@ pub fn shared_by(a: Token, b: Token, style: Style) -> Shared? {
   }
 }
 
-// A quick test that tells most pairs of patterns apart, by what comes before their first wildcards.
-pub fn Automaton.starts_unlike(self, other: Automaton) -> Bool {
+// A quick test that tells most pairs of patterns apart, by what comes before their first wildcards
+// or after their last.
+pub fn Automaton.is_plainly_unlike(self, other: Automaton) -> Bool {
+  @starts_unlike(other) or @ends_unlike(other)
+}
+
+fn Automaton.starts_unlike(self, other: Automaton) -> Bool {
   for at in 0..min(@nodes.size, other.nodes.size) {
     a = @nodes[at].token
     b = other.nodes[at].token
-    if a is :part(_) | :many(_) or b is :part(_) | :many(_) { return false }
+    if a.is_in_wildcard() or b.is_in_wildcard() { return false }
     if shared_by(a, b, @style) is none { return true }
   }
 
   false
 }
+
+fn Automaton.ends_unlike(self, other: Automaton) -> Bool {
+  for back in 1..=min(@nodes.size, other.nodes.size) {
+    a = @nodes[@nodes.size - back].token
+    b = other.nodes[other.nodes.size - back].token
+    if a.is_in_wildcard() or b.is_in_wildcard() { return false }
+    if shared_by(a, b, @style) is none { return true }
+  }
+
+  false
+}
+
+fn Token.is_in_wildcard(self) -> Bool { self is :part(_) | :many(_) | :many_separator }

@@ -110,7 +110,7 @@ pub fn Examples.new(
   vocabulary: Vocabulary,
   max_tries: Size,
 ) -> Examples {
-  untried_starts: List<Pair> = if first.starts_unlike(second) {
+  untried_starts: List<Pair> = if first.is_plainly_unlike(second) {
     []
   } else {
     pairs_of(first.starts, second.starts)
