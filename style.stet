@@ -3,6 +3,8 @@
 // A path is the list of names between its separators. Nothing is normalized, so "/a" is ["", "a"],
 // and roots, drives, network shares and URLs need no cases of their own.
 
+part proofs/style
+
 pub type Name = List<u8>
 
 pub table Style | separator: Str | ignores_case: Bool {
@@ -10,23 +12,26 @@ pub table Style | separator: Str | ignores_case: Bool {
   windows       | `\`            | true
 }
 
-const posix_separators = ascii_set("/")
-const windows_separators = ascii_set(`/\`)
-
-internal fn Style.separators(self) -> AsciiSet {
+fn Style.separates(self, byte: u8) -> Bool {
   match self {
-    :posix => posix_separators
-    :windows => windows_separators
+    :posix => byte is '/'
+    :windows => byte is '/' | '\\'
   }
 }
 
 internal fn Style.ends_in_separator(self, path: Str) -> Bool {
-  path.bytes.last() is some(last) and @separators().has(last)
+  claim result == @has_final_separator(path)
+
+  path.bytes.last() is some(last) and @separates(last)
 }
 
 // A final separator adds no name, so "/" is [""], and the empty path has no names.
 internal fn Style.split(self, path: Str) -> List<Name> {
-  var names = path.split_in(@separators()).map(name => copy name.bytes)
+  claim result == @names_in(path)
+
+  var names = path.bytes.split_where(byte => @separates(byte)).map(name => copy name)
+  prove names == path.bytes.split_where(byte => @is_separator(byte))
+  proof names_are_parts(self, path)
   if names.last() is some(last) and last.is_empty() { names.pop() }
   names
 }
@@ -34,7 +39,15 @@ internal fn Style.split(self, path: Str) -> List<Name> {
 // A root always gets its separator, since "" isn't "/", and `C:` is the drive's current folder. The
 // empty path never gets one, which would turn it into the root.
 internal fn Style.join(self, names: [Name], has_final_separator: Bool = false) -> Text {
+  // The text has just these names, so none is lost, added or run into another.
+  claim if every name in names { not @has_separator(name) } { @names_in(result) == names }
+  claim if has_final_separator and names.size > 0 { @has_final_separator(result) }
+
   last = names.last() else return ""
+  proof if every name in names { not @has_separator(name) } {
+    joined_names_read_back(self, names, @separator.bytes)
+  }
+
   is_root = last.is_empty() or (self == :windows and names.size == 1 and last.ends_with(":"))
   var path = names.join(@separator.bytes)
   if is_root or has_final_separator { path.extend(@separator) }
@@ -46,7 +59,19 @@ internal fn Style.fold(self, byte: u8) -> u8 {
 }
 
 // Whether two spellings are of the same path. It doesn't look at a disk or resolve "..".
-pub fn Style.is_same_path(self, a: Str, b: Str) -> Bool { @folded_names(a) == @folded_names(b) }
+pub fn Style.is_same_path(self, a: Str, b: Str) -> Bool {
+  claim result == @are_same_names(@names_in(a), @names_in(b))
+
+  // Only a final separator is overlooked, and on Windows the kind of slash and ASCII case.
+  claim result == (@canonical(a) == @canonical(b))
+
+  proof {
+    canonical_by_names(self, a, b)
+    canonical_by_names(self, b, a)
+  }
+
+  @folded_names(a) == @folded_names(b)
+}
 
 fn Style.folded_names(self, path: Str) -> List<Name> {
   @split(path).map(name => name.map(byte => @fold(byte)))
@@ -72,4 +97,48 @@ internal fn Style.is_navigation(self, name: [u8]) -> Bool {
 
 internal fn Style.can_capture_name(self, name: [u8]) -> Bool {
   not @is_navigation(name) and name.all(byte => @can_capture(byte))
+}
+
+internal spec fn Style.is_separator(self, byte: u8) -> Bool {
+  byte == '/' or (self == :windows and byte == '\\')
+}
+
+internal spec fn Style.has_separator(self, text: [u8]) -> Bool {
+  any byte in text { @is_separator(byte) }
+}
+
+internal spec fn Style.has_final_separator(self, path: [u8]) -> Bool {
+  path.size > 0 and @is_separator(path[path.size - 1])
+}
+
+// Each name runs up to the next separator, or to the end of the text.
+internal spec fn Style.names_in(self, path: [u8]) -> [[u8]] {
+  decreases path.size
+  claim every name in result { not @has_separator(name) }
+
+  if path.size == 0 { return [] }
+  end = path.find_where(byte => @is_separator(byte)) else return [path]
+  [path[..end]] + @names_in(path[end + 1..])
+}
+
+internal spec fn Style.is_same_byte(self, a: u8, b: u8) -> Bool {
+  a == b or (self == :windows and a.lower_ascii() == b.lower_ascii())
+}
+
+internal spec fn Style.is_same_name(self, a: [u8], b: [u8]) -> Bool {
+  a.size == b.size and every at, byte in a { @is_same_byte(byte, b[at]) }
+}
+
+internal spec fn Style.are_same_names(self, a: [[u8]], b: [[u8]]) -> Bool {
+  a.size == b.size and every at, name in a { @is_same_name(name, b[at]) }
+}
+
+// One spelling for each path, which ends in "/" unless it's empty.
+internal spec fn Style.canonical(self, path: [u8]) -> [u8] {
+  bytes = path.map(byte => @canonical_byte(byte))
+  if path.size == 0 or @has_final_separator(path) { bytes } else { bytes + "/" }
+}
+
+spec fn Style.canonical_byte(self, byte: u8) -> u8 {
+  if self == :posix { byte } else if byte == '\\' { '/' } else { byte.lower_ascii() }
 }
