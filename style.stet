@@ -80,6 +80,8 @@ fn Style.folded_names(self, path: Str) -> List<Name> {
 // A captured byte mustn't end a name or a C string. On Windows a colon would name a drive or a
 // stream, and no file's name has the others.
 internal fn Style.can_capture(self, byte: u8) -> Bool {
+  claim result == @is_ordinary(byte)
+
   match self {
     :posix => byte is not 0 | '/'
     :windows => byte is not 0..=31 | '/' | '\\' | ':' | '*' | '?' | '"' | '<' | '>' | '|'
@@ -89,6 +91,8 @@ internal fn Style.can_capture(self, byte: u8) -> Bool {
 // Whether a name moves about the tree, as "", "." and ".." do, and isn't a file's or a folder's
 // own. Windows drops dots and spaces from the end of a name, so there ".. " counts too.
 internal fn Style.is_navigation(self, name: [u8]) -> Bool {
+  claim result == @is_dots(name)
+
   match self {
     :posix => name.size <= 2 and name.all(byte => byte == '.')
     :windows => name.all(byte => byte is '.' | ' ')
@@ -96,6 +100,8 @@ internal fn Style.is_navigation(self, name: [u8]) -> Bool {
 }
 
 internal fn Style.can_capture_name(self, name: [u8]) -> Bool {
+  claim result == @is_ordinary_name(name)
+
   not @is_navigation(name) and name.all(byte => @can_capture(byte))
 }
 
@@ -141,4 +147,21 @@ internal spec fn Style.canonical(self, path: [u8]) -> [u8] {
 
 spec fn Style.canonical_byte(self, byte: u8) -> u8 {
   if self == :posix { byte } else if byte == '\\' { '/' } else { byte.lower_ascii() }
+}
+
+internal spec fn Style.is_ordinary(self, byte: u8) -> Bool {
+  byte != 0
+    and not @is_separator(byte)
+    and (self == :posix or (byte >= ' ' and byte is not ':' | '*' | '?' | '"' | '<' | '>' | '|'))
+}
+
+internal spec fn Style.is_dots(self, name: [u8]) -> Bool {
+  name == ""
+    or name == "."
+    or name == ".."
+    or (self == :windows and every byte in name { byte == '.' or byte == ' ' })
+}
+
+internal spec fn Style.is_ordinary_name(self, name: [u8]) -> Bool {
+  not @is_dots(name) and every byte in name { @is_ordinary(byte) }
 }

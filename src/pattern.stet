@@ -1,7 +1,9 @@
 // One side of a rule.
 
+part proofs/pattern
+
 import ../style { Name, Style }
-import ./template { Span, Template, block_start }
+import ./template { Slot, Span, Template, accepts, block_start }
 
 pub type NamePattern = Template<u8>
 
@@ -34,6 +36,8 @@ pub fn Pattern.wildcards(self) -> List<(Text, Reach)> {
 pub type Captures = Map<Text, List<Name>>
 
 pub fn Pattern.matches(self, path: [Name]) -> Bool {
+  claim result == accepts_path(@names.slots(), path, path.size, @style)
+
   // A name that the pattern spells out is the whole of one of the path's names. Those before the
   // first wildcard for many names are in the same places too.
   claim if result {
@@ -83,6 +87,9 @@ pub fn Pattern.capture(self, path: [Name]) -> Captures? {
 }
 
 fn Pattern.find_spans(self, path: [Name]) -> List<Span>? {
+  claim (result is not none) == accepts_path(@names.slots(), path, path.size, @style)
+
+  proof path_matcher_is_exact(@names, path, @style)
   @names.find_spans(
     path,
     0,
@@ -92,13 +99,25 @@ fn Pattern.find_spans(self, path: [Name]) -> List<Span>? {
 }
 
 pub fn matches_name(pattern: NamePattern, name: [u8], style: Style) -> Bool {
+  claim result == accepts_name(pattern, name, style)
   claim if result { is_whole_if_literal(pattern, name, style) }
+  claim never panics
+  claim terminates
 
   find_parts(pattern, name, style) is not none
 }
 
 // A name such as ".." is only matched by a pattern that spells it out.
 fn find_parts(pattern: NamePattern, name: [u8], style: Style) -> List<Span>? {
+  claim (result is not none) == accepts_name(pattern, name, style)
+
+  proof template.accepts_just_what_fits(
+    pattern,
+    name,
+    1,
+    (a, b) => style.is_same_byte(a, b),
+    byte => style.is_ordinary(byte),
+  )
   if not pattern.wildcards.is_empty() and style.is_navigation(name) { return none }
   pattern.find_spans(
     name,
@@ -181,4 +200,26 @@ spec fn is_to_blame(pattern: NamePattern, name: [u8], style: Style) -> Bool {
 
 spec fn has_separator(name: [u8], style: Style) -> Bool {
   any byte in name { byte == '/' or (style == :windows and byte == '\\') }
+}
+
+// What it means for a pattern to match the first `end` names of a path.
+pub spec fn accepts_path(slots: [Slot<NamePattern>], path: [[u8]], end: Int, style: Style) -> Bool {
+  accepts(
+    slots,
+    path,
+    end,
+    0,
+    (pattern, name) => accepts_name(pattern, name, style),
+    name => style.is_ordinary_name(name),
+  )
+}
+
+pub spec fn accepts_name(pattern: NamePattern, name: [u8], style: Style) -> Bool {
+  opaque
+  (pattern.wildcards.size == 0 or not style.is_dots(name))
+    and accepts_bytes(pattern.slots(), name, name.size, style)
+}
+
+pub spec fn accepts_bytes(slots: [Slot<u8>], name: [u8], end: Int, style: Style) -> Bool {
+  accepts(slots, name, end, 1, (a, b) => style.is_same_byte(a, b), byte => style.is_ordinary(byte))
 }

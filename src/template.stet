@@ -3,16 +3,28 @@
 // Patterns have this shape twice over. A name's blocks are bytes, and its wildcards stand for part
 // of the name. A path's blocks are names, and its wildcards stand for many folders.
 
+part proofs/template
+
 pub type Template<T: Owned> {
   pub readonly blocks: List<List<T>>,
   pub readonly wildcards: List<Text>,
 } where blocks.size == wildcards.size + 1
 
-pub fn Template.new() -> Template<T> { Template { blocks: [[]], wildcards: [] } }
+pub fn Template.new() -> Template<T> {
+  claim result.slots().size == 0
 
-pub fn Template.push(edit self, take item: T) { @blocks[@wildcards.size].push(item) }
+  Template { blocks: [[]], wildcards: [] }
+}
+
+pub fn Template.push(edit self, take item: T) {
+  claim identical(@slots(), (old self).slots() + [:fixed(item)])
+
+  @blocks[@wildcards.size].push(item)
+}
 
 pub fn Template.push_wildcard(edit self, take name: Text) {
+  claim identical(@slots(), (old self).slots() + [:wildcard(name)])
+
   @wildcards.push(name)
   @blocks.push([])
 }
@@ -39,18 +51,14 @@ pub fn Template.find_spans<T: Owned, Item>(
   claim never panics
   claim terminates
 
-  // The blocks and the spans take turns to cover the items, with nothing left over.
-  claim if result is some(found) {
-    found.size == @wildcards.size and every at, block in @blocks {
-      ends_at(block, items, block_end(found, at, items.size), matches)
-        and block_start(found, at) + block.size == block_end(found, at, items.size)
-    }
-  }
+  claim if result is some(found) { @fits(items, found, min_span, matches, can_capture) }
 
-  claim if result is some(found) {
-    every span in found {
-      span.start + min_span <= span.end <= items.size
-        and every at in span.start..span.end { can_capture(items[at]) }
+  // No match is missed, and in no other does a wildcard reach further.
+  spec is_uniform = @is_uniform_on(items, matches, can_capture)
+
+  claim every other: List<Span> {
+    if is_uniform and @fits(items, other, min_span, matches, can_capture) {
+      result is some(found) and every at, span in other { span.end <= found[at].end }
     }
   }
 
@@ -64,7 +72,7 @@ pub fn Template.find_spans<T: Owned, Item>(
   for index in reverse 0..@wildcards.size {
     invariant end + @blocks[index].size == block_end(spans, index, items.size)
     invariant every at in index..@blocks.size {
-      ends_at(@blocks[at], items, block_end(spans, at, items.size), matches)
+      block_ends_at(@blocks[at], items, block_end(spans, at, items.size), matches)
     }
 
     invariant every at in index + 1..@blocks.size {
@@ -72,8 +80,15 @@ pub fn Template.find_spans<T: Owned, Item>(
     }
 
     invariant every at in index..spans.size {
-      spans[at].start + min_span <= spans[at].end <= items.size
-        and every i in spans[at].start..spans[at].end { can_capture(items[i]) }
+      spans[at].start + min_span <= spans[at].end
+        and can_stretch(items, spans[at].start, spans[at].end, can_capture)
+    }
+
+    invariant every other: List<Span> {
+      if is_uniform and @fits(items, other, min_span, matches, can_capture) {
+        can_stretch(items, block_start(other, index), end, can_capture)
+          and every at in index..spans.size { other[at].end <= spans[at].end }
+      }
     }
 
     block = @blocks[index]
@@ -81,6 +96,9 @@ pub fn Template.find_spans<T: Owned, Item>(
     loop {
       decreases start
       invariant 0 <= start <= end and every i in start..end { can_capture(items[i]) }
+      invariant every later in start + 1..=end - min_span {
+        not @can_end_block(index, items, later, matches)
+      }
 
       follows_block = if index == 0 {
         start == block.size
@@ -89,8 +107,35 @@ pub fn Template.find_spans<T: Owned, Item>(
       }
 
       if follows_block and end - start >= min_span { break }
-      if start == 0 or not can_capture(items[start - 1]) { return none }
+      if start == 0 or not can_capture(items[start - 1]) {
+        prove every other: List<Span> {
+          if is_uniform { not @fits(items, other, min_span, matches, can_capture) }
+        } by {
+          block_is_rightmost(
+            self,
+            index,
+            items,
+            other,
+            start - 1,
+            end,
+            min_span,
+            matches,
+            can_capture,
+          )
+        }
+
+        return none
+      }
+
       start -= 1
+    }
+
+    prove every other: List<Span> {
+      if is_uniform and @fits(items, other, min_span, matches, can_capture) {
+        can_stretch(items, block_start(other, index), start - block.size, can_capture)
+      }
+    } by {
+      block_is_rightmost(self, index, items, other, start, end, min_span, matches, can_capture)
     }
 
     spans[index] = Span { start, end }
@@ -117,6 +162,8 @@ fn ends_at<T, Item>(
   end: Int,
   matches: pure fn(T, Item) -> Bool,
 ) -> Bool {
+  claim result == block_ends_at(block, items, end, matches)
+
   if not (block.size <= end <= items.size) { return false }
 
   // Rules tend to share their first folders, so the last ones tell them apart sooner.
@@ -125,4 +172,127 @@ fn ends_at<T, Item>(
   }
 
   true
+}
+
+// The blocks and the spans take turns to cover the items, with nothing left over.
+pub spec fn Template.fits<T: Owned, Item: Exact>(
+  self,
+  items: [Item],
+  spans: [Span],
+  min_span: Int,
+  matches: fn(T, Item) -> Bool,
+  can_capture: fn(Item) -> Bool,
+) -> Bool {
+  spans.size == @wildcards.size
+    and @fits_up_to(items, items.size, spans, min_span, matches, can_capture)
+}
+
+spec fn Template.fits_up_to<T: Owned, Item: Exact>(
+  self,
+  items: [Item],
+  end: Int,
+  spans: [Span],
+  min_span: Int,
+  matches: fn(T, Item) -> Bool,
+  can_capture: fn(Item) -> Bool,
+) -> Bool {
+  spans.size <= @wildcards.size
+    and (every at in 0..=spans.size {
+      block_ends_at(@blocks[at], items, block_end(spans, at, end), matches)
+        and block_start(spans, at) + @blocks[at].size == block_end(spans, at, end)
+    })
+    and every span in spans {
+      span.start + min_span <= span.end and can_stretch(items, span.start, span.end, can_capture)
+    }
+}
+
+spec fn block_ends_at<T, Item: Exact>(
+  block: [T],
+  items: [Item],
+  end: Int,
+  matches: fn(T, Item) -> Bool,
+) -> Bool {
+  block.size <= end <= items.size
+    and every at, fixed in block { matches(fixed, items[end - block.size + at]) }
+}
+
+spec fn can_stretch<Item: Exact>(
+  items: [Item],
+  start: Int,
+  end: Int,
+  can_capture: fn(Item) -> Bool,
+) -> Bool {
+  0 <= start <= end <= items.size and every at in start..end { can_capture(items[at]) }
+}
+
+// Whatever one fixed item matches can either all be captured, or none of it can.
+pub spec fn Template.is_uniform_on<T: Owned, Item: Exact>(
+  self,
+  items: [Item],
+  matches: fn(T, Item) -> Bool,
+  can_capture: fn(Item) -> Bool,
+) -> Bool {
+  every block in @blocks {
+    every fixed in block {
+      every a in items {
+        every b in items {
+          if matches(fixed, a) and matches(fixed, b) { can_capture(a) == can_capture(b) }
+        }
+      }
+    }
+  }
+}
+
+// Claims see a template as one row of fixed items and wildcards.
+pub spec type Slot<T> = fixed(T) | wildcard(Text)
+
+pub spec fn Template.slots(self) -> [Slot<T>] { @slots_through(@wildcards.size) }
+
+// The slots up to the end of the block at a position.
+pub spec fn Template.slots_through(self, at: Int) -> [Slot<T>] {
+  opaque
+
+  require 0 <= at <= @wildcards.size
+  decreases at
+
+  own = @blocks[at].map(item => Slot<T>.fixed(item))
+  if at == 0 {
+    own
+  } else {
+    @slots_through(at - 1) + [:wildcard(@wildcards[at - 1])] + own
+  }
+}
+
+pub spec fn Template.slots_before(self, at: Int) -> [Slot<T>] {
+  opaque
+  if at <= 0 { return [] }
+  if at > @wildcards.size { return @slots() }
+  @slots_through(at - 1) + [:wildcard(@wildcards[at - 1])]
+}
+
+// What a match means: there's some way to deal the items before `end` out to the slots.
+pub spec fn accepts<T, Item: Exact>(
+  slots: [Slot<T>],
+  items: [Item],
+  end: Int,
+  min_span: Int,
+  matches: fn(T, Item) -> Bool,
+  can_capture: fn(Item) -> Bool,
+) -> Bool {
+  opaque
+
+  decreases slots.size
+
+  if end < 0 or end > items.size { return false }
+  if slots.size == 0 { return end == 0 }
+  earlier = slots[..slots.size - 1]
+  match slots[slots.size - 1] {
+    :fixed(fixed) => end > 0
+      and matches(fixed, items[end - 1])
+      and accepts(earlier, items, end - 1, min_span, matches, can_capture)
+    :wildcard(_) => any start in 0..=end - min_span {
+      accepts(earlier, items, start, min_span, matches, can_capture)
+        and every at in start..end { can_capture(items[at]) }
+    }
+  }
 }

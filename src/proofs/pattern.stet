@@ -1,0 +1,96 @@
+// Lemmas on what a pattern matches.
+
+part of pattern
+
+proof fn path_matcher_is_exact(names: Template<NamePattern>, path: [Name], style: Style) {
+  require path.size <= Size.max_items()
+  claim names.is_uniform_on(
+    path,
+    (pattern, name) => accepts_name(pattern, name, style),
+    name => style.is_ordinary_name(name),
+  )
+  claim accepts_path(names.slots(), path, path.size, style) == any spans: List<Span> {
+    names.fits(
+      path,
+      spans,
+      0,
+      (pattern, name) => accepts_name(pattern, name, style),
+      name => style.is_ordinary_name(name),
+    )
+  }
+
+  prove every block in names.blocks {
+    every pattern in block {
+      every name in path {
+        if accepts_name(pattern, name, style) {
+          style.is_ordinary_name(name) == matches_ordinary_names(pattern, style)
+        }
+      }
+    }
+  }
+
+  template.accepts_just_what_fits(
+    names,
+    path,
+    0,
+    (pattern, name) => accepts_name(pattern, name, style),
+    name => style.is_ordinary_name(name),
+  )
+}
+
+spec fn matches_ordinary_names(pattern: NamePattern, style: Style) -> Bool {
+  opaque
+  has_ordinary_bytes(pattern.slots(), style)
+    and (pattern.wildcards.size > 0 or not style.is_dots(pattern.blocks[0]))
+}
+
+spec fn has_ordinary_bytes(slots: [Slot<u8>], style: Style) -> Bool {
+  every slot in slots {
+    if slot is :fixed(byte) { style.is_ordinary(byte) }
+  }
+}
+
+// The names that one pattern matches are all ordinary, or none of them is.
+proof fn matched_names_are_alike(pattern: NamePattern, name: [u8], style: Style) {
+  about accepts_name(pattern, name, style), matches_ordinary_names(pattern, style)
+  claim if accepts_name(pattern, name, style) {
+    style.is_ordinary_name(name) == matches_ordinary_names(pattern, style)
+  }
+
+  if accepts_name(pattern, name, style) {
+    matched_bytes_are_alike(pattern.slots(), name, name.size, style)
+    if pattern.wildcards.size == 0 { literal_matches_itself(pattern, name, style) }
+  }
+}
+
+proof fn matched_bytes_are_alike(slots: [Slot<u8>], name: [u8], end: Int, style: Style) {
+  require 0 <= end <= name.size, accepts_bytes(slots, name, end, style)
+  decreases slots.size
+  claim has_ordinary_bytes(slots, style) == every at in 0..end { style.is_ordinary(name[at]) }
+
+  if slots.size > 0 {
+    earlier = slots[..slots.size - 1]
+    prove every start in 0..end {
+      if accepts_bytes(earlier, name, start, style) {
+        has_ordinary_bytes(earlier, style) == every at in 0..start { style.is_ordinary(name[at]) }
+      }
+    } by {
+      matched_bytes_are_alike(earlier, name, start, style)
+    }
+  }
+}
+
+pub proof fn literal_matches_itself(pattern: NamePattern, name: [u8], style: Style) {
+  require pattern.wildcards.size == 0
+  claim accepts_name(pattern, name, style) == style.is_same_name(pattern.blocks[0], name)
+
+  template.block_is_accepted(
+    pattern,
+    0,
+    name,
+    name.size,
+    1,
+    (a, b) => style.is_same_byte(a, b),
+    byte => style.is_ordinary(byte),
+  )
+}
