@@ -9,3 +9,65 @@ pub proof fn strict_paths_never_collide(map: PathMap, a: Str, b: Str, direction:
     x != y or map.source(direction).style.is_same_path(a, b)
   }
 }
+
+// A rule that starts with "src/" is only used for a path that's "src", or starts with "src/".
+pub proof fn folder_is_matched_whole(
+  rules: [Rule],
+  map: PathMap,
+  folder: Str,
+  path: Str,
+  direction: Direction,
+) {
+  side = map.source(direction)
+
+  require map.is_made_from(rules), syntax.is_plain(folder), side.style.has_final_separator(folder)
+
+  starts_with_folder = side.style.canonical(folder).is_prefix_of(side.style.canonical(path))
+  claim if map.explain(path, direction) returns found {
+    if folder.bytes.is_prefix_of(rules[found.rule].source(direction)) { starts_with_folder }
+  }
+
+  prove every at, rule in rules {
+    if side.accepts(at, path) and folder.bytes.is_prefix_of(rule.source(direction)) {
+      starts_with_folder
+    }
+  } by {
+    syntax.plain_folder_starts_path(folder, rule.source(direction), side.patterns[at].pattern, path)
+  }
+}
+
+// Wherever a rule spells a name out, a path that it's used for has the whole of that name.
+pub proof fn name_is_matched_whole(
+  rules: [Rule],
+  map: PathMap,
+  name: [u8],
+  path: Str,
+  direction: Direction,
+) {
+  side = map.source(direction)
+
+  require map.is_made_from(rules), syntax.is_plain(name)
+
+  has_name = any whole in side.style.names_in(path) { side.style.is_same_name(name, whole) }
+  claim if map.explain(path, direction) returns found {
+    if side.style.names_in(rules[found.rule].source(direction)).has(name) { has_name }
+  }
+
+  prove every at, rule in rules {
+    if side.accepts(at, path) and side.style.names_in(rule.source(direction)).has(name) { has_name }
+  } by {
+    syntax.plain_names_are_matched_whole(
+      rule.source(direction),
+      side.patterns[at].pattern,
+      side.style.names_in(path),
+    )
+  }
+}
+
+spec fn Rule.source(self, direction: Direction) -> [u8] {
+  if direction == :to_right { @left } else { @right }
+}
+
+spec fn Side.accepts(self, rule: Int, path: [u8]) -> Bool {
+  0 <= rule < @patterns.size and @patterns[rule].pattern.accepts(@style.names_in(path))
+}

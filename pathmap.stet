@@ -60,14 +60,29 @@ Refusal is Shown {
 
 // One layout, with its pattern from each rule.
 type Side { style: Style, patterns: List<Ranked> }
+  claim every ranked in @patterns { ranked.pattern.style == @style }
 
 pub type PathMap { left: Side, right: Side } where left.patterns.size == right.patterns.size
 
 // Fails on the first rule that can't be read. Rules may overlap or tie.
 pub fn PathMap.new(rules: [Rule], left: Style = :posix, right: Style = :posix) -> PathMap
     fails BadRule {
+  // Each side has the style and the patterns that it was given, in their order.
+  claim if succeeds {
+    result.left.style == left and result.right.style == right and result.is_made_from(rules)
+  }
+
   var left_patterns = List<Ranked>(), right_patterns = List<Ranked>()
   for index, rule in rules {
+    invariant left_patterns.size == index and right_patterns.size == index
+    invariant every at, ranked in left_patterns {
+      ranked.pattern.style == left and syntax.spells(rules[at].left, ranked.pattern)
+    }
+
+    invariant every at, ranked in right_patterns {
+      ranked.pattern.style == right and syntax.spells(rules[at].right, ranked.pattern)
+    }
+
     (left_pattern, right_pattern) = parse_rule(rule, left, right) catch mistake {
       fail BadRule { rule: index, mistake }
     }
@@ -79,6 +94,13 @@ pub fn PathMap.new(rules: [Rule], left: Style = :posix, right: Style = :posix) -
   PathMap {
     left: Side { style: left, patterns: left_patterns },
     right: Side { style: right, patterns: right_patterns },
+  }
+}
+
+spec fn PathMap.is_made_from(self, rules: [Rule]) -> Bool {
+  @left.patterns.size == rules.size and every at, rule in rules {
+    syntax.spells(rule.left, @left.patterns[at].pattern)
+      and syntax.spells(rule.right, @right.patterns[at].pattern)
   }
 }
 

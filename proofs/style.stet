@@ -2,7 +2,7 @@
 
 part of style
 
-proof fn names_after_separator(style: Style, start: [u8], separator: u8, rest: [u8]) {
+internal proof fn names_after_separator(style: Style, start: [u8], separator: u8, rest: [u8]) {
   require style.is_separator(separator)
   decreases start.size
   claim style.names_in(start + [separator] + rest)

@@ -15,7 +15,14 @@ pub fn is_any_name(name: NamePattern) -> Bool {
 // The wildcard for what a folder pattern's folder holds. No wildcard that's written has this name.
 pub const folder_contents = ""
 
-pub data Pattern { style: Style, names: Template<NamePattern> }
+pub type Pattern { pub readonly style: Style, pub readonly names: Template<NamePattern> }
+  claim are_well_formed(@names.slots(), @style)
+
+pub fn Pattern.new(style: Style, take names: Template<NamePattern>) -> Pattern {
+  proved require are_well_formed(names.slots(), style)
+
+  Pattern { style, names }
+}
 
 pub type Reach = one_name | many_names
 
@@ -36,7 +43,7 @@ pub fn Pattern.wildcards(self) -> List<(Text, Reach)> {
 pub type Captures = Map<Text, List<Name>>
 
 pub fn Pattern.matches(self, path: [Name]) -> Bool {
-  claim result == accepts_path(@names.slots(), path, path.size, @style)
+  claim result == @accepts(path)
 
   // A name that the pattern spells out is the whole of one of the path's names. Those before the
   // first wildcard for many names are in the same places too.
@@ -87,7 +94,7 @@ pub fn Pattern.capture(self, path: [Name]) -> Captures? {
 }
 
 fn Pattern.find_spans(self, path: [Name]) -> List<Span>? {
-  claim (result is not none) == accepts_path(@names.slots(), path, path.size, @style)
+  claim (result is not none) == @accepts(path)
 
   proof path_matcher_is_exact(@names, path, @style)
   @names.find_spans(
@@ -202,7 +209,11 @@ spec fn has_separator(name: [u8], style: Style) -> Bool {
   any byte in name { byte == '/' or (style == :windows and byte == '\\') }
 }
 
-// What it means for a pattern to match the first `end` names of a path.
+// What it means for a pattern to match a path.
+pub spec fn Pattern.accepts(self, path: [[u8]]) -> Bool {
+  accepts_path(@names.slots(), path, path.size, @style)
+}
+
 pub spec fn accepts_path(slots: [Slot<NamePattern>], path: [[u8]], end: Int, style: Style) -> Bool {
   accepts(
     slots,
@@ -222,4 +233,17 @@ pub spec fn accepts_name(pattern: NamePattern, name: [u8], style: Style) -> Bool
 
 pub spec fn accepts_bytes(slots: [Slot<u8>], name: [u8], end: Int, style: Style) -> Bool {
   accepts(slots, name, end, 1, (a, b) => style.is_same_byte(a, b), byte => style.is_ordinary(byte))
+}
+
+pub spec fn are_well_formed(slots: [Slot<NamePattern>], style: Style) -> Bool {
+  every slot in slots {
+    if slot is :fixed(name) { is_well_formed(name.slots(), style) }
+  }
+}
+
+// A name spells out no separator, and no byte 0xff, which text never has.
+pub spec fn is_well_formed(slots: [Slot<u8>], style: Style) -> Bool {
+  every slot in slots {
+    if slot is :fixed(byte) { byte != 0xff and not style.is_separator(byte) }
+  }
 }

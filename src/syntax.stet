@@ -1,8 +1,13 @@
 // Reads patterns, and checks that the two sides of a rule fit together.
 
-import ./pattern { NamePattern, Pattern, folder_contents }
-import ../style { Style }
-import ./template { Template }
+part proofs/syntax
+
+import ./pattern {
+  NamePattern, Pattern, accepts_bytes, accepts_name, accepts_path, are_well_formed, folder_contents,
+  is_well_formed,
+}
+import ../style { Name, Style }
+import ./template { Slot, Template }
 
 // What's wrong with a rule. A case that holds text names a wildcard.
 pub type Mistake =
@@ -36,20 +41,15 @@ Mistake is Shown {
 const name_characters = ascii_set_where(c => c is 'a'..='z' | 'A'..='Z' | '0'..='9' | '_')
 
 pub fn parse(text: Str, style: Style) -> Pattern fails Mistake {
+  claim if succeeds { result.style == style and spells(text, result) }
+
   if text.is_empty() { fail :empty_pattern }
 
-  var names = Template<NamePattern>.new()
-  for name in style.split(text) {
-    if many_wildcard(name) is some(wildcard) {
-      add_wildcard(edit names, wildcard_name(wildcard))
-    } else {
-      names.push(parse_name(name))
-    }
-  }
-
+  var names = parse_names(style.split(text))
+  proof parsed_names_are_well_formed(names.slots(), text, style)
   if style.ends_in_separator(text) { add_wildcard(edit names, folder_contents) }
 
-  pattern = Pattern { style, names }
+  pattern = Pattern(style, names)
   var seen = Set<Text>()
   for (wildcard, _) in pattern.wildcards() {
     if seen.has(wildcard) { fail :repeated(wildcard) }
@@ -59,16 +59,39 @@ pub fn parse(text: Str, style: Style) -> Pattern fails Mistake {
   pattern
 }
 
+fn parse_names(texts: [Name]) -> Template<NamePattern> fails Mistake {
+  claim if succeeds { result.slots().map(slot => spelling_of(slot)) == texts }
+
+  var names = Template<NamePattern>.new()
+  for at, text in texts {
+    invariant names.slots().size == at
+    invariant every i, slot in names.slots() { spelling_of(slot) == texts[i] }
+
+    if many_wildcard(text) is some(wildcard) {
+      add_wildcard(edit names, wildcard_name(wildcard))
+    } else {
+      names.push(parse_name(text))
+    }
+  }
+
+  names
+}
+
 // Returns "dirs" for "<dirs...>".
 fn many_wildcard(name: [u8]) -> [u8]? {
+  claim if result is some(wildcard) { name == ['<'] + wildcard + "...>" }
+
   inside = try (try name.strip_prefix("<")).strip_suffix("...>")
   if inside.has('<') or inside.has('>') { none } else { inside }
 }
 
 fn parse_name(text: [u8]) -> NamePattern fails Mistake {
+  claim if succeeds { name_spelling(result.slots()) == text }
+
   var name = NamePattern.new(), rest = text
   while rest.first() is some(byte) {
     decreases rest.size
+    invariant name_spelling(name.slots()) + rest == text
 
     if byte is not '<' | '>' {
       name.push(byte)
@@ -90,8 +113,11 @@ fn parse_name(text: [u8]) -> NamePattern fails Mistake {
 }
 
 fn wildcard_name(text: [u8]) -> Text fails Mistake {
+  claim if succeeds { result == text }
+
   name = text.utf8_lossy()
   if text.is_empty() or not text.all(byte => name_characters.has(byte)) { fail :bad_name(name) }
+  proof utf8_ascii(text)
   name
 }
 
@@ -116,3 +142,37 @@ fn check_has_wildcards_of(pattern: Pattern, other: Pattern) fails Mistake {
     if own_reach != reach { fail :many_on_one_side(wildcard) }
   }
 }
+
+// Writing the pattern out again gives the text's names, and a final separator for a folder.
+pub spec fn spells(text: [u8], pattern: Pattern) -> Bool {
+  opaque
+  names = pattern.style.names_in(text)
+  slots = pattern.names.slots()
+  is_complete = if pattern.style.has_final_separator(text) {
+    slots.size == names.size + 1
+      and slots[names.size] is :wildcard(last)
+      and last == folder_contents
+  } else {
+    slots.size == names.size
+  }
+
+  is_complete and every at, name in names { spelling_of(slots[at]) == name }
+}
+
+spec fn spelling_of(slot: Slot<NamePattern>) -> [u8] {
+  match slot {
+    :fixed(name) => name_spelling(name.slots())
+    :wildcard(wildcard) => ['<'] + wildcard.bytes + "...>"
+  }
+}
+
+spec fn name_spelling(slots: [Slot<u8>]) -> [u8] {
+  last = slots.last() else return []
+  name_spelling(slots[..slots.size - 1]) + match last {
+    :fixed(byte) => if byte is '<' | '>' { [byte, byte] } else { [byte] }
+    :wildcard(wildcard) => ['<'] + wildcard.bytes + ['>']
+  }
+}
+
+// It has no wildcard, and no doubled bracket.
+pub spec fn is_plain(text: [u8]) -> Bool { not text.has('<') and not text.has('>') }

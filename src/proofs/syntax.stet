@@ -1,0 +1,136 @@
+// What a pattern's text says about the pattern, and about the paths that it matches.
+
+part of syntax
+
+proof fn parsed_names_are_well_formed(slots: [Slot<NamePattern>], text: [u8], style: Style) {
+  require is_utf8(text), slots.map(slot => spelling_of(slot)) == style.names_in(text)
+  claim are_well_formed(slots, style)
+
+  text_lacks_0xff(text)
+  names_lack_byte(style, text, 0xff)
+  prove every at, slot in slots {
+    if slot is :fixed(name) { is_well_formed(name.slots(), style) }
+  } by {
+    prove spelling_of(slot) == style.names_in(text)[at]
+    if slot is :fixed(own) { spelling_has_fixed_bytes(own.slots()) }
+  }
+}
+
+proof fn text_lacks_0xff(text: [u8]) {
+  require is_utf8(text)
+  decreases text.size
+  claim not text.has(0xff)
+
+  if text.size > 0 {
+    utf8_rest(text)
+    text_lacks_0xff(text[utf8_width(text[0])..])
+  }
+}
+
+proof fn names_lack_byte(style: Style, text: [u8], byte: u8) {
+  require not text.has(byte)
+  decreases text.size
+  claim every name in style.names_in(text) { not name.has(byte) }
+
+  if text.find_where(each => style.is_separator(each)) is some(end) {
+    names_lack_byte(style, text[end + 1..], byte)
+  }
+}
+
+proof fn spelling_has_fixed_bytes(slots: [Slot<u8>]) {
+  decreases slots.size
+  claim every slot in slots {
+    if slot is :fixed(byte) { name_spelling(slots).has(byte) }
+  }
+
+  if slots.size > 0 { spelling_has_fixed_bytes(slots[..slots.size - 1]) }
+}
+
+proof fn plain_name_is_matched_whole(slots: [Slot<u8>], name: [u8], end: Int, style: Style) {
+  require 0 <= end <= name.size,
+    is_plain(name_spelling(slots)),
+    accepts_bytes(slots, name, end, style)
+  decreases slots.size
+  claim style.is_same_name(name_spelling(slots), name[..end])
+
+  if slots.size > 0 {
+    prove slots[slots.size - 1] is :fixed(_)
+    plain_name_is_matched_whole(slots[..slots.size - 1], name, end - 1, style)
+  }
+}
+
+// Each plain name is one of the path's, and those that start the pattern start the path.
+proof fn plain_slot_is_matched_whole(
+  slots: [Slot<NamePattern>],
+  at: Int,
+  path: [[u8]],
+  end: Int,
+  style: Style,
+) {
+  require 0 <= at < slots.size, is_plain(spelling_of(slots[at]))
+  require accepts_path(slots, path, end, style)
+  decreases slots.size
+
+  text = spelling_of(slots[at])
+  is_found = any name in path { style.is_same_name(text, name) }
+  is_leading = every i in 0..at { is_plain(spelling_of(slots[i])) }
+  is_in_place = at < path.size and style.is_same_name(text, path[at])
+  claim is_found
+  claim if is_leading { is_in_place and (at < slots.size - 1 or end == slots.size) }
+
+  earlier = slots[..slots.size - 1]
+  if at < earlier.size {
+    prove every start in 0..=end {
+      if accepts_path(earlier, path, start, style) { is_found and (is_in_place or not is_leading) }
+    } by {
+      plain_slot_is_matched_whole(earlier, at, path, start, style)
+    }
+  } else if slots[at] is :fixed(name) {
+    prove 0 < end <= path.size and accepts_name(name, path[end - 1], style)
+    plain_name_is_matched_whole(name.slots(), path[end - 1], path[end - 1].size, style)
+    if is_leading and at > 0 {
+      plain_slot_is_matched_whole(earlier, at - 1, path, end - 1, style)
+    }
+  }
+}
+
+pub proof fn plain_names_are_matched_whole(text: [u8], pattern: Pattern, path: [[u8]]) {
+  style = pattern.style
+
+  require spells(text, pattern), pattern.accepts(path)
+
+  claim every at, name in style.names_in(text) {
+    if is_plain(name) {
+      any whole in path { style.is_same_name(name, whole) }
+    }
+  } by {
+    plain_slot_is_matched_whole(pattern.names.slots(), at, path, path.size, style)
+  }
+}
+
+pub proof fn plain_folder_starts_path(folder: [u8], text: [u8], pattern: Pattern, path: [u8]) {
+  names = pattern.style.names_in(path)
+
+  require spells(text, pattern), pattern.accepts(names)
+  require folder.is_prefix_of(text), is_plain(folder), pattern.style.has_final_separator(folder)
+
+  claim pattern.style.canonical(folder).is_prefix_of(pattern.style.canonical(path))
+
+  last = folder.size - 1
+  folders = pattern.style.names_in(folder)
+  style.names_after_separator(pattern.style, folder[..last], folder[last], text[folder.size..])
+  prove folder[..last] + [folder[last]] == folder and folder + text[folder.size..] == text
+  prove folders.is_prefix_of(pattern.style.names_in(text))
+  names_lack_byte(pattern.style, folder, '<')
+  names_lack_byte(pattern.style, folder, '>')
+  prove every at, name in folders {
+    at < names.size and pattern.style.is_same_name(name, names[at])
+  } by {
+    plain_slot_is_matched_whole(pattern.names.slots(), at, names, names.size, pattern.style)
+  }
+
+  prove folders.size > 0
+    and folders.size - 1 < names.size
+    and pattern.style.is_same_name(folders[folders.size - 1], names[folders.size - 1])
+  style.canonical_by_names(pattern.style, path, folder)
+}
