@@ -134,6 +134,13 @@ pub fn PathMap.explain(self, path: Str, direction: Direction) -> Translation fai
     result.rule < patterns.size and wins(patterns, result.rule, parts)
   }
 
+  // Any other rule that matches this path matches all of the winner's paths.
+  claim if succeeds {
+    every other in patterns {
+      if other.pattern.matches(parts) { other.pattern.includes(patterns[result.rule].pattern) }
+    }
+  }
+
   claim (fails :no_rule) == every ranked in patterns { not ranked.pattern.matches(parts) }
   claim (succeeds or fails :unwritable(_))
     == any index in 0..patterns.size { wins(patterns, index, parts) }

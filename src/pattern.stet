@@ -214,6 +214,13 @@ pub spec fn Pattern.accepts(self, path: [[u8]]) -> Bool {
   accepts_path(@names.slots(), path, path.size, @style)
 }
 
+// It matches every path that the other does.
+pub spec fn Pattern.includes(self, other: Pattern) -> Bool {
+  every path: List<Name> {
+    if other.accepts(path) { @accepts(path) }
+  }
+}
+
 pub spec fn accepts_path(slots: [Slot<NamePattern>], path: [[u8]], end: Int, style: Style) -> Bool {
   accepts(
     slots,

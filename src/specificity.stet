@@ -1,9 +1,14 @@
 // Decides which pattern is the most specific. One is narrower than another if the other matches
 // all of its paths, and more.
 
-import ./pattern { NamePattern, Pattern, is_any_name, matches_name }
-import ../style { Name }
-import ./template { Template }
+part proofs/covering, proofs/loosening
+
+import ./pattern {
+  NamePattern, Pattern, accepts_bytes, accepts_name, accepts_path, are_well_formed, is_any_name,
+  is_well_formed, matches_name,
+}
+import ../style { Name, Style }
+import ./template { Slot, Span, Template, accepts }
 
 // A pattern, with what it takes to compare it worked out in advance.
 pub type Ranked {
@@ -11,6 +16,9 @@ pub type Ranked {
   outline: List<Step>,
   loosened: Template<NamePattern>,
 }
+  claim is_outline_of(@outline, @pattern.names.slots())
+  claim is_within(@loosened.slots(), @pattern.names.slots())
+  claim has_names_of(@loosened.slots(), @pattern.names.slots())
 
 // A pattern is compared by treating it as a path, whose unknown parts only a wildcard can match.
 type Step = name(Name) | many_names
@@ -23,10 +31,23 @@ pub fn Ranked.new(take pattern: Pattern) -> Ranked {
 }
 
 fn outline_of(names: Template<NamePattern>) -> List<Step> {
+  claim is_outline_of(result, names.slots())
+
   var steps = List<Step>()
   for index, block in names.blocks {
+    invariant if index == 0 {
+      steps.size == 0
+    } else {
+      is_outline_of(steps, names.slots_through(index - 1))
+    }
+
     if index > 0 { steps.push(:many_names) }
-    for name in block { steps.push(:name(name.blocks.join(unknown_part))) }
+    for at, name in block {
+      invariant is_outline_of(steps, names.slots_up_to(index, at))
+
+      proof joined_blocks_are_outline(name, name.wildcards.size)
+      steps.push(:name(name.blocks.join(unknown_part)))
+    }
   }
 
   steps
@@ -35,10 +56,26 @@ fn outline_of(names: Template<NamePattern>) -> List<Step> {
 // "<one>/<many...>" and "<many...>/<one>" match the same paths. So that neither order matters, this
 // puts a wildcard for many names on both sides of each such <one>.
 fn loosen(names: Template<NamePattern>) -> Template<NamePattern> {
+  claim is_within(result.slots(), names.slots())
+  claim has_names_of(result.slots(), names.slots())
+
   var loosened = Template<NamePattern>.new()
   for index, block in names.blocks {
+    invariant has_names_of(loosened.slots(), names.slots())
+    invariant if index == 0 {
+      loosened.slots().size == 0
+    } else {
+      is_loosened_up_to(loosened.slots(), names, index - 1, names.blocks[index - 1].size)
+    }
+
+    proof loosening_starts_block(loosened.slots(), names, index)
+    proof template.slots_start_with_block(names, index)
     if index > 0 { loosened.push_wildcard("") }
     for at, name in block {
+      invariant has_names_of(loosened.slots(), names.slots())
+      invariant is_loosened_up_to(loosened.slots(), names, index, at)
+
+      proof loosening_adds_name(loosened.slots(), names, index, at)
       is_loose = (index > 0 and block[..at + 1].all(is_any_name))
         or (index < names.wildcards.size and block[at..].all(is_any_name))
 
@@ -53,6 +90,8 @@ fn loosen(names: Template<NamePattern>) -> Template<NamePattern> {
 
 // Whether this matches every path that the other does. They have to be of one style.
 pub fn Ranked.covers(self, other: Ranked) -> Bool {
+  claim if result and @pattern.style == other.pattern.style { @pattern.includes(other.pattern) }
+
   style = @pattern.style
   spans = @loosened.find_spans(
     other.outline,
@@ -60,6 +99,10 @@ pub fn Ranked.covers(self, other: Ranked) -> Bool {
     (pattern, step) => step is :name(name) and matches_name(pattern, name, style),
     step => step is not :name(name) or style.can_capture_name(name),
   )
+
+  proof if spans is some(found) and style == other.pattern.style {
+    outline_stands_for_paths(self, other, found)
+  }
 
   spans is not none
 }

@@ -216,7 +216,7 @@ spec fn block_ends_at<T, Item: Exact>(
     and every at, fixed in block { matches(fixed, items[end - block.size + at]) }
 }
 
-spec fn can_stretch<Item: Exact>(
+pub spec fn can_stretch<Item: Exact>(
   items: [Item],
   start: Int,
   end: Int,
@@ -268,6 +268,13 @@ pub spec fn Template.slots_before(self, at: Int) -> [Slot<T>] {
   if at <= 0 { return [] }
   if at > @wildcards.size { return @slots() }
   @slots_through(at - 1) + [:wildcard(@wildcards[at - 1])]
+}
+
+// The slots before one item of a block.
+pub spec fn Template.slots_up_to(self, at: Int, offset: Int) -> [Slot<T>] {
+  require 0 <= at < @blocks.size, 0 <= offset <= @blocks[at].size
+
+  @slots_before(at) + @blocks[at][..offset].map(item => Slot<T>.fixed(item))
 }
 
 // What a match means: there's some way to deal the items before `end` out to the slots.

@@ -51,7 +51,7 @@ spec fn has_ordinary_bytes(slots: [Slot<u8>], style: Style) -> Bool {
 }
 
 // The names that one pattern matches are all ordinary, or none of them is.
-proof fn matched_names_are_alike(pattern: NamePattern, name: [u8], style: Style) {
+pub proof fn matched_names_are_alike(pattern: NamePattern, name: [u8], style: Style) {
   about accepts_name(pattern, name, style), matches_ordinary_names(pattern, style)
   claim if accepts_name(pattern, name, style) {
     style.is_ordinary_name(name) == matches_ordinary_names(pattern, style)
@@ -63,7 +63,7 @@ proof fn matched_names_are_alike(pattern: NamePattern, name: [u8], style: Style)
   }
 }
 
-proof fn matched_bytes_are_alike(slots: [Slot<u8>], name: [u8], end: Int, style: Style) {
+pub proof fn matched_bytes_are_alike(slots: [Slot<u8>], name: [u8], end: Int, style: Style) {
   require 0 <= end <= name.size, accepts_bytes(slots, name, end, style)
   decreases slots.size
   claim has_ordinary_bytes(slots, style) == every at in 0..end { style.is_ordinary(name[at]) }
