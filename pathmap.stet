@@ -121,6 +121,9 @@ fn PathMap.target(self, direction: Direction) -> read Side { @source(direction.r
 
 // Translates a path by the most specific rule that matches it.
 pub fn PathMap.translate(self, path: Str, direction: Direction) -> Text fails Refusal {
+  claim succeeds == (@explain(path, direction) succeeds)
+  claim if succeeds { result == @explain(path, direction).path }
+
   @explain(path, direction).path
 }
 
@@ -145,6 +148,28 @@ pub fn PathMap.explain(self, path: Str, direction: Direction) -> Translation fai
   claim (succeeds or fails :unwritable(_))
     == any index in 0..patterns.size { wins(patterns, index, parts) }
 
+  // The result is the winner's other pattern, with exactly the pieces that the path had.
+  spec written_style = @target(direction).style
+
+  claim if succeeds {
+    any pieces: Captures {
+      patterns[result.rule].pattern.cuts(parts, pieces)
+        and @target(direction).writes(result.rule, pieces, result.path)
+    }
+  }
+
+  claim if succeeds and result.path != "" and @source(direction).style.has_final_separator(path) {
+    written_style.has_final_separator(result.path)
+  }
+
+  // A winner only refuses a path for a piece that would mean something else on the other side.
+  claim if fails :unwritable(winner) {
+    winner < patterns.size and wins(patterns, winner, parts) and any pieces: Captures {
+      patterns[winner].pattern.cuts(parts, pieces)
+        and not @target(direction).patterns[winner].pattern.can_write(pieces)
+    }
+  }
+
   source = @source(direction)
   target = @target(direction)
   names = source.style.split(path)
@@ -156,7 +181,18 @@ pub fn PathMap.explain(self, path: Str, direction: Direction) -> Translation fai
 
   captures = source.patterns[rule].pattern.capture(names) else panic("the winner matches")
   written = target.patterns[rule].pattern.fill(captures) else fail :unwritable(rule)
+  proof pattern.written_names_have_no_separator(
+    target.patterns[rule].pattern.names.slots(),
+    captures,
+    target.style,
+  )
   Translation { path: target.style.join(written, source.style.ends_in_separator(path)), rule }
+}
+
+spec fn Side.writes(self, rule: Size, pieces: Captures, path: [u8]) -> Bool {
+  @patterns.get(rule) is some(ranked)
+    and ranked.pattern.can_write(pieces)
+    and @style.names_in(path) == ranked.pattern.written(pieces)
 }
 
 // A path that translates, but doesn't translate back to itself.

@@ -76,9 +76,9 @@ fn PathMap.find_stray(
 
 // Whether the rule wins the path that has these captures, and cuts it into the same ones.
 fn Side.reads_back(self, rule: Size, captures: Captures) -> Bool {
-  pattern = @patterns[rule].pattern
-  names = pattern.fill(captures) else return false
-  pattern.capture(names) == captures and choose(@patterns, names) == :winner(rule)
+  own = @patterns[rule].pattern
+  names = own.fill(captures) else return false
+  own.capture(names) == captures and choose(@patterns, names) == :winner(rule)
 }
 
 fn PathMap.stray_at(self, path: Str, direction: Direction) -> Stray? {

@@ -1,6 +1,6 @@
 // One side of a rule.
 
-part proofs/pattern
+part proofs/pattern, proofs/captures
 
 import ../style { Name, Style }
 import ./template { Slot, Span, Template, accepts, block_start }
@@ -73,24 +73,74 @@ spec fn is_whole_if_literal(pattern: NamePattern, name: [u8], style: Style) -> B
 }
 
 pub fn Pattern.capture(self, path: [Name]) -> Captures? {
-  spans = try @find_spans(path)
-  var captures = Captures()
-  for index, span in spans {
-    captures[@names.wildcards[index]] = path[span.start..span.end]
-  }
+  claim (result is not none) == @accepts(path)
+  claim if result is some(found) { @cuts(path, found) }
 
+  spans = try @find_spans(path)
+  var captures = Captures(), end = 0
   for index, block in @names.blocks {
-    start = block_start(spans, index)
-    for offset, pattern in block {
-      name = path[start + offset]
-      parts = find_parts(pattern, name, @style) else panic("the whole path matched")
-      for at, part in parts {
-        captures[pattern.wildcards[at]] = [copy name[part.start..part.end]]
-      }
+    invariant if index == 0 {
+      end == 0
+    } else {
+      end == template.block_end(spans, index - 1, path.size)
+        and cuts_path(@names.slots_through(index - 1), path, end, captures, @style)
     }
+
+    start = block_start(spans, index)
+    if index > 0 {
+      spec before = captures
+      add_capture(edit captures, @names.wildcards[index - 1], path[end..start])
+      proof path_cut_is_kept(@names.slots_through(index - 1), path, end, before, captures, @style)
+    }
+
+    for offset, pattern in block {
+      invariant cuts_path(@names.slots_up_to(index, offset), path, start + offset, captures, @style)
+
+      spec before = captures
+      capture_name(edit captures, pattern, path[start + offset], @style)
+      proof path_cut_is_kept(
+        @names.slots_up_to(index, offset),
+        path,
+        start + offset,
+        before,
+        captures,
+        @style,
+      )
+    }
+
+    end = start + block.size
   }
 
   captures
+}
+
+fn capture_name(edit captures: Captures, pattern: NamePattern, name: [u8], style: Style) {
+  claim keeps_all(captures, old captures)
+  claim cuts_name(pattern.slots(), name, name.size, captures, style)
+
+  parts = find_parts(pattern, name, style) else panic("the whole path matched")
+  for at, part in parts {
+    invariant keeps_all(captures, old captures)
+    invariant every i in 0..at { has_piece(captures, pattern.wildcards[i], name, parts[i]) }
+
+    add_capture(edit captures, pattern.wildcards[at], [copy name[part.start..part.end]])
+  }
+
+  proof parts_cut_name(
+    pattern,
+    parts.size,
+    pattern.blocks[parts.size].size,
+    name,
+    parts,
+    captures,
+    style,
+  )
+}
+
+fn add_capture(edit captures: Captures, wildcard: Str, take names: List<Name>) {
+  claim keeps_all(captures, old captures) and captures.get(wildcard) == names
+
+  if captures.put(wildcard, names) is not none { panic("a pattern has each wildcard once") }
 }
 
 fn Pattern.find_spans(self, path: [Name]) -> List<Span>? {
@@ -137,6 +187,9 @@ fn find_parts(pattern: NamePattern, name: [u8], style: Style) -> List<Span>? {
 // Writes the captures into the pattern. It returns none if the pattern couldn't have captured them
 // from the result: a piece has a byte that means something else here, or makes a name such as "..".
 pub fn Pattern.fill(self, captures: Captures) -> List<Name>? {
+  claim (result is not none) == @can_write(captures)
+  claim if result is some(filled) { filled == @written(captures) }
+
   // Whatever was captured, each name is one step down, unless the pattern's own text says
   // otherwise.
   claim if result is some(filled) {
@@ -154,7 +207,14 @@ pub fn Pattern.fill(self, captures: Captures) -> List<Name>? {
 
   var path = List<Name>()
   for index, block in @names.blocks {
-    for pattern in block { path.push(try fill_name(pattern, captures, @style)) }
+    invariant is_written(path, @names.slots_before(index), captures, @style)
+
+    proof template.slots_start_with_block(@names, index)
+    for offset, pattern in block {
+      invariant is_written(path, @names.slots_up_to(index, offset), captures, @style)
+
+      path.push(try fill_name(pattern, captures, @style))
+    }
 
     if @names.wildcards.get(index) is some(wildcard) {
       names = captured_by(captures, wildcard)
@@ -167,15 +227,22 @@ pub fn Pattern.fill(self, captures: Captures) -> List<Name>? {
 }
 
 fn fill_name(pattern: NamePattern, captures: Captures, style: Style) -> Name? {
+  claim (result is not none) == can_write_name(pattern, captures, style)
+  claim if result is some(filled) { filled == written_name(pattern.slots(), captures) }
   claim if result is some(filled) {
     steps_down(filled, style) or is_to_blame(pattern, filled, style)
   }
 
+  proof block_is_written(pattern, 0, pattern.blocks[0].size, captures)
   var name = pattern.blocks[0]
   for index, wildcard in pattern.wildcards {
+    invariant name == written_name(pattern.slots_through(index), captures)
+    invariant has_ordinary_pieces(pattern.slots_through(index), captures, style)
     invariant not has_separator(name, style)
       or any block in pattern.blocks { has_separator(block, style) }
 
+    proof template.slots_start_with_block(pattern, index)
+    proof block_is_written(pattern, index + 1, pattern.blocks[index + 1].size, captures)
     [piece] = captured_by(captures, wildcard) else panic("a wildcard has one reach on both sides")
     if not piece.all(byte => style.can_capture(byte)) { return none }
     name.extend(piece)
@@ -252,5 +319,111 @@ pub spec fn are_well_formed(slots: [Slot<NamePattern>], style: Style) -> Bool {
 pub spec fn is_well_formed(slots: [Slot<u8>], style: Style) -> Bool {
   every slot in slots {
     if slot is :fixed(byte) { byte != 0xff and not style.is_separator(byte) }
+  }
+}
+
+// The path is the pattern with exactly these pieces where its wildcards are.
+pub spec fn Pattern.cuts(self, path: [[u8]], captures: Captures) -> Bool {
+  cuts_path(@names.slots(), path, path.size, captures, @style)
+}
+
+spec fn cuts_path(
+  slots: [Slot<NamePattern>],
+  path: [[u8]],
+  end: Int,
+  captures: Captures,
+  style: Style,
+) -> Bool {
+  if end < 0 or end > path.size { return false }
+  last = slots.last() else return end == 0
+  earlier = slots[..slots.size - 1]
+  match last {
+    :fixed(name) => end > 0
+      and cuts_name(name.slots(), path[end - 1], path[end - 1].size, captures, style)
+      and cuts_path(earlier, path, end - 1, captures, style)
+    :wildcard(wildcard) => captures.get(wildcard) is some(names)
+      and names.size <= end
+      and path[end - names.size..end] == names
+      and cuts_path(earlier, path, end - names.size, captures, style)
+  }
+}
+
+spec fn cuts_name(
+  slots: [Slot<u8>],
+  name: [u8],
+  end: Int,
+  captures: Captures,
+  style: Style,
+) -> Bool {
+  if end < 0 or end > name.size { return false }
+  last = slots.last() else return end == 0
+  earlier = slots[..slots.size - 1]
+  match last {
+    :fixed(byte) => end > 0
+      and style.is_same_byte(byte, name[end - 1])
+      and cuts_name(earlier, name, end - 1, captures, style)
+    :wildcard(wildcard) => captures.get(wildcard) is some([piece])
+      and piece.size <= end
+      and name[end - piece.size..end] == piece
+      and cuts_name(earlier, name, end - piece.size, captures, style)
+  }
+}
+
+// The pattern's names, with each wildcard replaced by what it captured.
+pub spec fn Pattern.written(self, captures: Captures) -> [[u8]] {
+  written_path(@names.slots(), captures)
+}
+
+pub spec fn written_path(slots: [Slot<NamePattern>], captures: Captures) -> [[u8]] {
+  last = slots.last() else return []
+  earlier = written_path(slots[..slots.size - 1], captures)
+  match last {
+    :fixed(name) => earlier + [written_name(name.slots(), captures)]
+    :wildcard(wildcard) => earlier + names_for(wildcard, captures)
+  }
+}
+
+pub spec fn written_name(slots: [Slot<u8>], captures: Captures) -> [u8] {
+  last = slots.last() else return []
+  earlier = written_name(slots[..slots.size - 1], captures)
+  match last {
+    :fixed(byte) => earlier + [byte]
+    :wildcard(wildcard) => earlier + piece_for(wildcard, captures)
+  }
+}
+
+spec fn names_for(wildcard: Text, captures: Captures) -> [[u8]] { captures.get(wildcard) else [] }
+
+spec fn piece_for(wildcard: Text, captures: Captures) -> [u8] {
+  names_for(wildcard, captures).first() else []
+}
+
+// No piece would mean something else here.
+pub spec fn Pattern.can_write(self, captures: Captures) -> Bool {
+  can_write_path(@names.slots(), captures, @style)
+}
+
+pub spec fn can_write_path(slots: [Slot<NamePattern>], captures: Captures, style: Style) -> Bool {
+  every slot in slots {
+    match slot {
+      :fixed(name) => can_write_name(name, captures, style)
+      :wildcard(wildcard) => every name in names_for(wildcard, captures) {
+        style.is_ordinary_name(name)
+      }
+    }
+  }
+}
+
+spec fn can_write_name(pattern: NamePattern, captures: Captures, style: Style) -> Bool {
+  opaque
+  has_ordinary_pieces(pattern.slots(), captures, style)
+    and (pattern.wildcards.size == 0 or not style.is_dots(written_name(pattern.slots(), captures)))
+}
+
+spec fn has_ordinary_pieces(slots: [Slot<u8>], captures: Captures, style: Style) -> Bool {
+  every slot in slots {
+    if slot is :wildcard(wildcard) {
+      every byte in piece_for(wildcard, captures) { style.is_ordinary(byte) }
+    }
   }
 }

@@ -152,7 +152,7 @@ pub fn block_start(spans: [Span], at: Size) -> Size {
   if at == 0 { 0 } else { spans[at - 1].end }
 }
 
-spec fn block_end(spans: [Span], at: Int, size: Int) -> Int {
+pub spec fn block_end(spans: [Span], at: Int, size: Int) -> Int {
   if 0 <= at < spans.size { spans[at].start } else { size }
 }
 

@@ -80,6 +80,11 @@ pub proof fn slots_start_with_block<T: Owned>(template: Template<T>, at: Int) {
     identical(template.slots()[template.slots_before(at).size + offset], Slot<T>.fixed(item))
   }
 
+  claim if template.wildcards.get(at) is some(name) {
+    start.size < template.slots().size
+      and identical(template.slots()[start.size], Slot<T>.wildcard(name))
+  }
+
   if at < template.wildcards.size { slots_start_with_block(template, at + 1) }
 }
 
