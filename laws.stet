@@ -64,8 +64,45 @@ pub proof fn name_is_matched_whole(
   }
 }
 
+// If a rule's other pattern starts with a folder, the text that it returns is of a path in that
+// folder. Nothing that was captured can lead back out.
+pub proof fn translation_stays_in_folder(
+  rules: [Rule],
+  map: PathMap,
+  folder: Str,
+  rest: Str,
+  path: Str,
+  direction: Direction,
+) {
+  side = map.target(direction)
+
+  require map.is_made_from(rules), syntax.is_plain(folder), side.style.has_final_separator(folder)
+
+  folders = side.style.names_in(folder)
+  later = side.style.names_in(rest)
+  claim if map.explain(path, direction) returns found {
+    if rules[found.rule].target(direction) == folder + rest {
+      syntax.stays_in(folders, later, side.style.names_in(found.path), side.style)
+    }
+  }
+
+  prove every at, ranked in side.patterns {
+    every pieces: Captures {
+      if rules[at].target(direction) == folder + rest and ranked.pattern.can_write(pieces) {
+        syntax.stays_in(folders, later, ranked.pattern.written(pieces), side.style)
+      }
+    }
+  } by {
+    syntax.plain_folder_holds_written_path(folder, rest, ranked.pattern, pieces)
+  }
+}
+
 spec fn Rule.source(self, direction: Direction) -> [u8] {
   if direction == :to_right { @left } else { @right }
+}
+
+spec fn Rule.target(self, direction: Direction) -> [u8] {
+  if direction == :to_right { @right } else { @left }
 }
 
 spec fn Side.accepts(self, rule: Int, path: [u8]) -> Bool {

@@ -3,8 +3,8 @@
 part proofs/syntax
 
 import ./pattern {
-  NamePattern, Pattern, accepts_bytes, accepts_name, accepts_path, are_well_formed, folder_contents,
-  is_well_formed,
+  Captures, NamePattern, Pattern, can_write_path, written_name, written_path, accepts_bytes,
+  accepts_name, accepts_path, are_well_formed, folder_contents, is_well_formed,
 }
 import ../style { Name, Style }
 import ./template { Slot, Template }
@@ -176,3 +176,9 @@ spec fn name_spelling(slots: [Slot<u8>]) -> [u8] {
 
 // It has no wildcard, and no doubled bracket.
 pub spec fn is_plain(text: [u8]) -> Bool { not text.has('<') and not text.has('>') }
+
+// The path is in `folder`, and after that has no "", "." or ".." but those that `later` lists.
+pub spec fn stays_in(folder: [[u8]], later: [[u8]], path: [[u8]], style: Style) -> Bool {
+  folder.is_prefix_of(path)
+    and every at in folder.size..path.size { not style.is_dots(path[at]) or later.has(path[at]) }
+}

@@ -134,3 +134,69 @@ pub proof fn plain_folder_starts_path(folder: [u8], text: [u8], pattern: Pattern
     and pattern.style.is_same_name(folders[folders.size - 1], names[folders.size - 1])
   style.canonical_by_names(pattern.style, path, folder)
 }
+
+proof fn plain_name_is_written_as_spelled(slots: [Slot<u8>], captures: Captures) {
+  require is_plain(name_spelling(slots))
+    or (is_plain(written_name(slots, captures)) and every slot in slots { slot is :fixed(_) })
+  decreases slots.size
+  claim written_name(slots, captures) == name_spelling(slots)
+
+  if slots.size > 0 {
+    prove slots[slots.size - 1] is :fixed(byte) and byte != '<' and byte != '>'
+    plain_name_is_written_as_spelled(slots[..slots.size - 1], captures)
+  }
+}
+
+proof fn plain_slots_start_written_path(
+  slots: [Slot<NamePattern>],
+  folder: [[u8]],
+  later: [[u8]],
+  captures: Captures,
+  style: Style,
+) {
+  require folder.size <= slots.size, can_write_path(slots, captures, style)
+  require every at, name in folder { is_plain(name) and spelling_of(slots[at]) == name }
+  require every at in folder.size..slots.size {
+    slots[at] is :wildcard(_) or later.has(spelling_of(slots[at]))
+  }
+
+  decreases slots.size
+  claim stays_in(folder, later, written_path(slots, captures), style)
+  claim if folder.size == slots.size { written_path(slots, captures) == folder }
+
+  if slots.size == 0 { return }
+  earlier = slots[..slots.size - 1]
+  is_in_folder = folder.size == slots.size
+  if is_in_folder {
+    plain_slots_start_written_path(earlier, folder[..earlier.size], later, captures, style)
+  } else {
+    plain_slots_start_written_path(earlier, folder, later, captures, style)
+  }
+
+  if slots[earlier.size] is :fixed(name)
+      and (is_in_folder or style.is_dots(written_name(name.slots(), captures))) {
+    plain_name_is_written_as_spelled(name.slots(), captures)
+  }
+}
+
+pub proof fn plain_folder_holds_written_path(
+  folder: [u8],
+  rest: [u8],
+  pattern: Pattern,
+  captures: Captures,
+) {
+  require spells(folder + rest, pattern), pattern.can_write(captures)
+  require is_plain(folder), pattern.style.has_final_separator(folder)
+
+  folders = pattern.style.names_in(folder)
+  later = pattern.style.names_in(rest)
+  claim stays_in(folders, later, pattern.written(captures), pattern.style)
+
+  last = folder.size - 1
+  style.names_after_separator(pattern.style, folder[..last], folder[last], rest)
+  prove folder[..last] + [folder[last]] == folder
+  prove pattern.style.names_in(folder + rest) == folders + later
+  names_lack_byte(pattern.style, folder, '<')
+  names_lack_byte(pattern.style, folder, '>')
+  plain_slots_start_written_path(pattern.names.slots(), folders, later, captures, pattern.style)
+}
