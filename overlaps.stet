@@ -113,12 +113,18 @@ fn PathMap.vocabulary(self) -> Vocabulary {
   vocabulary
 }
 
-// Both rules match the example, and if they're said to tie, no rule wins it.
+// Both rules match the example, and they stand as the Overlap says.
 spec fn Side.has_overlap(self, overlap: Overlap) -> Bool {
+  if not (overlap.first < overlap.second < @patterns.size) { return false }
+  first = @patterns[overlap.first]
+  second = @patterns[overlap.second]
   names = @style.split(overlap.example)
-  overlap.first < overlap.second < @patterns.size
-    and @patterns[overlap.first].pattern.matches(names)
-    and @patterns[overlap.second].pattern.matches(names)
-    and (overlap.relation != :tie
-      or every index in 0..@patterns.size { not wins(@patterns, index, names) })
+  is_settled = is_beaten(@patterns, first, names) or is_beaten(@patterns, second, names)
+  first.pattern.matches(names) and second.pattern.matches(names) and match overlap.relation {
+    :first_is_narrower => second.pattern.includes(first.pattern)
+    :second_is_narrower => first.pattern.includes(second.pattern)
+    :settled => is_settled
+    :tie => not is_settled
+      and every index in 0..@patterns.size { not wins(@patterns, index, names) }
+  }
 }

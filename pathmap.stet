@@ -14,7 +14,7 @@ part overlaps, strays, laws
 import ./src/automaton { Automaton }
 import ./src/examples { Examples, GaveUp, Vocabulary }
 import ./src/pattern { Captures, Pattern }
-import ./src/specificity { Ranked, choose, wins }
+import ./src/specificity { Ranked, are_tied, choose, is_beaten, wins }
 import ./style
 import ./src/syntax
 
@@ -148,6 +148,8 @@ pub fn PathMap.explain(self, path: Str, direction: Direction) -> Translation fai
   claim (succeeds or fails :unwritable(_))
     == any index in 0..patterns.size { wins(patterns, index, parts) }
 
+  claim if fails :tie(tied) { are_tied(patterns, tied, parts) }
+
   // The result is the winner's other pattern, with exactly the pieces that the path had.
   spec written_style = @target(direction).style
 
@@ -216,6 +218,8 @@ pub fn PathMap.translate_strict(self, path: Str, direction: Direction) -> Text
     fails Refusal | Stray {
   claim succeeds == @comes_back(path, direction)
   claim if succeeds { result == @translate(path, direction) }
+  claim if fails Stray(stray) { stray.path == path and @sends_astray(stray, direction) }
+  claim if fails Refusal(said) { @explain(path, direction) fails refusal and refusal == said }
 
   there = @explain(path, direction)
   if @wrong_return(path, there.path, direction) is some(back) { fail Stray { path, there, back } }

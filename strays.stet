@@ -98,8 +98,17 @@ fn Stray.rivals(self) -> List<Size> {
   }
 }
 
+// The path doesn't come back, and both legs of its trip are as the Stray says, rules and all.
 spec fn PathMap.sends_astray(self, stray: Stray, direction: Direction) -> Bool {
-  @translate(stray.path, direction) returns there
-    and there == stray.there.path
+  returns_as_said = match stray.back {
+    :elsewhere(said) =>
+      @explain(stray.there.path, direction.reversed()) returns back and back == said
+    :refused(said) =>
+      @explain(stray.there.path, direction.reversed()) fails refusal and refusal == said
+  }
+
+  @explain(stray.path, direction) returns there
+    and there == stray.there
+    and returns_as_said
     and not @comes_back(stray.path, direction)
 }

@@ -121,6 +121,8 @@ pub fn choose(patterns: [Ranked], path: [Name]) -> Choice {
     if wins(patterns, index, path) { result == :winner(index) }
   }
 
+  claim if result is :tie(tied) { are_tied(patterns, tied, path) }
+
   var matching = List<Size>()
   for index, ranked in patterns {
     invariant every at in matching { at < index and patterns[at].pattern.matches(path) }
@@ -147,6 +149,19 @@ pub fn choose(patterns: [Ranked], path: [Name]) -> Choice {
 pub spec fn wins(patterns: [Ranked], index: Size, path: [Name]) -> Bool {
   patterns[index].pattern.matches(path) and every at, other in patterns {
     if at != index and other.pattern.matches(path) { patterns[index].is_narrower_than(other) }
+  }
+}
+
+// These are just the patterns that match, and that no narrower one beats.
+pub spec fn are_tied(patterns: [Ranked], tied: [Size], path: [Name]) -> Bool {
+  (every index in tied { index < patterns.size }) and every index, ranked in patterns {
+    tied.has(index) == (ranked.pattern.matches(path) and not is_beaten(patterns, ranked, path))
+  }
+}
+
+pub spec fn is_beaten(patterns: [Ranked], ranked: Ranked, path: [Name]) -> Bool {
+  any other in patterns {
+    other.pattern.matches(path) and other.is_narrower_than(ranked)
   }
 }
 
