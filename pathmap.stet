@@ -75,13 +75,6 @@ pub fn PathMap.new(rules: [Rule], left: Style = :posix, right: Style = :posix) -
   var left_patterns = List<Ranked>(), right_patterns = List<Ranked>()
   for index, rule in rules {
     invariant left_patterns.size == index and right_patterns.size == index
-    invariant every at, ranked in left_patterns {
-      ranked.pattern.style == left and syntax.spells(rules[at].left, ranked.pattern)
-    }
-
-    invariant every at, ranked in right_patterns {
-      ranked.pattern.style == right and syntax.spells(rules[at].right, ranked.pattern)
-    }
 
     (left_pattern, right_pattern) = parse_rule(rule, left, right) catch mistake {
       fail BadRule { rule: index, mistake }

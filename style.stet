@@ -30,7 +30,6 @@ internal fn Style.split(self, path: Str) -> List<Name> {
   claim result == @names_in(path)
 
   var names = path.bytes.split_where(byte => @separates(byte)).map(name => copy name)
-  prove names == path.bytes.split_where(byte => @is_separator(byte))
   proof names_are_parts(self, path)
   if names.last() is some(last) and last.is_empty() { names.pop() }
   names

@@ -10,11 +10,7 @@ internal proof fn names_after_separator(style: Style, start: [u8], separator: u8
 
   if start.find_where(byte => style.is_separator(byte)) is some(end) {
     names_after_separator(style, start[end + 1..], separator, rest)
-    first_name(style, start[..end], start[end], start[end + 1..] + [separator] + rest)
     first_name(style, start[..end], start[end], start[end + 1..] + [separator])
-  } else {
-    first_name(style, start, separator, rest)
-    first_name(style, start, separator, [])
   }
 }
 
@@ -81,8 +77,6 @@ proof fn prefix_by_first_name(a: [u8], a_rest: [u8], b: [u8], b_rest: [u8]) {
   require not a.has('/'), not b.has('/')
   claim (a + "/" + a_rest).is_prefix_of(b + "/" + b_rest)
     == (a == b and a_rest.is_prefix_of(b_rest))
-
-  prove (a + "/" + a_rest)[a.size] == '/' and (b + "/" + b_rest)[b.size] == '/'
 }
 
 spec fn Style.after_first_name(self, path: [u8]) -> [u8] {

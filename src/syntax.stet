@@ -65,7 +65,6 @@ fn parse_names(texts: [Name]) -> Template<NamePattern> fails Mistake {
   var names = Template<NamePattern>.new()
   for at, text in texts {
     invariant names.slots().size == at
-    invariant every i, slot in names.slots() { spelling_of(slot) == texts[i] }
 
     if many_wildcard(text) is some(wildcard) {
       add_wildcard(edit names, wildcard_name(wildcard))
@@ -117,7 +116,6 @@ fn wildcard_name(text: [u8]) -> Text fails Mistake {
 
   name = text.utf8_lossy()
   if text.is_empty() or not text.all(byte => name_characters.has(byte)) { fail :bad_name(name) }
-  proof utf8_ascii(text)
   name
 }
 

@@ -130,6 +130,7 @@ pub fn Template.find_spans<T: Owned, Item>(
       start -= 1
     }
 
+    // If another match has this block further left, the wildcard before it can take the slack.
     prove every other: List<Span> {
       if is_uniform and @fits(items, other, min_span, matches, can_capture) {
         can_stretch(items, block_start(other, index), start - block.size, can_capture)

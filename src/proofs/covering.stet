@@ -60,7 +60,6 @@ proof fn accepting_is_transitive<T, Mark: Exact, Item: Exact>(
   if wide.size == 0 { return }
   earlier = wide[..wide.size - 1]
   if wide[wide.size - 1] is :fixed(_) {
-    prove count > 0 and identical(narrow[..count][..count - 1], narrow[..count - 1])
     accepting_is_transitive(
       earlier,
       narrow,
@@ -144,7 +143,6 @@ proof fn marks_are_captured<T, Mark: Exact, Item: Exact>(
   claim has_start
 
   if first == count { return }
-  prove identical(narrow[..count][..count - 1], narrow[..count - 1])
   prove every middle in 0..=end - min_span {
     if accepts(narrow[..count - 1], items, middle, min_span, matches, can_capture)
         and template.can_stretch(items, middle, end, can_capture) {
@@ -164,8 +162,6 @@ proof fn marks_are_captured<T, Mark: Exact, Item: Exact>(
       can_capture,
     )
   }
-
-  prove can_capture_mark(outline[count - 1])
 }
 
 proof fn name_outline_stands_for_names(
@@ -206,10 +202,6 @@ proof fn name_is_like_outline(narrow: NamePattern, name: [u8], style: Style) {
   claim if style.is_ordinary_name(outline) { style.is_ordinary_name(name) }
 
   pattern.matched_bytes_are_alike(narrow.slots(), name, name.size, style)
-  if narrow.wildcards.size == 0 {
-    pattern.literal_matches_itself(narrow, name, style)
-    prove outline == narrow.blocks[0]
-  }
 }
 
 spec fn accepts_step(outer: NamePattern, step: Step, style: Style) -> Bool {

@@ -66,13 +66,8 @@ proof fn loosening_starts_block(
   if index > 0 {
     done = names.slots_through(index - 1)
     wildcard = names.wildcards[index - 1]
-    prove identical(done, names.slots_up_to(index - 1, names.blocks[index - 1].size))
-    prove identical(done + [:wildcard(wildcard)], names.slots_up_to(index, 0))
     wildcards_merge(loosened, done, "", wildcard)
     wildcards_merge(done + [:wildcard(wildcard)], done, wildcard, wildcard)
-  } else {
-    prove identical(loosened, names.slots_up_to(0, 0))
-    many_can_be_none(loosened, loosened)
   }
 }
 
@@ -93,23 +88,13 @@ proof fn loosening_adds_name(
   claim is_loosened_up_to(next, names, index, at + 1)
 
   done = names.slots_up_to(index, at)
-  prove identical(done + [slot], names.slots_up_to(index, at + 1))
   if is_loose {
-    prove are_any_names([block[at]])
     wildcards_merge(loosened, done, "", "")
     any_name_swaps_with_many(then_many(loosened), done, block[at])
     wildcards_merge(then_many(loosened) + [slot], done + [slot], "", "")
-    if follows_many {
-      prove are_any_names(block[..at])
-      slot_keeps_within(then_many(done), done, slot)
-      prove is_within(then_many(done + [slot]), done + [slot])
-      prove is_within(next, done + [slot])
-    } else {
-      prove are_any_names(block[at + 1..])
-    }
+    if follows_many { slot_keeps_within(then_many(done), done, slot) }
   } else {
     slot_keeps_within(loosened, done, slot)
-    many_can_be_none(next, done + [slot])
   }
 }
 
@@ -125,15 +110,6 @@ proof fn slot_keeps_within(
     if sample.fits(narrow + [slot]) { sample.fits(wide + [slot]) }
   } by {
     prove sample.end > 0 and Sample { ..sample, end: sample.end - 1 }.fits(wide)
-  }
-}
-
-proof fn many_can_be_none(narrow: [Slot<NamePattern>], wide: [Slot<NamePattern>]) {
-  require is_within(narrow, wide)
-  claim is_within(narrow, then_many(wide))
-
-  prove every sample: Sample {
-    if sample.fits(wide) { sample.fits(then_many(wide)) }
   }
 }
 
@@ -153,8 +129,6 @@ proof fn wildcards_merge(
       if accepts_path(narrow, sample.path, end, sample.style) {
         accepts_path(wide + [:wildcard(was)], sample.path, end, sample.style)
       }
-    } by {
-      prove Sample { ..sample, end }.fits(wide + [:wildcard(was)])
     }
   }
 }
@@ -212,11 +186,4 @@ proof fn any_name_swaps_in_path(
 proof fn any_name_accepts_ordinary_names(one: NamePattern, name: [u8], style: Style) {
   require are_any_names([one])
   claim accepts_name(one, name, style) == style.is_ordinary_name(name)
-
-  prove one.slots().size == 1 and one.slots()[0] is :wildcard(_)
-  prove every start in 0..=name.size {
-    accepts_bytes(one.slots()[..0], name, start, style) == (start == 0)
-  }
-
-  prove accepts_bytes(one.slots()[..0], name, 0, style)
 }

@@ -51,7 +51,7 @@ spec fn has_ordinary_bytes(slots: [Slot<u8>], style: Style) -> Bool {
 }
 
 // The names that one pattern matches are all ordinary, or none of them is.
-pub proof fn matched_names_are_alike(pattern: NamePattern, name: [u8], style: Style) {
+proof fn matched_names_are_alike(pattern: NamePattern, name: [u8], style: Style) {
   about accepts_name(pattern, name, style), matches_ordinary_names(pattern, style)
   claim if accepts_name(pattern, name, style) {
     style.is_ordinary_name(name) == matches_ordinary_names(pattern, style)
@@ -59,7 +59,6 @@ pub proof fn matched_names_are_alike(pattern: NamePattern, name: [u8], style: St
 
   if accepts_name(pattern, name, style) {
     matched_bytes_are_alike(pattern.slots(), name, name.size, style)
-    if pattern.wildcards.size == 0 { literal_matches_itself(pattern, name, style) }
   }
 }
 
@@ -78,19 +77,4 @@ pub proof fn matched_bytes_are_alike(slots: [Slot<u8>], name: [u8], end: Int, st
       matched_bytes_are_alike(earlier, name, start, style)
     }
   }
-}
-
-pub proof fn literal_matches_itself(pattern: NamePattern, name: [u8], style: Style) {
-  require pattern.wildcards.size == 0
-  claim accepts_name(pattern, name, style) == style.is_same_name(pattern.blocks[0], name)
-
-  template.block_is_accepted(
-    pattern,
-    0,
-    name,
-    name.size,
-    1,
-    (a, b) => style.is_same_byte(a, b),
-    byte => style.is_ordinary(byte),
-  )
 }

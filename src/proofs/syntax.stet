@@ -6,24 +6,12 @@ proof fn parsed_names_are_well_formed(slots: [Slot<NamePattern>], text: [u8], st
   require is_utf8(text), slots.map(slot => spelling_of(slot)) == style.names_in(text)
   claim are_well_formed(slots, style)
 
-  text_lacks_0xff(text)
   names_lack_byte(style, text, 0xff)
   prove every at, slot in slots {
     if slot is :fixed(name) { is_well_formed(name.slots(), style) }
   } by {
     prove spelling_of(slot) == style.names_in(text)[at]
     if slot is :fixed(own) { spelling_has_fixed_bytes(own.slots()) }
-  }
-}
-
-proof fn text_lacks_0xff(text: [u8]) {
-  require is_utf8(text)
-  decreases text.size
-  claim not text.has(0xff)
-
-  if text.size > 0 {
-    utf8_rest(text)
-    text_lacks_0xff(text[utf8_width(text[0])..])
   }
 }
 
@@ -54,7 +42,6 @@ proof fn plain_name_is_matched_whole(slots: [Slot<u8>], name: [u8], end: Int, st
   claim style.is_same_name(name_spelling(slots), name[..end])
 
   if slots.size > 0 {
-    prove slots[slots.size - 1] is :fixed(_)
     plain_name_is_matched_whole(slots[..slots.size - 1], name, end - 1, style)
   }
 }
@@ -86,7 +73,6 @@ proof fn plain_slot_is_matched_whole(
       plain_slot_is_matched_whole(earlier, at, path, start, style)
     }
   } else if slots[at] is :fixed(name) {
-    prove 0 < end <= path.size and accepts_name(name, path[end - 1], style)
     plain_name_is_matched_whole(name.slots(), path[end - 1], path[end - 1].size, style)
     if is_leading and at > 0 {
       plain_slot_is_matched_whole(earlier, at - 1, path, end - 1, style)
@@ -119,8 +105,6 @@ pub proof fn plain_folder_starts_path(folder: [u8], text: [u8], pattern: Pattern
   last = folder.size - 1
   folders = pattern.style.names_in(folder)
   style.names_after_separator(pattern.style, folder[..last], folder[last], text[folder.size..])
-  prove folder[..last] + [folder[last]] == folder and folder + text[folder.size..] == text
-  prove folders.is_prefix_of(pattern.style.names_in(text))
   names_lack_byte(pattern.style, folder, '<')
   names_lack_byte(pattern.style, folder, '>')
   prove every at, name in folders {
@@ -142,7 +126,6 @@ proof fn plain_name_is_written_as_spelled(slots: [Slot<u8>], captures: Captures)
   claim written_name(slots, captures) == name_spelling(slots)
 
   if slots.size > 0 {
-    prove slots[slots.size - 1] is :fixed(byte) and byte != '<' and byte != '>'
     plain_name_is_written_as_spelled(slots[..slots.size - 1], captures)
   }
 }
@@ -194,8 +177,6 @@ pub proof fn plain_folder_holds_written_path(
 
   last = folder.size - 1
   style.names_after_separator(pattern.style, folder[..last], folder[last], rest)
-  prove folder[..last] + [folder[last]] == folder
-  prove pattern.style.names_in(folder + rest) == folders + later
   names_lack_byte(pattern.style, folder, '<')
   names_lack_byte(pattern.style, folder, '>')
   plain_slots_start_written_path(pattern.names.slots(), folders, later, captures, pattern.style)

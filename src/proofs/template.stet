@@ -36,7 +36,7 @@ proof fn fixed_slots_are_accepted<T, Item: Exact>(
   }
 }
 
-pub proof fn block_is_accepted<T: Owned, Item: Exact>(
+proof fn block_is_accepted<T: Owned, Item: Exact>(
   template: Template<T>,
   at: Int,
   items: [Item],
@@ -145,15 +145,6 @@ proof fn fitting_items_are_accepted<T: Owned, Item: Exact>(
   if at > 0 {
     fitting_items_are_accepted(template, items, spans, at - 1, min_span, matches, can_capture)
   }
-
-  prove accepts(
-    template.slots_before(at),
-    items,
-    block_start(spans, at),
-    min_span,
-    matches,
-    can_capture,
-  )
 }
 
 proof fn accepted_items_fit<T: Owned, Item: Exact>(
@@ -274,8 +265,6 @@ proof fn block_is_rightmost<T: Owned, Item: Exact>(
   }
 
   left = other[at].start
-  prove template.can_end_block(at, items, left, matches)
-  prove can_stretch(items, left, start, can_capture)
   if template.can_end_block(at, items, start, matches) and left < start {
     prove every i in left - size..start { can_capture(items[i]) } by {
       slack_can_be_captured(template, at, items, left, start, i, matches, can_capture)
@@ -308,7 +297,5 @@ proof fn slack_can_be_captured<T: Owned, Item: Exact>(
 
   if i < left {
     slack_can_be_captured(template, at, items, left, right, i + right - left, matches, can_capture)
-    fixed = block[i - left + block.size]
-    prove matches(fixed, items[i]) and matches(fixed, items[i + right - left])
   }
 }
