@@ -183,6 +183,14 @@ test "a path strays when its translation ties" {
   ]
 }
 
+test "a path strays when its translation is cut into pieces that can't be written" {
+  map = map_of([("<a>1/<dirs...>/b/", "<dirs...>/ /<a>/")], left: :windows)
+  expect map.strays(:to_right).map(stray => "{stray}") == [
+    ` 1\x\b\y goes to x/ / /y by rules[0], which can't come back: `
+      + "rules[0] matches, but can't write the path on the other side",
+  ]
+}
+
 test "a path strays when the other side ignores its case" {
   expect strays_of([("src/", `C:\`), ("src/gen/", `C:\gen\`)], :windows)
     == [`src/Gen goes to C:\Gen by rules[0], which comes back as src/gen by rules[1]`]
