@@ -22,4 +22,5 @@
 - No wildcard captures or writes a zero byte. On Windows, nor does it a control character, any of `:*?"<>|`, or a name made only of dots and spaces.
 - Windows's other aliases aren't known: `CON`, `a.` and short names are names like any other.
 - `strays` leaves out paths that are refused on the way out, since those go nowhere. It gives one example for each rule and each rule that gets in its way, and one example serves for a whole tie.
+- From POSIX to Windows, `strays` also tries an example's letters in upper and lower case, and each spelling that another rule takes counts toward `max_tries`.
 - Examples use characters that no rule has, so with many rules they may have digits, Greek or Chinese in them.

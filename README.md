@@ -52,18 +52,32 @@ A direction is `:to_right` or `:to_left`. Rules are identified by their position
 | `overlaps(direction)` | Lists the pairs of rules that match a common path, with an example, and says which is more specific or that they tie | `TooComplex` |
 | `strays(direction)` | Lists example paths that translate but don't come back | `TooComplex` |
 
-Translating tries each rule in turn, and takes about a microsecond with ten rules. The two searches compare every pair of rules, which takes under a second for a thousand. They fail with `TooComplex` if one pair needs more than `max_tries` examples (a million, unless you pass it), which can happen once a pattern has more than about eight wildcards.
+Translating tries each rule in turn, and takes about a microsecond with ten rules. The two searches compare every pair of rules, so their time depends on how alike the rules are. These were measured on one machine, with POSIX on both sides and a rule for each K:
+
+| Patterns | Rules | `overlaps` | `strays` |
+|-|-:|-:|-:|
+| Start differently, as `src/pK/` do | 1,000 | 0.01 s | 0.05 s |
+| End differently, as `src/<d...>/<n>.eK` do | 1,000 | 0.01 s | 0.1 s |
+| Differ only between wildcards, as `src/<d...>/tK_<n>.c` do | 1,000 | 0.5 s | 1.3 s |
+| All overlap, as `src/<d...>/pK/` do | 100 | 0.03 s | 0.9 s |
+
+A search fails with `TooComplex` if one pair needs more than `max_tries` examples (a million, unless you pass it). That can happen once a pattern has more than about eight wildcards, or if `strays` has to try a long name in every mix of upper and lower case.
 
 ## What's proved
-These hold for every call that returns.
-- A name that a pattern spells out matches only a whole name of the path.
-- The rule that's used matches, and is more specific than every other that does. If there's such a rule, it's chosen, in any order of the rules. If rules match and there isn't, a tie is reported. The comparison of two patterns, and the list of rules in a tie, are only tested.
-- Strict mode translates a path exactly when it translates back to the same path, which it checks on every call. So two different paths never get the same text as their translation.
-- Whatever a wildcard captured, the name that it's written into isn't empty, `.` or `..`, and gets no separator from it.
-- Both rules match an overlap's example, no rule wins the example of a tie, and a stray path translates and doesn't come back. Each example is checked before it's returned.
+These hold for every call that returns. It isn't proved that no call panics.
+- **Whole names.** If a pattern's text starts with a folder, such as `src/`, its rule is only used for that folder and the paths in it. Any other name that it spells out is a whole name of the path. That's proved from the caller's own texts, except that for a name with `<<` or `>>` it starts from the parsed pattern.
+- **Matching.** A pattern matches a path exactly when there's some way to fill its wildcards that gives the path.
+- **The most specific rule.** The rule that's used matches, and any other that matches the path matches all of that rule's paths. A rule wins exactly when the package's comparison finds it narrower than every other match, in any order of the rules. Otherwise the tie lists just the matching rules that none beats. That comparison never wrongly says that one pattern has all of another's paths. That it notices whenever one does is only tested, and a slip there could report a needless tie, or miss one between patterns with the same paths.
+- **Pieces.** The names in the returned text are the other pattern's, filled with exactly the pieces that the path had. A final separator is kept, unless the result is empty. `:unwritable` is returned only if a piece would mean something else there.
+- **No way out.** If the other pattern starts with a folder that has no `<` or `>`, so does the returned text, and after that folder it has no empty name, `.` or `..` unless the rest of the pattern spells that out. No piece adds a separator, a zero byte or, on Windows, a control character or any of `:*?"<>|`.
+- **Strict mode** translates a path exactly when it translates back to the same path, which it checks on every call. So two different paths never get the same text as their translation. Two texts are the same path exactly when they differ in no more than a final separator, and on Windows the kind of slash and the case of ASCII letters.
+- **Examples.** Both rules match an overlap's example. A rule that's called more specific has no path that the other lacks, no rule wins the example of a tie, and a third rule beats one of the two on a settled example. A Stray's path doesn't come back, and its `there` and `back` are what `explain` gives. Each example is checked before it's returned.
 
 ## What's only tested
-Reading patterns, and splitting and joining paths, have tests of their own. These are compared with a slow model, on random rules in both styles:
-- A pattern matches all the paths that it should, and its pieces arrive unchanged.
-- Which of two patterns is more specific.
-- The searches miss no overlap, no tie and no rule that has strays. An empty list of strays is good evidence and not a proof, so use strict mode where a wrong path would do harm.
+- Which texts are refused as patterns, and why. One that's accepted is proved to spell its pattern. That a pattern has each wildcard once, and the same ones as its partner, is tested, and a translation panics rather than overwrite or lack a piece.
+- Which pieces a path gives if it can be cut in several ways. The matcher is proved to give earlier wildcards all that it can, but no claim follows that through to the returned text.
+- That Windows paths are written with `\`, and that only a root gains a final separator.
+- That the comparison of two patterns notices whenever one has all of the other's paths.
+- That the searches miss no overlap and no tie, and that each rule with strays gets an example for each rule in its way. An empty list of strays is good evidence and not a proof, so use strict mode where a wrong path would do harm.
+
+All but the first are compared with a slow model, on small random rules in both styles. Those have folders, roots, both slashes, spaces and doubled brackets.
