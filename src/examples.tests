@@ -51,6 +51,11 @@ test "patterns that share nothing are told apart without trying every way to lin
   expect shared_paths(many_ways + ".c", many_ways + ".h").is_empty()
 }
 
+test "patterns that line up in very many ways use up the tries" {
+  many_ways = List.filled_by(40, n => "<w{n}>").join("-")
+  expect shared_paths("<w>-<4>-<5>", many_ways + ".h", max_tries: 1000) fails GaveUp {}
+}
+
 test "examples match both patterns, and there's one if they share a path" (
   seed: u32,
   style: Style,
