@@ -71,7 +71,7 @@ These hold for every call that returns. It isn't proved that no call panics.
 - **Pieces.** The names in the returned text are the other pattern's, filled with exactly the pieces that the path had. A final separator is kept, unless the result is empty. `:unwritable` is returned only if a piece would mean something else there.
 - **No way out.** If the other pattern starts with a folder that has no `<` or `>`, so does the returned text, and after that folder it has no empty name, `.` or `..` unless the rest of the pattern spells that out. No piece adds a separator, a zero byte or, on Windows, a control character or any of `:*?"<>|`.
 - **Strict mode** translates a path exactly when it translates back to the same path, which it checks on every call. So two different paths never get the same text as their translation. Two texts are the same path exactly when they're equal after adding a final separator to any nonempty one that lacks it, ignoring on Windows the kind of slash and the case of ASCII letters.
-- **Examples.** Both rules match an overlap's example. A rule that's called more specific has no path that the other lacks, no rule wins the example of a tie, and a third rule beats one of the two on a settled example. A Stray's path doesn't come back, and its `there` and `back` are what `explain` gives. Each example is checked before it's returned.
+- **Examples.** Both rules match an overlap's example. A rule is called more specific exactly when the package's comparison finds it so, and then it has no path that the other lacks. No rule wins the example of a tie, and a third rule beats one of the two on a settled example. A Stray's path doesn't come back, and its `there` and `back` are what `explain` gives. Each example is checked before it's returned.
 
 ## What's only tested
 - Which texts are refused as patterns, and why. One that's accepted is proved to spell its pattern. That a pattern has each wildcard once, and the same ones as its partner, is tested, and a translation panics rather than overwrite or lack a piece.

@@ -121,9 +121,10 @@ spec fn Side.has_overlap(self, overlap: Overlap) -> Bool {
   names = @style.split(overlap.example)
   is_settled = is_beaten(@patterns, first, names) or is_beaten(@patterns, second, names)
   first.pattern.matches(names) and second.pattern.matches(names) and match overlap.relation {
-    :first_is_narrower => second.pattern.includes(first.pattern)
-    :second_is_narrower => first.pattern.includes(second.pattern)
-    :settled => is_settled
+    :first_is_narrower => first.is_narrower_than(second) and second.pattern.includes(first.pattern)
+    :second_is_narrower => second.is_narrower_than(first) and first.pattern.includes(second.pattern)
+    :settled =>
+      is_settled and not (first.is_narrower_than(second) or second.is_narrower_than(first))
     :tie => not is_settled
       and every index in 0..@patterns.size { not wins(@patterns, index, names) }
   }
