@@ -116,6 +116,7 @@ fn PathMap.target(self, direction: Direction) -> read Side { @source(direction.r
 pub fn PathMap.translate(self, path: Str, direction: Direction) -> Text fails Refusal {
   claim succeeds == (@explain(path, direction) succeeds)
   claim if succeeds { result == @explain(path, direction).path }
+  claim if fails said { @explain(path, direction) fails refusal and refusal == said }
 
   @explain(path, direction).path
 }
