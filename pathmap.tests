@@ -40,6 +40,11 @@ test "Windows paths are read in any spelling, and written in one" {
   expect map.translate("/Code/a", :to_left) fails :no_rule
 }
 
+test "a drive's root gets its separator in a long Windows path too" {
+  map = map_of([("/mnt/<drive>/", `\\?\<drive>:\`)], right: :windows)
+  expect map.translate_strict("/mnt/c", :to_right) == `\\?\c:\`
+}
+
 test "a URL is a path like any other" {
   map = map_of([("webpack:///./", "/home/ann/site/"), ("file:///", "/")])
   expect map.translate("webpack:///./src/a.js", :to_right) == "/home/ann/site/src/a.js"
