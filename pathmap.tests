@@ -45,6 +45,20 @@ test "a drive's root gets its separator in a long Windows path too" {
   expect map.translate_strict("/mnt/c", :to_right) == `\\?\c:\`
 }
 
+test "a Windows root gains a separator, however its rule spells it, and what's in it doesn't" {
+  root = each(`\`, `C:\`, `\\?\C:\`, `\\?\Volume{26a21bda-a627-11d7-9931-806e6f6e6963}\`)
+  spelled = root.replace(`\`, each(`\`, "/"))
+  rest = each("", "<rest...>")
+  map = map_of([("disk/" + rest, spelled + rest)], each(Style.all), :windows)
+  expect map.translate_strict(each("disk", "disk/"), :to_right) == root
+  expect map.translate_strict("disk/a", :to_right) == root + "a"
+}
+
+test "a Windows device or share gains no separator" {
+  path = each(`\\.\C:`, `\\.\COM1`, `\\nas\code`, `\\?\UNC\nas\code`)
+  expect map_of([("a", path)], right: :windows).translate_strict("a", :to_right) == path
+}
+
 test "a URL is a path like any other" {
   map = map_of([("webpack:///./", "/home/ann/site/"), ("file:///", "/")])
   expect map.translate("webpack:///./src/a.js", :to_right) == "/home/ann/site/src/a.js"
