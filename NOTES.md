@@ -14,7 +14,7 @@
 6. If my rules overlap, tie or send a path astray, the search tells me, or says that it gave up.
 
 ## Other rules that a user would notice
-- A path's final separator is carried across. A root always gets one, so `/mnt/c` becomes `c:\`.
+- A path's final separator is carried across. A root always gets one, so `/mnt/c` becomes `c:\` or `\\?\c:\`. A share or a device, such as `\\nas\code` or `\\.\C:`, doesn't.
 - The empty path has no names. It's what `src` becomes under the rule `src/<rest...>` to `<rest...>`.
 - Rules tie even if they'd give the same answer, and a map that has ties can still be made and used.
 - Two wildcards of one kind can't be side by side, as in `<a><b>` or `<a...>/<b...>`. Nor can a folder pattern end in `<a...>/`.

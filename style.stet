@@ -35,8 +35,7 @@ internal fn Style.split(self, path: Str) -> List<Name> {
   names
 }
 
-// A root always gets its separator, since "" isn't "/", and `C:` is the drive's current folder. The
-// empty path never gets one, which would turn it into the root.
+// A root always gets its separator. The empty path never does, which would turn it into the root.
 internal fn Style.join(self, names: [Name], has_final_separator: Bool = false) -> Text {
   // The text has just these names, so none is lost, added or run into another.
   claim if every name in names { not @has_separator(name) } { @names_in(result) == names }
@@ -47,10 +46,19 @@ internal fn Style.join(self, names: [Name], has_final_separator: Bool = false) -
     joined_names_read_back(self, names, @separator.bytes)
   }
 
-  is_root = last.is_empty() or (self == :windows and names.size == 1 and last.ends_with(":"))
+  is_root = last.is_empty() or (self == :windows and is_volume(names))
   var path = names.join(@separator.bytes)
   if is_root or has_final_separator { path.extend(@separator) }
   path.into_text() else panic("names are only cut between characters")
+}
+
+// Without a separator, `C:` is the drive's current folder, and `\\?\C:` is the raw disk.
+fn is_volume(names: [Name]) -> Bool {
+  match names {
+    [only] => only.ends_with(":")
+    ["", "", "?", _] => true
+    else => false
+  }
 }
 
 internal fn Style.fold(self, byte: u8) -> u8 {

@@ -17,7 +17,8 @@ pub fn text_of(names: [Text], style: Style, has_final_separator: Bool) -> Text {
   separator = if style == :windows { `\` } else { "/" }
   text = names.map(name => name + separator).join("")
   is_drive = style == :windows and names is [only] and only.ends_with(":")
-  if has_final_separator or is_drive or names.last() == "" { return text }
+  is_volume = style == :windows and names is ["", "", "?", _]
+  if has_final_separator or is_drive or is_volume or names.last() == "" { return text }
   text.trim_suffix(separator)
 }
 
