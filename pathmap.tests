@@ -235,6 +235,23 @@ test "a stray is found even if only deep paths go astray" {
   expect map.strays(:to_right).map(stray => stray.path) == ["a/b/x/y/z"]
 }
 
+test "a tie or a stray is found, however many depths other rules take on either side" {
+  depth = each(1..8)
+  shallower = List.filled_by(depth, size => List.filled_by(size, at => "/<w{at}>").join(""))
+  deep = "a/b" + "/x/y/z/q/w/v/k"[..2 * depth]
+  pairs: List<(Text, Text)> = [("a/", "out/"), ("b/", "out/b/")]
+  on_left = shallower.map(names => ("a/b" + names, "left" + names))
+  on_right = shallower.map(names => ("right" + names, "out/b" + names))
+  for others in [on_left, on_right] {
+    strays = map_of(pairs + others).strays(:to_right)
+    expect strays.filter(stray => is_in_the_way(1, stray)).map(stray => stray.path) == [deep]
+  }
+
+  twins: List<(Text, Text)> = [("a/b/", "0/"), ("a/b/", "1/")]
+  expect map_of(twins + on_left).overlaps(:to_right)[0]
+    == Overlap { first: 0, second: 1, relation: :tie, example: deep }
+}
+
 test "a search that runs out of tries says so" {
   map = map_of([("<a>-<b>-<c>", "<a>-<b>-<c>")])
   expect map.strays(:to_right).is_empty()
