@@ -258,6 +258,15 @@ test "a search that runs out of tries says so" {
   expect map.strays(:to_right, max_tries: 3) fails TooComplex { first: 0, second: 0, max_tries: 3 }
 }
 
+test "two ordinary rules that share no path aren't too complex" {
+  pairs: List<(Text, Text)> = [
+    ("<a...>/src/<b...>/test/<c...>/data/", "/app/<a...>/src/<b...>/test/<c...>/data/"),
+    ("/logs/<year>/<month>/<day>", "/var/log/<year>/<month>/<day>"),
+  ]
+  expect map_of(pairs[..1]).strays(:to_right, max_tries: 5000).is_empty()
+  expect map_of(pairs).strays(:to_right, max_tries: 5000).is_empty()
+}
+
 test "a search that runs out of tries for a name's spellings says so" {
   map = map_of(
     [("src/", `C:\`), ("docs", `C:\sources`), ("src/s<x>", `D:\<x>`), ("src/S<x>", `E:\<x>`)],
