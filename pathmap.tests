@@ -429,3 +429,24 @@ test "each stray is real, and each rule in the way has one" (seed: u32, left: St
     }
   }
 }
+
+type Search<T> = found(List<T>) | gave_up(TooComplex)
+
+fn search_by<T>(search: fn() -> List<T> fails TooComplex) -> Search<T> {
+  :found(search() catch failure { return :gave_up(failure) })
+}
+
+test "a rule that shares no path changes no search" (seed: u32, left: Style, right: Style) {
+  world = World(seed, left, right)
+  map = world.map()
+
+  // No random pattern starts with this many separators.
+  apart = "/////<a>/<b>/<c>/<d>"
+  larger = PathMap(world.rules() + [Rule { left: apart, right: apart }], left, right)
+  for max_tries in [1, 4, 16, 64] {
+    expect search_by(() => larger.strays(:to_right, max_tries))
+      == search_by(() => map.strays(:to_right, max_tries))
+    expect search_by(() => larger.overlaps(:to_right, max_tries))
+      == search_by(() => map.overlaps(:to_right, max_tries))
+  }
+}
