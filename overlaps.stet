@@ -51,13 +51,15 @@ pub fn PathMap.overlaps(
 
   side = @source(direction)
   automata = side.automata()
+  runs = long_runs(automata)
   vocabulary = @vocabulary()
   var overlaps = List<Overlap>()
   for first in 0..automata.size {
     invariant every overlap in overlaps { side.has_overlap(overlap) }
 
     for second in first + 1..automata.size {
-      examples = Examples(automata[first], automata[second], vocabulary, max_tries)
+      long_run = min(runs[first], runs[second])
+      examples = Examples(automata[first], automata[second], vocabulary, long_run, max_tries)
       found = side.overlap(first, second, examples) catch _ {
         fail TooComplex { first, second, max_tries }
       }

@@ -12,7 +12,7 @@ pub module
 part overlaps, strays, laws
 
 import ./src/automaton { Automaton }
-import ./src/examples { Examples, GaveUp, Vocabulary }
+import ./src/examples { Examples, GaveUp, Vocabulary, long_runs }
 import ./src/pattern { Captures, Pattern }
 import ./src/specificity { Ranked, are_tied, choose, is_beaten, wins }
 import ./style

@@ -19,6 +19,8 @@ pub fn PathMap.strays(
 
   targets = @target(direction).patterns
   automata = @target(direction).automata()
+  source_runs = long_runs(@source(direction).automata())
+  target_runs = long_runs(automata)
   vocabulary = @vocabulary()
   var strays = List<Stray>()
   for rule in 0..automata.size {
@@ -28,7 +30,10 @@ pub fn PathMap.strays(
     for rival in 0..automata.size {
       if automata[rule].is_plainly_unlike(automata[rival]) { continue }
       if known_rivals.has(rival) or targets[rule].is_narrower_than(targets[rival]) { continue }
-      examples = Examples(automata[rule], automata[rival], vocabulary, max_tries)
+
+      // Other rules may take an example on the way out, or on the way back.
+      long_run = max(source_runs[rule], min(target_runs[rule], target_runs[rival]))
+      examples = Examples(automata[rule], automata[rival], vocabulary, long_run, max_tries)
       found = @find_stray(rule, rival, direction, examples) catch _ {
         fail TooComplex { first: rule, second: rival, max_tries }
       }

@@ -2,7 +2,7 @@
 // separator, including the last.
 
 import ../style { Style }
-import ./pattern { NamePattern, Pattern }
+import ./pattern { NamePattern, Pattern, is_any_name }
 
 pub type Token =
   | capturable(u8)
@@ -18,7 +18,13 @@ pub type Token =
 // Each token has the positions that can come after it.
 pub data Node { token: Token, next: List<Size> }
 
-pub data Automaton { style: Style, starts: List<Size>, nodes: List<Node> }
+pub data Automaton {
+  style: Style,
+  starts: List<Size>,
+  nodes: List<Node>,
+  // How many of the pattern's names are a wildcard for one name and nothing else.
+  any_name_count: Size,
+}
 
 pub fn Automaton.new(pattern: Pattern) -> Automaton {
   var tokens = List<Token>()
@@ -33,7 +39,8 @@ pub fn Automaton.new(pattern: Pattern) -> Automaton {
   tokens.push(:end)
   nodes =
     List.filled_by(tokens.size, at => Node { token: tokens[at], next: successors(tokens, at) })
-  Automaton { style: pattern.style, starts: entries(tokens, 0), nodes }
+  any_name_count = pattern.names.blocks.sum(block => block.count(is_any_name))
+  Automaton { style: pattern.style, starts: entries(tokens, 0), nodes, any_name_count }
 }
 
 fn add_name(edit tokens: List<Token>, name: NamePattern, style: Style) {

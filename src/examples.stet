@@ -7,33 +7,24 @@
 
 import ../style { Name }
 import ./automaton { Automaton, shared_by }
-import ./pattern { Captures, Pattern, is_any_name }
+import ./pattern { Captures, Pattern }
 
 // The search used up its tries, or the rules left it no characters to build examples from.
 pub data GaveUp {}
 
-// What has to be known about all of the rules, to build examples that stand for other paths.
-pub type Vocabulary {
-  // Letters are in lower case.
-  characters: Set<Char> = Set(),
-  // A run of this many names can't be matched without a wildcard for many.
-  long_run: Size = 1,
-}
+// The characters that the rules spell out, with letters in lower case.
+pub type Vocabulary { characters: Set<Char> = Set() }
 
 pub fn Vocabulary.new() -> Vocabulary { Vocabulary {} }
 
 pub fn Vocabulary.add(edit self, pattern: Pattern) {
-  var wildcard_names = 0
   for block in pattern.names.blocks {
     for name in block {
-      if is_any_name(name) { wildcard_names += 1 }
       for literal in name.blocks {
         for character in literal.utf8_lossy().chars { @characters.add(character.lower_ascii()) }
       }
     }
   }
-
-  @long_run = max(@long_run, wildcard_names + 1)
 }
 
 const plain_fillers: List<Char> = "xyzqwvkjuhgfdcbaeimnoprstl123456789αβγδεζηθλμξπστφψω".char_list()
@@ -97,6 +88,8 @@ pub type Examples {
   first: read Automaton,
   second: read Automaton,
   vocabulary: read Vocabulary,
+  // No rule can match a run of this many names in an example without a wildcard for many.
+  long_run: Size,
   tries_left: Size,
   untried_starts: List<Pair>,
   walk: List<Step> = [],
@@ -108,6 +101,7 @@ pub fn Examples.new(
   first: Automaton,
   second: Automaton,
   vocabulary: Vocabulary,
+  long_run: Size,
   max_tries: Size,
 ) -> Examples {
   untried_starts: List<Pair> = if first.is_plainly_unlike(second) {
@@ -116,7 +110,26 @@ pub fn Examples.new(
     pairs_of(first.starts, second.starts)
   }
 
-  Examples { first, second, vocabulary, tries_left: max_tries, untried_starts }
+  Examples { first, second, vocabulary, long_run, tries_left: max_tries, untried_starts }
+}
+
+// The `long_run` for the paths of each of a side's patterns. Each extra name multiplies the number
+// of examples, so it's only lengthened for a pattern that could match one.
+pub fn long_runs(automata: [Automaton]) -> List<Size> {
+  automata.map(own => {
+    var run: Size = own.any_name_count + 1
+    for other in automata {
+      if other.any_name_count >= run and share_a_path(own, other) { run = other.any_name_count + 1 }
+    }
+
+    run
+  })
+}
+
+fn share_a_path(first: Automaton, second: Automaton) -> Bool {
+  vocabulary = Vocabulary()
+  var examples = Examples(first, second, vocabulary, long_run: 1, max_tries: 1)
+  examples.walk_to_end()
 }
 
 fn pairs_of(firsts: [Size], seconds: [Size]) -> List<Pair> {
@@ -131,6 +144,13 @@ fn pairs_of(firsts: [Size], seconds: [Size]) -> List<Pair> {
 // Returns what the first pattern's wildcards stand for in the next example. A few can't be written,
 // since they'd make a name such as "..".
 pub fn Examples.next(edit self) -> Captures? fails GaveUp {
+  if not @walk_to_end() { return none }
+  @use_try()
+  @captures()
+}
+
+// Finds the next way to line the patterns up, or returns false if there are no more.
+fn Examples.walk_to_end(edit self) -> Bool {
   while @next_pair() is some(pair) {
     if not @can_step_to(pair) { continue }
     a = @first.nodes[pair.0]
@@ -140,12 +160,11 @@ pub fn Examples.next(edit self) -> Captures? fails GaveUp {
       continue
     }
 
-    @use_try()
     for edit step in @walk { step.has_led_to_end = true }
-    return @captures()
+    return true
   }
 
-  none
+  false
 }
 
 fn Examples.use_try(edit self) fails GaveUp {
@@ -197,8 +216,7 @@ fn Examples.can_step_to(self, pair: Pair) -> Bool {
   b = @second.nodes[pair.1].token
   if shared_by(a, b, @first.style) is none or @dead_ends.has(pair) { return false }
   if @walk.last()?.pair == pair { return false }
-  not (a is :many(_) and b is :many(_))
-    or @walk.count(step => step.pair == pair) < @vocabulary.long_run
+  not (a is :many(_) and b is :many(_)) or @walk.count(step => step.pair == pair) < @long_run
 }
 
 fn Examples.captures(self) -> Captures fails GaveUp {

@@ -16,7 +16,7 @@ fn shared_paths(
   vocabulary.add(a)
   vocabulary.add(b)
   automata = [Automaton(a), Automaton(b)]
-  var examples = Examples(automata[0], automata[1], vocabulary, max_tries)
+  var examples = Examples(automata[0], automata[1], vocabulary, long_runs(automata)[0], max_tries)
   while examples.next() is some(captures) {
     if a.fill(captures) is some(names) { paths.push(style.join(names)) }
   }
