@@ -36,7 +36,8 @@ src/dist/x/y.js goes to /app/dist/x/y.js by rules[0], which comes back as src/x/
 - A rule's two sides have the same wildcards, once each, in any order. If one side ends in a separator, so must the other.
 - If a path can be cut in several ways, earlier wildcards take as much as they can: `<stem>.<ext>` cuts `a.test.js` at its last dot.
 - Paths aren't normalized, and no wildcard matches `.`, `..` or an empty name, so `src/../secret` doesn't match `src/`. A pattern can spell them out, as `../lib/` and `webpack:///./` do.
-- Each side is `:posix` unless you say `left: :windows` or `right: :windows`. A Windows side reads both kinds of slash, writes `\`, and ignores the case of ASCII letters. `<drive>:\` pairs with `/mnt/<drive>/`.
+- Each side is `:posix` unless you say `left: :windows` or `right: :windows`. A Windows side reads both kinds of slash, writes `\`, and ignores the case of ASCII letters. `<drive>:\` pairs with `/mnt/<drive>/`, but it's an ordinary wildcard, so `C:\` becomes `/mnt/C/`, and `/mnt/wsl/a` becomes `wsl:\a`.
+- What Windows makes of a name isn't checked, even in strict mode. `a.c` and `A.c` both translate although they're one file there, and so does `NUL`, which is a device.
 
 **The most specific rule wins,** wherever it is in the list. One pattern is more specific than another if the other matches all of its paths, and more. Neither `src/` nor `<dirs...>/<name>.ts` is, so they tie on `src/a.ts`. To settle that, add a rule for what they share: `src/<dirs...>/<name>.ts`.
 
@@ -60,8 +61,11 @@ Translating tries each rule in turn, and takes about a microsecond with ten rule
 | End differently, as `src/<d...>/<n>.eK` do | 1,000 | 0.01 s | 0.1 s |
 | Differ only between wildcards, as `src/<d...>/tK_<n>.c` do | 1,000 | 0.5 s | 1.3 s |
 | All overlap, as `src/<d...>/pK/` do | 100 | 0.03 s | 0.9 s |
+| All tie, as `out/` does with itself | 400 | 3 s | 7 s |
 
-A search fails with `TooComplex` if one pair needs more than `max_tries` examples (a million, unless you pass it). That can happen once a pattern has more than about eight wildcards, or if `strays` has to try a long name in every mix of upper and lower case.
+Twice the rules take about four times as long in the first three rows, and eight times in the last two.
+
+A search fails with `TooComplex` if one pair needs more than `max_tries` examples (a million, unless you pass it). That can happen once a pattern has about seven wildcards. Four for many names can be enough, if the pattern shares a path with one that has three for one name, as `logs/<y>/<m>/<d>` does. It can also happen if `strays` has to try a long name in every mix of upper and lower case.
 
 ## What's proved
 These hold for every call that returns. It isn't proved that no call panics.
