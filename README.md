@@ -63,9 +63,9 @@ Translating tries each rule in turn, and takes about a microsecond with ten rule
 | All overlap, as `src/<d...>/pK/` do | 100 | 0.03 s | 0.9 s |
 | All tie, as `out/` does with itself | 400 | 3 s | 7 s |
 
-Twice the rules take about four times as long in the first three rows, and eight times in the last two.
+Twice the rules take four or five times as long in the first three rows, and eight times in the last two.
 
-A search fails with `TooComplex` if one pair needs more than `max_tries` examples (a million, unless you pass it). That can happen once a pattern has about seven wildcards. Four for many names can be enough, if the pattern shares a path with one that has three for one name, as `logs/<y>/<m>/<d>` does. It can also happen if `strays` has to try a long name in every mix of upper and lower case.
+A search fails with `TooComplex` if one pair needs more than `max_tries` examples (a million, unless you pass it). That can happen once a pattern has six or seven wildcards. Four for many names can be enough, if the pattern shares a path with one that has three for one name, as `logs/<y>/<m>/<d>` does. It can also happen if `strays` has to try a long name in every mix of upper and lower case.
 
 ## What's proved
 These hold for every call that returns. It isn't proved that no call panics.
