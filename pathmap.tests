@@ -102,6 +102,35 @@ test "each ASCII character is carried across, unless it means something else on 
   }
 }
 
+// The left is POSIX, and the right is Windows.
+fn windows_map(pairs: List<(Text, Text)>) -> PathMap { map_of(pairs, right: :windows) }
+
+fn expect_unwritable(map: PathMap, path: Str, direction: Direction, rule: Size) {
+  expect map.explain(path, direction) fails Refusal.unwritable(rule)
+  expect map.translate(path, direction) fails Refusal.unwritable(rule)
+  expect map.translate_strict(path, direction) fails Refusal.unwritable(rule)
+}
+
+test "a final dot can't lead into another rule's folder on Windows" {
+  map = windows_map([("pub/", `D:\site\`), ("private/", `D:\site\admin\`)])
+  expect_unwritable(map, "pub/admin./a", :to_right, rule: 0)
+  expect map.translate_strict("private/a", :to_right) == `D:\site\admin\a`
+}
+
+test "a special name is carried neither to Windows nor from it" {
+  map = windows_map([("in/", `out\`)])
+  name = each("NUL", "nul", "aux.c", "Con .tar.gz", "lpt9/a", "COM²", "notes.", "notes ")
+  expect_unwritable(map, "in/" + name, :to_right, rule: 0)
+  expect_unwritable(map, `out\` + name, :to_left, rule: 0)
+  expect map.strays(:to_right).is_empty() and map.strays(:to_left).is_empty()
+}
+
+test "what follows a drive's colon can't be a parent folder or a device" {
+  map = windows_map([("in/<n>.txt", "C:<n>")])
+  expect_unwritable(map, each("in/...txt", "in/nul.txt"), :to_right, rule: 0)
+  expect map.translate_strict("in/a.txt", :to_right) == "C:a"
+}
+
 test "a bad rule and a refusal say which rules they're about" {
   expect map_of([("a", "b"), ("<x>", "y")]) fails BadRule { rule: 1, mistake: :on_one_side("x") }
   expect "{BadRule { rule: 1, mistake: :on_one_side("x") }}" == "rules[1]: <x> is on one side only"
