@@ -97,6 +97,28 @@ pub proof fn translation_stays_in_folder(
   }
 }
 
+// If a Windows path that's given or returned has a special name, the rule's text spells it out.
+pub proof fn special_names_are_spelled_out(
+  rules: [Rule],
+  map: PathMap,
+  path: Str,
+  direction: Direction,
+) {
+  require map.is_made_from(rules)
+
+  source = map.source(direction)
+  target = map.target(direction)
+  given = source.style.names_in(path)
+  claim if map.explain(path, direction) returns found {
+    syntax.has_special_names_of(rules[found.rule].source(direction), given, source.style)
+      and syntax.has_special_names_of(
+        rules[found.rule].target(direction),
+        target.style.names_in(found.path),
+        target.style,
+      )
+  }
+}
+
 spec fn Rule.source(self, direction: Direction) -> [u8] {
   if direction == :to_right { @left } else { @right }
 }

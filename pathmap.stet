@@ -144,12 +144,14 @@ pub fn PathMap.explain(self, path: Str, direction: Direction) -> Translation fai
 
   claim if fails :tie(tied) { are_tied(patterns, tied, parts) }
 
-  // The result is the winner's other pattern, with exactly the pieces that the path had.
+  // The result is the winner's other pattern, with exactly the pieces that the path had. None of
+  // them is in a special name, on either side.
   spec written_style = @target(direction).style
 
   claim if succeeds {
     any pieces: Captures {
       patterns[result.rule].pattern.cuts(parts, pieces)
+        and not patterns[result.rule].pattern.is_misread_with(parts, pieces)
         and @target(direction).writes(result.rule, pieces, result.path)
     }
   }
@@ -158,11 +160,13 @@ pub fn PathMap.explain(self, path: Str, direction: Direction) -> Translation fai
     written_style.has_final_separator(result.path)
   }
 
-  // A winner only refuses a path for a piece that would mean something else on the other side.
+  // A winner only refuses a path for a piece that would mean something else on the other side, or
+  // that's in a special name on this one.
   claim if fails :unwritable(winner) {
     winner < patterns.size and wins(patterns, winner, parts) and any pieces: Captures {
       patterns[winner].pattern.cuts(parts, pieces)
-        and not @target(direction).patterns[winner].pattern.can_write(pieces)
+        and (patterns[winner].pattern.is_misread_with(parts, pieces)
+          or not @target(direction).can_take(winner, pieces))
     }
   }
 
@@ -187,8 +191,14 @@ pub fn PathMap.explain(self, path: Str, direction: Direction) -> Translation fai
 
 spec fn Side.writes(self, rule: Size, pieces: Captures, path: [u8]) -> Bool {
   @patterns.get(rule) is some(ranked)
-    and ranked.pattern.can_write(pieces)
+    and @can_take(rule, pieces)
     and @style.names_in(path) == ranked.pattern.written(pieces)
+}
+
+spec fn Side.can_take(self, rule: Size, pieces: Captures) -> Bool {
+  @patterns.get(rule) is some(ranked)
+    and ranked.pattern.can_write(pieces)
+    and not ranked.pattern.is_misread_with(ranked.pattern.written(pieces), pieces)
 }
 
 // A path that translates, but doesn't translate back to itself.

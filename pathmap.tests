@@ -338,6 +338,25 @@ fn World.new(seed: u32, left: Style, right: Style) -> World {
   world
 }
 
+// The world in other words, which make devices alone or together. Its shares become long paths.
+fn World.with_devices(self) -> World {
+  (a, b) = each(("au", "nul"), ("a", "ux"), ("com", "²"))
+  World {
+    ..self,
+    lefts: reworded(@lefts, a, b),
+    rights: reworded(@rights, a, b),
+    paths: reworded(@paths, a, b),
+  }
+}
+
+fn reworded(texts: [Text], a: Str, b: Str) -> List<Text> {
+  texts.map(text => {
+    is_share = text.replace(`\`, "/").starts_with("//")
+    long = if is_share { "{text[..2]}?/{text[2..]}" } else { copy text }
+    long.replace("a", a).replace("A", a.upper_ascii()).replace("b", b)
+  })
+}
+
 fn World.rules(self) -> List<Rule> {
   List.filled_by(@lefts.size, index => Rule { left: @lefts[index], right: @rights[index] })
 }
@@ -353,6 +372,8 @@ fn World.explain(self, path: Str) -> Translation fails Refusal {
   [rule] = best else fail if best.is_empty() { :no_rule } else { :tie(best) }
   pieces = model.pieces_of(@lefts[rule], path, @left) else panic("it matched")
   names = model.written(@rights[rule], pieces, @right) else fail :unwritable(rule)
+  if model.carries_special_name(@lefts[rule], pieces, @left) { fail :unwritable(rule) }
+  if model.carries_special_name(@rights[rule], pieces, @right) { fail :unwritable(rule) }
   Translation { path: model.text_of(names, @right, model.ends_in_separator(path, @left)), rule }
 }
 
@@ -363,7 +384,14 @@ fn outcome_of(explain: fn() -> Translation fails Refusal) -> Outcome {
 }
 
 test "translating agrees with the model, from either side" (seed: u32, left: Style, right: Style) {
-  world = World(seed, left, right)
+  expect_translations_of(World(seed, left, right))
+}
+
+test "translating agrees with the model among devices" (seed: u32, left: Style, right: Style) {
+  expect_translations_of(World(seed, left, right).with_devices())
+}
+
+fn expect_translations_of(world: World) {
   map = world.map()
   mirror = world.mirrored().map()
   for path in world.paths {

@@ -162,3 +162,22 @@ pub fn written(pattern: Str, pieces: Pieces, style: Style) -> List<Text>? {
 
   path
 }
+
+const devices: List<Text> = ["CON", "PRN", "AUX", "NUL", "CONIN$", "CONOUT$"]
+const ports: List<Text> = "123456789¹²³".char_list().flat_map(digit => ["COM{digit}", "LPT{digit}"])
+
+pub fn is_special(name: Str) -> Bool {
+  if name.has(':') { return name.split(':').any(part => is_special(part)) }
+  var stem = name.cut('.').0
+  while stem.ends_with(" ") { stem = stem.trim_suffix(" ") }
+  name.ends_with(".") or name.ends_with(" ") or (devices + ports).has(stem.upper_ascii())
+}
+
+// Whether one of the pieces is in a special name. They have to be ones that can be written.
+pub fn carries_special_name(pattern: Str, pieces: Pieces, style: Style) -> Bool {
+  if style == :posix or written(pattern, pieces, style) is some(["", "", "?", ..]) { return false }
+  pattern_names(pattern, style).any(name => {
+    filled = written(name, pieces, style) else panic("the pieces can be written")
+    name.has('<') and filled.any(own => is_special(own))
+  })
+}

@@ -3,6 +3,7 @@
 part proofs/pattern, proofs/captures
 
 import ../style { Name, Style }
+import ./special { is_misread }
 import ./template { Slot, Span, Template, accepts, block_start }
 
 pub type NamePattern = Template<u8>
@@ -425,5 +426,18 @@ spec fn has_ordinary_pieces(slots: [Slot<u8>], captures: Captures, style: Style)
     if slot is :wildcard(wildcard) {
       every byte in piece_for(wildcard, captures) { style.is_ordinary(byte) }
     }
+  }
+}
+
+// With these pieces, a wildcard stands for all or part of a name that's special in the path.
+pub spec fn Pattern.is_misread_with(self, path: [[u8]], captures: Captures) -> Bool {
+  not special.is_taken_literally(path, @style)
+    and any slot in @names.slots() { makes_special_name(slot, captures) }
+}
+
+spec fn makes_special_name(slot: Slot<NamePattern>, captures: Captures) -> Bool {
+  match slot {
+    :fixed(name) => name.wildcards.size > 0 and is_misread(written_name(name.slots(), captures))
+    :wildcard(wildcard) => any name in names_for(wildcard, captures) { is_misread(name) }
   }
 }

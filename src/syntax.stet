@@ -7,6 +7,7 @@ import ./pattern {
   accepts_name, accepts_path, are_well_formed, folder_contents, is_well_formed,
 }
 import ../style { Name, Style }
+import ./special { is_misread, is_taken_literally }
 import ./template { Slot, Template }
 
 // What's wrong with a rule. A case that holds text names a wildcard.
@@ -179,4 +180,13 @@ pub spec fn is_plain(text: [u8]) -> Bool { not text.has('<') and not text.has('>
 pub spec fn stays_in(folder: [[u8]], later: [[u8]], path: [[u8]], style: Style) -> Bool {
   folder.is_prefix_of(path)
     and every at in folder.size..path.size { not style.is_dots(path[at]) or later.has(path[at]) }
+}
+
+// The text has each of the path's special names, apart from any with a bracket.
+pub spec fn has_special_names_of(text: [u8], path: [[u8]], style: Style) -> Bool {
+  is_taken_literally(path, style) or every name in path {
+    if is_misread(name) and is_plain(name) {
+      any spelled in style.names_in(text) { style.is_same_name(spelled, name) }
+    }
+  }
 }

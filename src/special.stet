@@ -1,0 +1,25 @@
+// The names that Windows reads as something else. It drops a final dot or space, and it opens a
+// device in place of a file such as "aux.c".
+
+import ../style { Style }
+
+// POSIX takes every name literally, and so does Windows after `\\?\`.
+pub spec fn is_taken_literally(path: [[u8]], style: Style) -> Bool {
+  style != :windows or (path.size >= 3 and path[0] == "" and path[1] == "" and path[2] == "?")
+}
+
+pub spec fn is_misread(name: [u8]) -> Bool {
+  opaque
+  any part in name.parts(':') { is_misread_part(part) }
+}
+
+spec fn is_misread_part(part: [u8]) -> Bool {
+  part.ends_with(".") or part.ends_with(" ") or names_a_device(stem_of(part).lower_ascii())
+}
+
+spec fn stem_of(part: [u8]) -> [u8] { part[..part.find_or_end('.')].trim_end_chars(" ") }
+
+spec fn names_a_device(stem: [u8]) -> Bool {
+  stem is "con" | "prn" | "aux" | "nul" | "conin$" | "conout$"
+    or (stem.size > 3 and stem[..3] is "com" | "lpt" and stem[3..] is ['1'..='9'] | "¹" | "²" | "³")
+}
