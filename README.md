@@ -36,10 +36,21 @@ src/dist/x/y.js goes to /app/dist/x/y.js by rules[0], which comes back as src/x/
 - A rule's two sides have the same wildcards, once each, in any order. If one side ends in a separator, so must the other.
 - If a path can be cut in several ways, earlier wildcards take as much as they can: `<stem>.<ext>` cuts `a.test.js` at its last dot.
 - Paths aren't normalized, and no wildcard matches `.`, `..` or an empty name, so `src/../secret` doesn't match `src/`. A pattern can spell them out, as `../lib/` and `webpack:///./` do.
-- Each side is `:posix` unless you say `left: :windows` or `right: :windows`. A Windows side reads both kinds of slash, writes `\`, and ignores the case of ASCII letters. `<drive>:\` pairs with `/mnt/<drive>/`, but it's an ordinary wildcard, so `C:\` becomes `/mnt/C/`, and `/mnt/wsl/a` becomes `wsl:\a`.
-- What Windows makes of a name isn't checked, even in strict mode. `a.c` and `A.c` both translate although they're one file there, and so does `NUL`, which is a device.
+- Each side is `:posix` unless you say `left: :windows` or `right: :windows`. A Windows side reads both kinds of slash, writes `\`, and ignores the case of ASCII letters. Write a rule for each drive, such as `C:\` with `/mnt/c/`. There's no wildcard for a drive's letter: if you pair `<drive>:\` with `/mnt/<drive>/`, then `C:\` becomes `/mnt/C/`, and `/mnt/wsl/a` becomes `wsl:\a`.
 
 **The most specific rule wins,** wherever it is in the list. One pattern is more specific than another if the other matches all of its paths, and more. Neither `src/` nor `<dirs...>/<name>.ts` is, so they tie on `src/a.ts`. To settle that, add a rule for what they share: `src/<dirs...>/<name>.ts`.
+
+## Special names on Windows
+Windows reads some names as something else. On a Windows side, a name is *special* if any of these holds:
+- It ends in a dot or a space, which Windows drops.
+- What comes before its first dot (or all of it), less any final spaces, is a device. Those are `CON`, `PRN`, `AUX`, `NUL`, `CONIN$`, `CONOUT$`, and `COM` or `LPT` with one of `123456789¹²³`, in any case of ASCII letters.
+- It has colons, and one of the parts that they cut it into is special, as in `C:nul`.
+
+If a wildcard stands for all or part of a special name, in the path that's given or the one that's written, the winning rule refuses it as `:unwritable`, and no other rule is tried. The names under a folder pattern count as a wildcard's. A pattern may spell a special name out in full, so `/dev/null` can pair with `NUL`.
+
+**To carry a file such as `aux.c`,** start the Windows pattern with `\\?\`, as in `\\?\D:\in\`. Windows takes names literally there, so none is special.
+
+Two things aren't checked, even in strict mode. `a.c` and `A.c` each translate although they're one file on Windows, since one path alone can't show the clash. And a short name such as `PROGRA~1` passes, although it may be another name for some other file.
 
 ## Calls
 A direction is `:to_right` or `:to_left`. Rules are identified by their positions, from 0. Every failure, Overlap and Stray prints as a sentence.
@@ -47,7 +58,7 @@ A direction is `:to_right` or `:to_left`. Rules are identified by their position
 | Call | What it does | How it fails |
 |-|-|-|
 | `PathMap(rules, left, right)` | Reads the rules | `BadRule` |
-| `translate(path, direction)` | Returns the path on the other side | A `Refusal`: `:no_rule`, `:tie(rules)`, or `:unwritable(rule)` if a piece would mean something else there, as `a\b` would on Windows |
+| `translate(path, direction)` | Returns the path on the other side | A `Refusal`: `:no_rule`, `:tie(rules)`, or `:unwritable(rule)` if a piece would mean something else there, as `a\b` would on Windows, or is in a special name on either side |
 | `translate_strict(path, direction)` | The same, but only if the result translates back to the same path | A `Refusal`, or a `Stray` that says where it went |
 | `explain(path, direction)` | Like `translate`, and says which rule won | A `Refusal` |
 | `overlaps(direction)` | Lists the pairs of rules that match a common path, with an example, and says which is more specific or that they tie | `TooComplex` |

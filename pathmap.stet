@@ -45,7 +45,8 @@ pub type Refusal =
   | no_rule
   // These rules match, and none of them is more specific than the others.
   | tie(List<Size>)
-  // This rule won, but its pieces would mean something else on the other side, as ".." would.
+  // This rule won, but its pieces would mean something else on the other side, as ".." would, or
+  // one is in a name that Windows reads as something else, such as "NUL", on either side.
   | unwritable(Size)
 
 Refusal is Shown {
@@ -181,6 +182,11 @@ pub fn PathMap.explain(self, path: Str, direction: Direction) -> Translation fai
 
   captures = source.patterns[rule].pattern.capture(names) else panic("the winner matches")
   written = target.patterns[rule].pattern.fill(captures) else fail :unwritable(rule)
+  if source.patterns[rule].pattern.carries_special_name(names)
+      or target.patterns[rule].pattern.carries_special_name(written) {
+    fail :unwritable(rule)
+  }
+
   proof pattern.written_names_have_no_separator(
     target.patterns[rule].pattern.names.slots(),
     captures,

@@ -131,6 +131,48 @@ test "what follows a drive's colon can't be a parent folder or a device" {
   expect map.translate_strict("in/a.txt", :to_right) == "C:a"
 }
 
+test "a name that only looks like a special one is carried across" {
+  name = each("auxiliary.c", "a.aux", "com0", "com10", ".nul", " a")
+  expect windows_map([("in/", `out\`)]).translate_strict("in/" + name, :to_right) == `out\` + name
+}
+
+test "it's the whole name that's special, and no wider rule is tried for it" {
+  map = windows_map([("in/", `out\`), ("in/<n>.port", `out\com<n>`), ("in/<n>.log", `out\log_<n>`)])
+  expect_unwritable(map, "in/1.port", :to_right, rule: 1)
+  expect map.translate_strict("in/nul.log", :to_right) == `out\log_nul`
+}
+
+test "a pattern may spell a special name out, which doesn't excuse its wildcards" {
+  map = windows_map([("/dev/null", "NUL"), ("in/", `aux\`), ("stream/<n>", "nul:<n>")])
+  expect map.translate_strict("/dev/null", :to_right) == "NUL"
+  expect map.translate_strict("nul", :to_left) == "/dev/null"
+  expect map.translate_strict("in/a", :to_right) == `aux\a`
+  expect_unwritable(map, "in/aux", :to_right, rule: 1)
+  expect_unwritable(map, `AUX\aux`, :to_left, rule: 1)
+  expect_unwritable(map, "stream/a", :to_right, rule: 2)
+}
+
+test "no name is special in a long Windows path" {
+  map = windows_map([("/dev/null", "NUL"), ("in/", each(`\\?\D:\in\`, "//?/D:/in/"))])
+  name = each("aux.c", "notes.")
+  expect map.translate_strict("in/" + name, :to_right) == `\\?\D:\in\` + name
+  expect map.translate_strict("//?/D:/in/" + name, :to_left) == "in/" + name
+  expect_unwritable(map, "in/...", :to_right, rule: 1)
+}
+
+test "a long Windows path doesn't excuse the other side" {
+  map = map_of([(`\\?\D:\`, each(`E:\`, `\\.\E:\`, `\\nas\`))], :windows, :windows)
+  expect_unwritable(map, `\\?\D:\aux.c`, :to_right, rule: 0)
+}
+
+test "rules overlap and tie on a special name as on any other" {
+  map = windows_map([("a/<n>", `out\au<n>`), ("b/<n>", `out\au<n>`)])
+  expect_unwritable(map, "a/x", :to_right, rule: 0)
+  expect map.translate(`out\aux`, :to_left) fails :tie([0, 1])
+  expect windows_map([("a/<n>", "<n>"), ("b/<n>", "<n>.")]).overlaps(:to_left)
+    == [Overlap { first: 0, second: 1, relation: :second_is_narrower, example: "x." }]
+}
+
 test "a bad rule and a refusal say which rules they're about" {
   expect map_of([("a", "b"), ("<x>", "y")]) fails BadRule { rule: 1, mistake: :on_one_side("x") }
   expect "{BadRule { rule: 1, mistake: :on_one_side("x") }}" == "rules[1]: <x> is on one side only"

@@ -3,7 +3,7 @@
 part proofs/pattern, proofs/captures
 
 import ../style { Name, Style }
-import ./special { is_misread }
+import ./special { is_misread, is_special }
 import ./template { Slot, Span, Template, accepts, block_start }
 
 pub type NamePattern = Template<u8>
@@ -255,6 +255,19 @@ fn fill_name(pattern: NamePattern, captures: Captures, style: Style) -> Name? {
 
 fn captured_by(captures: Captures, wildcard: Str) -> [Name] {
   captures.get(wildcard) else panic("a rule's sides have the same wildcards")
+}
+
+// Whether a wildcard stands for all or part of a special name, in a path that the pattern matched
+// or wrote. Each name that the pattern spells out is one of the path's, so any more are a
+// wildcard's.
+pub fn Pattern.carries_special_name(self, path: [Name]) -> Bool {
+  if special.is_exempt(path, @style) { return false }
+  path.count(name => is_special(name))
+    > @names.blocks.sum(block => block.count(spells_special_name))
+}
+
+fn spells_special_name(name: NamePattern) -> Bool {
+  name.wildcards.is_empty() and is_special(name.blocks[0])
 }
 
 spec fn Pattern.accounts_for(self, name: [u8]) -> Bool {

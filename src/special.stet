@@ -1,7 +1,35 @@
 // The names that Windows reads as something else. It drops a final dot or space, and it opens a
 // device in place of a file such as "aux.c".
 
-import ../style { Style }
+import ../style { Name, Style }
+
+// Whether none of the path's names is special, however it's spelled.
+pub fn is_exempt(path: [Name], style: Style) -> Bool {
+  claim result == is_taken_literally(path, style)
+
+  style == :posix or path is ["", "", "?", ..]
+}
+
+pub fn is_special(name: [u8]) -> Bool {
+  claim result == is_misread(name)
+
+  name.split(':').any(part => {
+    part.last() is some('.' | ' ') or is_device(part.cut('.').0.trim_end_chars(" "))
+  })
+}
+
+const devices: List<Name> = ["con", "prn", "aux", "nul", "conin$", "conout$"]
+const ports: List<Name> = ["com", "lpt"]
+
+fn is_device(stem: [u8]) -> Bool {
+  claim result == names_a_device(stem.lower_ascii())
+
+  if stem.size > 3 and stem[3..] is ['1'..='9'] | "¹" | "²" | "³" {
+    ports.any(port => stem[..3].equals_no_case_ascii(port))
+  } else {
+    devices.any(device => stem.equals_no_case_ascii(device))
+  }
+}
 
 // POSIX takes every name literally, and so does Windows after `\\?\`.
 pub spec fn is_taken_literally(path: [[u8]], style: Style) -> Bool {
