@@ -295,6 +295,11 @@ test "a stray is found even if only a few spellings of a long name go astray" {
   expect map.strays(:to_right).map(stray => stray.path) == ["src/Sources"]
 }
 
+test "a stray is found even if the first example would be a device" {
+  map = windows_map([("a/<n>", `out\au<n>`), ("b/<n>", `out\au<n>`)])
+  expect map.strays(:to_right).map(stray => stray.path) == ["a/y", "b/y"]
+}
+
 test "a stray is found even if only deep paths go astray" {
   map = map_of([
     ("a/", "out/"),
