@@ -300,6 +300,18 @@ test "a stray is found even if the first example would be a device" {
   expect map.strays(:to_right).map(stray => stray.path) == ["a/y", "b/y"]
 }
 
+test "no character of a device hides a stray, on either side" {
+  device = each("con", "prn", "aux", "nul", "conin$", "conout$", "com1", "lpt9")
+  at = each(0..device.size)
+  name = "{device[..at]}<n>{device[at + 1..]}" + each("", " .<e>")
+
+  // The last rule leaves the missing character as the first choice for an example.
+  others = "abcdefghijklmnopqrstuvwxyz123456789".replace(device[at..at + 1], "")
+  pairs: List<(Text, Text)> = [("0/" + name, name), ("_/" + name, name), (others, others)]
+  strays = map_of(pairs, each(Style.all), each(Style.all)).strays(:to_right)
+  expect strays.map(stray => stray.there.rule) == [0, 1]
+}
+
 test "a stray is found even if only deep paths go astray" {
   map = map_of([
     ("a/", "out/"),
@@ -521,7 +533,14 @@ fn is_in_the_way(rule: Size, stray: Stray) -> Bool {
 }
 
 test "each stray is real, and each rule in the way has one" (seed: u32, left: Style, right: Style) {
-  world = World(seed, left, right)
+  expect_strays_of(World(seed, left, right))
+}
+
+test "strays are real, and none is missed, among devices" (seed: u32, left: Style, right: Style) {
+  expect_strays_of(World(seed, left, right).with_devices())
+}
+
+fn expect_strays_of(world: World) {
   strays = world.map().strays(:to_right)
   expect world.mirrored().map().strays(:to_left) == strays
   for stray in strays { expect world.stray_at(stray.path) == stray }
