@@ -61,7 +61,10 @@ fn PathMap.find_stray(
 
   // Then "Gen" can slip past the rule for "gen" on the way out, and meet it on the way back.
   loses_case = @target(direction).style.ignores_case and not source.style.ignores_case
-  while examples.next() is some(example) {
+  while examples.next() is some(usual) {
+    is_special = @left.makes_special_name(rule, usual) or @right.makes_special_name(rule, usual)
+    example = if is_special { examples.without_devices() } else { usual }
+
     // All the spellings come back as one path, so of any two, one goes astray.
     spellings: List<Captures> = if loses_case {
       examples.spellings(example, 2, captures => source.reads_back(rule, captures))
@@ -77,6 +80,11 @@ fn PathMap.find_stray(
   }
 
   none
+}
+
+fn Side.makes_special_name(self, rule: Size, captures: Captures) -> Bool {
+  own = @patterns[rule].pattern
+  @style == :windows and own.fill(captures) is some(names) and own.carries_special_name(names)
 }
 
 // Whether the rule wins the path that has these captures, and cuts it into the same ones.

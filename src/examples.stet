@@ -8,6 +8,7 @@
 import ../style { Name }
 import ./automaton { Automaton, shared_by }
 import ./pattern { Captures, Pattern }
+import ./special
 
 // The search used up its tries, or the rules left it no characters to build examples from.
 pub data GaveUp {}
@@ -32,11 +33,14 @@ const first_ideograph = 0x4e00
 const last_character = 0x10_ffff
 
 // Returns the next character that no rule uses. `position` starts at 0.
-fn Vocabulary.next_filler(self, edit position: Int) -> Char fails GaveUp {
+fn Vocabulary.next_filler(self, edit position: Int, avoids_devices: Bool = false) -> Char
+    fails GaveUp {
   while position <= last_character - first_ideograph {
     candidate = plain_fillers.get(position) else Char.of(u32(first_ideograph + position))
     position += 1
-    if candidate is some(character) and not @characters.has(character) { return character }
+    character = candidate else continue
+    if avoids_devices and special.is_in_a_device(character) { continue }
+    if not @characters.has(character) { return character }
   }
 
   fail GaveUp {}
@@ -146,8 +150,12 @@ fn pairs_of(firsts: [Size], seconds: [Size]) -> List<Pair> {
 pub fn Examples.next(edit self) -> Captures? fails GaveUp {
   if not @walk_to_end() { return none }
   @use_try()
-  @captures()
+  @captures(avoids_devices: false)
 }
+
+// Returns the latest example again, with no filler that could complete a device's name, as the x
+// of "aux" does. If it still has a special name, so does every path that lines up that way.
+pub fn Examples.without_devices(self) -> Captures fails GaveUp { @captures(avoids_devices: true) }
 
 // Finds the next way to line the patterns up, or returns false if there are no more.
 fn Examples.walk_to_end(edit self) -> Bool {
@@ -219,7 +227,7 @@ fn Examples.can_step_to(self, pair: Pair) -> Bool {
   not (a is :many(_) and b is :many(_)) or @walk.count(step => step.pair == pair) < @long_run
 }
 
-fn Examples.captures(self) -> Captures fails GaveUp {
+fn Examples.captures(self, avoids_devices: Bool) -> Captures fails GaveUp {
   var captures = Captures(), piece = Name(), filler_position = 0
   for node in @first.nodes {
     if node.token is :part(wildcard) | :many(wildcard) { captures[wildcard] = [] }
@@ -231,7 +239,7 @@ fn Examples.captures(self) -> Captures fails GaveUp {
       if @second.nodes[step.pair.1].token is :capturable(byte) {
         piece.push(byte)
       } else {
-        piece.extend("{@vocabulary.next_filler(edit filler_position)}")
+        piece.extend("{@vocabulary.next_filler(edit filler_position, avoids_devices)}")
       }
 
       following = @walk.get(index + 1) else panic("a walk ends in a separator")

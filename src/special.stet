@@ -31,6 +31,11 @@ fn is_device(stem: [u8]) -> Bool {
   }
 }
 
+// Whether it's an ASCII character of some device's name.
+pub fn is_in_a_device(character: Char) -> Bool {
+  character is '1'..='9' or (devices + ports).any(name => name.any(byte => Char(byte) == character))
+}
+
 // POSIX takes every name literally, and so does Windows after `\\?\`.
 pub spec fn is_taken_literally(path: [[u8]], style: Style) -> Bool {
   style != :windows or (path.size >= 3 and path[0] == "" and path[1] == "" and path[2] == "?")
