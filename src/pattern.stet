@@ -258,12 +258,13 @@ fn captured_by(captures: Captures, wildcard: Str) -> [Name] {
 }
 
 // Whether a wildcard stands for all or part of a special name, in a path that the pattern matched
-// or wrote. Each name that the pattern spells out is one of the path's, so any more are a
-// wildcard's.
+// or wrote.
 pub fn Pattern.carries_special_name(self, path: [Name]) -> Bool {
   if special.is_exempt(path, @style) { return false }
-  path.count(name => is_special(name))
-    > @names.blocks.sum(block => block.count(spells_special_name))
+  count = path.count(name => is_special(name))
+
+  // Each name that the pattern spells out is one of the path's, so any more are a wildcard's.
+  count > 0 and count > @names.blocks.sum(block => block.count(spells_special_name))
 }
 
 fn spells_special_name(name: NamePattern) -> Bool {
