@@ -117,6 +117,30 @@ pub proof fn special_names_are_spelled_out(
         target.style,
       )
   }
+
+  prove every at, ranked in source.patterns {
+    every pieces: Captures {
+      if ranked.pattern.cuts(given, pieces) and not ranked.pattern.is_misread_with(given, pieces) {
+        syntax.has_special_names_of(rules[at].source(direction), given, source.style)
+      }
+    }
+  } by {
+    syntax.cut_special_names_are_spelled(rules[at].source(direction), ranked.pattern, given, pieces)
+  }
+
+  prove every at, ranked in target.patterns {
+    every pieces: Captures {
+      if target.can_take(at, pieces) {
+        syntax.has_special_names_of(
+          rules[at].target(direction),
+          ranked.pattern.written(pieces),
+          target.style,
+        )
+      }
+    }
+  } by {
+    syntax.written_special_names_are_spelled(rules[at].target(direction), ranked.pattern, pieces)
+  }
 }
 
 spec fn Rule.source(self, direction: Direction) -> [u8] {

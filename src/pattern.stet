@@ -1,6 +1,6 @@
 // One side of a rule.
 
-part proofs/pattern, proofs/captures
+part proofs/pattern, proofs/captures, proofs/counting
 
 import ../style { Name, Style }
 import ./special { is_misread, is_special }
@@ -260,6 +260,15 @@ fn captured_by(captures: Captures, wildcard: Str) -> [Name] {
 // Whether a wildcard stands for all or part of a special name, in a path that the pattern matched
 // or wrote.
 pub fn Pattern.carries_special_name(self, path: [Name]) -> Bool {
+  claim every captures: Captures {
+    if @cuts(path, captures) or path == @written(captures) {
+      result == @is_misread_with(path, captures)
+    }
+  } by {
+    path_count_tells(self, path, captures)
+  }
+
+  proof blocks_count_alike(@names, @names.wildcards.size)
   if special.is_exempt(path, @style) { return false }
   count = path.count(name => is_special(name))
 
@@ -449,7 +458,7 @@ pub spec fn Pattern.is_misread_with(self, path: [[u8]], captures: Captures) -> B
     and any slot in @names.slots() { makes_special_name(slot, captures) }
 }
 
-spec fn makes_special_name(slot: Slot<NamePattern>, captures: Captures) -> Bool {
+pub spec fn makes_special_name(slot: Slot<NamePattern>, captures: Captures) -> Bool {
   match slot {
     :fixed(name) => name.wildcards.size > 0 and is_misread(written_name(name.slots(), captures))
     :wildcard(wildcard) => any name in names_for(wildcard, captures) { is_misread(name) }

@@ -1,6 +1,8 @@
 // The names that Windows reads as something else. It drops a final dot or space, and it opens a
 // device in place of a file such as "aux.c".
 
+part proofs/special
+
 import ../style { Name, Style }
 
 // Whether none of the path's names is special, however it's spelled.

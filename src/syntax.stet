@@ -4,7 +4,8 @@ part proofs/syntax
 
 import ./pattern {
   Captures, NamePattern, Pattern, can_write_path, written_name, written_path, accepts_bytes,
-  accepts_name, accepts_path, are_well_formed, folder_contents, is_well_formed,
+  accepts_name, accepts_path, are_well_formed, cut_path_is_written, folder_contents, is_well_formed,
+  makes_special_name,
 }
 import ../style { Name, Style }
 import ./special { is_misread, is_taken_literally }

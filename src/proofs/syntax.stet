@@ -181,3 +181,53 @@ pub proof fn plain_folder_holds_written_path(
   names_lack_byte(pattern.style, folder, '>')
   plain_slots_start_written_path(pattern.names.slots(), folders, later, captures, pattern.style)
 }
+
+proof fn special_name_has_a_slot(slots: [Slot<NamePattern>], captures: Captures, name: [u8]) {
+  require written_path(slots, captures).has(name), is_misread(name), is_plain(name)
+  require every slot in slots { not makes_special_name(slot, captures) }
+  decreases slots.size
+  claim any slot in slots { spelling_of(slot) == name }
+
+  earlier = slots[..slots.size - 1]
+  if written_path(earlier, captures).has(name) {
+    special_name_has_a_slot(earlier, captures, name)
+  } else if slots[earlier.size] is :fixed(last) {
+    plain_name_is_written_as_spelled(last.slots(), captures)
+  }
+}
+
+pub proof fn written_special_names_are_spelled(text: [u8], pattern: Pattern, captures: Captures) {
+  path = pattern.written(captures)
+
+  require spells(text, pattern), not pattern.is_misread_with(path, captures)
+
+  claim has_special_names_of(text, path, pattern.style)
+
+  if is_taken_literally(path, pattern.style) { return }
+  prove every name in path {
+    if is_misread(name) and is_plain(name) { pattern.style.names_in(text).has(name) }
+  } by {
+    special_name_has_a_slot(pattern.names.slots(), captures, name)
+  }
+}
+
+pub proof fn cut_special_names_are_spelled(
+  text: [u8],
+  pattern: Pattern,
+  path: [[u8]],
+  captures: Captures,
+) {
+  require spells(text, pattern), pattern.cuts(path, captures)
+  require not pattern.is_misread_with(path, captures)
+  claim has_special_names_of(text, path, pattern.style)
+
+  if is_taken_literally(path, pattern.style) { return }
+  written = pattern.written(captures)
+  cut_path_is_written(pattern.names.slots(), path, path.size, captures, pattern.style)
+  written_special_names_are_spelled(text, pattern, captures)
+  prove every at, name in path {
+    if is_misread(name) and is_plain(name) { is_misread(written[at]) and is_plain(written[at]) }
+  } by {
+    special.case_is_ignored(written[at], name)
+  }
+}
