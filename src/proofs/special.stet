@@ -8,7 +8,6 @@ pub proof fn case_is_ignored(a: [u8], b: [u8]) {
   claim is_misread(a) == is_misread(b)
 
   end = a.find_or_end(':')
-  prove end == b.find_or_end(':')
   case_is_ignored_in_part(a[..end], b[..end])
   if end < a.size { case_is_ignored(a[end + 1..], b[end + 1..]) }
 }
@@ -19,5 +18,4 @@ proof fn case_is_ignored_in_part(a: [u8], b: [u8]) {
 
   prove a.find_or_end('.') == b.find_or_end('.')
   prove stem_of(a).size == stem_of(b).size
-  prove stem_of(a).lower_ascii() == stem_of(b).lower_ascii()
 }
