@@ -165,6 +165,11 @@ test "a long Windows path doesn't excuse the other side" {
   expect_unwritable(map, `\\?\D:\aux.c`, :to_right, rule: 0)
 }
 
+test "no name is special between two POSIX sides" {
+  name = each("NUL", "notes.")
+  expect map_of([("in/", "out/")]).translate_strict("in/" + name, :to_right) == "out/" + name
+}
+
 test "rules overlap and tie on a special name as on any other" {
   map = windows_map([("a/<n>", `out\au<n>`), ("b/<n>", `out\au<n>`)])
   expect_unwritable(map, "a/x", :to_right, rule: 0)
