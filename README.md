@@ -74,7 +74,7 @@ Translating tries each rule in turn, and takes about a microsecond with ten rule
 | All overlap, as `src/<d...>/pK/` do | 100 | 0.03 s | 0.9 s |
 | All tie, as `out/` does with itself | 400 | 3 s | 7 s |
 
-Twice the rules take four or five times as long in the first three rows, and eight times in the last two.
+Twice the rules take four or five times as long in the first three rows, and eight times in the last two. So the searches suit up to a few hundred rules that share one path.
 
 A search fails with `TooComplex` if one pair needs more than `max_tries` examples (a million, unless you pass it). That can happen once a pattern has six or seven wildcards. Four for many names can be enough, if the pattern shares a path with one that has three for one name, as `logs/<y>/<m>/<d>` does. It can also happen if `strays` has to try a long name in every mix of upper and lower case.
 
@@ -83,7 +83,8 @@ These hold for every call that returns. It isn't proved that no call panics.
 - **Whole names.** If a pattern's text starts with a folder, such as `src/`, its rule is only used for that folder and the paths in it. Any other name that it spells out is a whole name of the path. That's proved from the caller's own texts, except that for a name with `<<` or `>>` it starts from the parsed pattern.
 - **Matching.** A pattern matches a path exactly when there's some way to fill its wildcards that gives the path.
 - **The most specific rule.** The rule that's used matches, and any other that matches the path matches all of that rule's paths. A rule wins exactly when the package's comparison finds it narrower than every other match, in any order of the rules. Otherwise the tie lists just the matching rules that none beats. That comparison never wrongly says that one pattern has all of another's paths. That it notices whenever one does is only tested, and a slip there could report a needless tie, or miss one between patterns with the same paths.
-- **Pieces.** The names in the returned text are the other pattern's, filled with exactly the pieces that the path had. A final separator is kept, unless the result is empty. `:unwritable` is returned only if a piece would mean something else there.
+- **Pieces.** The names in the returned text are the other pattern's, filled with exactly the pieces that the path had. A final separator is kept, unless the result is empty. `:unwritable` is returned only if a piece would mean something else there, or is in a special name on either side.
+- **Special names.** In a path that's translated, and in its translation, no wildcard stands for any part of a special name. So the rule spells out each special name that either has. That's proved from the caller's own texts, except that for a name with `<` or `>` it starts from the parsed pattern.
 - **No way out.** If the other pattern starts with a folder that has no `<` or `>`, so does the returned text, and after that folder it has no empty name, `.` or `..` unless the rest of the pattern spells that out. No piece adds a separator, a zero byte or, on Windows, a control character or any of `:*?"<>|`.
 - **Strict mode** translates a path exactly when it translates back to the same path, which it checks on every call. So two different paths never get the same text as their translation. Two texts are the same path exactly when they're equal after adding a final separator to any nonempty one that lacks it, ignoring on Windows the kind of slash and the case of ASCII letters.
 - **Examples.** Both rules match an overlap's example. A rule is called more specific exactly when the package's comparison finds it so, and then it has no path that the other lacks. No rule wins the example of a tie, and a third rule beats one of the two on a settled example. A Stray's path doesn't come back, and its `there` and `back` are what `explain` gives. Each example is checked before it's returned.
@@ -95,4 +96,4 @@ These hold for every call that returns. It isn't proved that no call panics.
 - That the comparison of two patterns notices whenever one has all of the other's paths.
 - That the searches miss no overlap and no tie, and that each rule with strays gets an example for each rule in its way. An empty list of strays is good evidence and not a proof, so use strict mode where a wrong path would do harm.
 
-All but the first are compared with a slow model, on small random rules in both styles. Those have folders, roots, both slashes, spaces and doubled brackets.
+All but the first are compared with a slow model, on small random rules in both styles. Those have folders, roots, both slashes, spaces and doubled brackets. Translations and strays are also compared on rules with devices and `\\?\`.
