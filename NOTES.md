@@ -11,7 +11,7 @@
 5. Every example that I'm shown is real: both rules match an overlap's example, and a stray path does go astray.
 6. If my rules overlap, tie or send a path astray, the search tells me, or says that it gave up.
 7. No wildcard carries a special name, as README.md defines it, to or from a Windows side, in any mode.
-8. Special names change nothing for a path that has none, and whose translation has none. They never change which rules match, win, tie or overlap.
+8. The check for special names never stops a path that has none, and whose translation has none. It never changes which rules match, win, tie or overlap.
 
 ## Other rules that a user would notice
 - A path's final separator is carried across. A root always gets one, so `/mnt/c` becomes `c:\` or `\\?\c:\`. A share or a device, such as `\\nas\code` or `\\.\C:`, doesn't.
