@@ -1,7 +1,7 @@
 # Notes
 
 ## Open questions about the spec
-- **Should a given path that starts with `//?/` count as literal?** Here it does, as the owner asked. But as far as we know, Windows only takes names literally after `\\?\` in backslashes, so `//?/D:/a.` would open `a` and yet be translated as `a.`. Written paths always have backslashes.
+- **Is a bare share, such as `\\nas\code`, a root when a list is translated?** Here it isn't, since it gains no separator as roots do. So without its final separator it counts as a file, and every path under it is held back as a file-and-folder clash.
 
 ## Rules that must always hold
 1. A folder pattern matches only whole folder names: "src" never captures "src2".
@@ -12,10 +12,13 @@
 6. If my rules overlap, tie or send a path astray, the search tells me, or says that it gave up.
 7. No wildcard carries a special name, as README.md defines it, to or from a Windows side, in any mode.
 8. The check for special names never stops a path that has none, and whose translation has none. It never changes which rules match, win, tie or overlap.
+9. If I write a list's accepted paths, in any order, none overwrites anything but its own copy, or finds a file where it needs a folder, or the reverse. Each, as the disk then spells it, translates back to itself. README.md gives the limits.
+10. Every clash that I'm shown is real, with the other that it names.
+11. The order of either list never changes which paths are accepted, or the kind of any clash.
 
 ## Other rules that a user would notice
 - A path's final separator is carried across. A root always gets one, so `/mnt/c` becomes `c:\` or `\\?\c:\`. A share or a device, such as `\\nas\code` or `\\.\C:`, doesn't.
-- A bare `C:` is the drive's root, so strict mode accepts it, though it comes back as `C:\`.
+- A bare `C:` is the drive's root, so strict mode accepts it, though it comes back as `C:\`. Among the paths already there, it's a folder, and so is `\\?\C:`.
 - The empty path has no names. It's what `src` becomes under the rule `src/<rest...>` to `<rest...>`.
 - Rules tie even if they'd give the same answer, and a map that has ties can still be made and used.
 - Two wildcards of one kind can't be side by side, as in `<a><b>` or `<a...>/<b...>`. Nor can a folder pattern end in `<a...>/`.

@@ -48,7 +48,7 @@ Windows reads some names as something else. On a Windows side, a name is *specia
 
 If a wildcard stands for all or part of a special name, in the path that's given or the one that's written, the winning rule refuses it as `:unwritable`, and no other rule is tried. The names under a folder pattern count as a wildcard's. A pattern may spell a special name out in full, so `/dev/null` can pair with `NUL`.
 
-**To carry a file such as `aux.c`,** start the Windows pattern with `\\?\`, as in `\\?\D:\in\`. Windows takes names literally there, so none is special.
+**To carry a file such as `aux.c`,** start the Windows pattern with `\\?\`, as in `\\?\D:\in\`. Windows takes names literally there, so none is special. A given path that starts with `//?/` is exempt too, but Windows itself needs the backslashes, which written paths always have.
 
 Two things aren't checked, even in strict mode. `a.c` and `A.c` each translate although they're one file on Windows, since one path alone can't show the clash. And a short name such as `PROGRA~1` passes, although it may be another name for some other file.
 
