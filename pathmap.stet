@@ -9,13 +9,14 @@
 
 pub module
 
-part overlaps, strays, laws
+part overlaps, strays, clashes, laws
 
 import ./src/automaton { Automaton }
 import ./src/examples { Examples, GaveUp, Vocabulary, long_runs }
 import ./src/pattern { Captures, Pattern }
+import ./src/places { Place, Route, destination, routes_of }
 import ./src/specificity { Ranked, are_tied, choose, is_beaten, wins }
-import ./style
+import ./style { Name }
 import ./src/syntax
 
 pub type Style = style.Style

@@ -578,3 +578,49 @@ test "a rule that shares no path changes no search" (seed: u32, left: Style, rig
       == search_by(() => map.overlaps(:to_right, max_tries))
   }
 }
+
+fn sync_map() -> PathMap { windows_map([("in/", `D:\out\`)]) }
+
+fn clash(kind: ClashKind, other: Other) -> Answer { :clash(Clash { kind, other }) }
+
+test "a list's paths clash if they'd be in the same place, unless they're the same path" {
+  paths: List<Text> = ["in/Makefile", "in/a.c", "in/makefile", "in/aux.c", "etc/x", "in/a.c"]
+  expect sync_map().translate_all(paths, :to_right) == [
+    clash(:same_place, :listed(2)),
+    :accepted(`D:\out\a.c`),
+    clash(:same_place, :listed(0)),
+    :refused(:unwritable(0)),
+    :refused(:no_rule),
+    :accepted(`D:\out\a.c`),
+  ]
+  expect sync_map().translate_all([], :to_right).is_empty()
+}
+
+test "a path's own copy is no clash, and doesn't hide one" {
+  map = sync_map()
+  expect map.translate_all(["in/a"], :to_right, ["d:/OUT/a"]) == [:accepted(`D:\out\a`)]
+  expect map.translate_all(["in/a"], :to_right, ["d:/OUT/a", `D:\out\A`])
+    == [clash(:same_place, :existing(1))]
+}
+
+test "a stray takes no further part in its list" {
+  map = windows_map([("in/", `D:\out\`), ("gen/", `D:\out\gen\`)])
+  stray = Stray {
+    path: "in/gen/a",
+    there: Translation { path: `D:\out\gen\a`, rule: 0 },
+    back: :elsewhere(Translation { path: "gen/a", rule: 1 }),
+  }
+
+  expect map.translate_all(["in/gen/a", "gen/a"], :to_right)
+    == [:stray(stray), :accepted(`D:\out\gen\a`)]
+  expect "{Answer.stray(stray)}" == "{stray}"
+}
+
+fn printed(answer: Answer) -> Text { "{answer}" }
+
+test "each answer prints as a sentence" {
+  expect printed(:accepted("out/a")) == "the path is accepted as out/a"
+  expect printed(:refused(:no_rule)) == "no rule matches the path"
+  expect printed(clash(:same_place, :listed(2)))
+    == "the path would be in the same place as paths[2]"
+}

@@ -80,7 +80,7 @@ pub fn Style.is_same_path(self, a: Str, b: Str) -> Bool {
   @folded_names(a) == @folded_names(b)
 }
 
-fn Style.folded_names(self, path: Str) -> List<Name> {
+internal fn Style.folded_names(self, path: Str) -> List<Name> {
   @split(path).map(name => name.map(byte => @fold(byte)))
 }
 
