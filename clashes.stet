@@ -21,6 +21,8 @@ pub data Clash { kind: ClashKind, other: Other }
 pub type ClashKind =
   // The other is the same path on the far side, but doesn't translate back to this one.
   | same_place
+  // One of the two is a file, and the other is a folder at the same place, or lies under it.
+  | file_and_folder
 
 // A position among the listed paths, or among those that are already there.
 pub type Other = listed(Size) | existing(Size)
@@ -34,6 +36,7 @@ Clash is Shown {
 
     match @kind {
       :same_place => "the path would be in the same place as {other}"
+      :file_and_folder => "the path and {other} would need a file and a folder in the same place"
     }
   }
 }
@@ -78,14 +81,21 @@ fn Answer.far_path(self) -> Text {
 
 // The listed paths' translations and then the existing paths, with the few at each place that are
 // enough to show any clash there. A path is identified by its position.
-type FarSide { paths: List<Text>, routes: List<Route>, occupants: Map<Place, Occupants> }
+type FarSide {
+  paths: List<Text>,
+  routes: List<Route>,
+  occupants: Map<Place, Occupants>,
+  layout: Layout,
+}
 
 // Of the paths that end at one place, the first, and one that translates back to somewhere else.
 data Occupants { first: Size, rival: Size? = none }
 
 fn PathMap.far_side(self, take paths: List<Text>, direction: Direction) -> FarSide {
-  routes = routes_of(paths, @target(direction).style)
-  FarSide { occupants: @occupants_of(paths, routes, direction), paths, routes }
+  far_style = @target(direction).style
+  routes = routes_of(paths, far_style)
+  occupants = @occupants_of(paths, routes, direction)
+  FarSide { layout: Layout(paths, routes, far_style), occupants, paths, routes }
 }
 
 fn PathMap.occupants_of(
@@ -118,11 +128,14 @@ fn PathMap.find_clash(
   far: FarSide,
   direction: Direction,
 ) -> (ClashKind, Size)? {
-  here = far.occupants[destination(far.routes[own])]
+  route = far.routes[own]
+  here = far.occupants[destination(route)]
   if here.rival is some(rival) {
     is_own_copy = @wrong_return(path, far.paths[here.first], direction) is none
     return (:same_place, if is_own_copy { rival } else { here.first })
   }
 
+  is_file = not @target(direction).style.is_folder(far.paths[own])
+  if far.layout.obstacle(route, is_file) is some(other) { return (:file_and_folder, other) }
   none
 }

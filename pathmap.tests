@@ -616,6 +616,49 @@ test "a stray takes no further part in its list" {
   expect "{Answer.stray(stray)}" == "{stray}"
 }
 
+test "a file clashes with what lies under it, and not with a longer name" {
+  map = map_of([("pages/<n>.md", "site/<n>"), ("img/<n>/<f>", "site/<n>/pics/<f>")])
+  paths: List<Text> = ["pages/a.md", "img/a/1.png", "pages/a2.md", "img/A/1.png", "pages/a.b.md"]
+  expect map.translate_all(paths, :to_right) == [
+    clash(:file_and_folder, :listed(1)),
+    clash(:file_and_folder, :listed(0)),
+    :accepted("site/a2"),
+    :accepted("site/A/pics/1.png"),
+    :accepted("site/a.b"),
+  ]
+}
+
+test "going left, names are compared as the left compares them" {
+  map = windows_map([("in/", `D:\out\`), ("gen/", `D:\out\gen\`)])
+  expect map.translate_all([`D:\out\a`, `D:\out\b\c`], :to_left, ["in/A", "in/b"])
+    == [:accepted("in/a"), clash(:file_and_folder, :existing(1))]
+}
+
+fn kind_of(answer: Answer) -> ClashKind? {
+  if answer is :clash(found) { found.kind } else { none }
+}
+
+test "a clash has the first kind that holds, in either order of the list" {
+  paths: List<Text> = ["in/x/a", "in/X", "in/x", "in/y", "in/y/"]
+  answers = sync_map().translate_all(paths, :to_right)
+  expect answers[0] is :clash(Clash { kind: :file_and_folder, other: :listed(1 | 2) })
+  expect answers[1..] == [
+    clash(:same_place, :listed(2)),
+    clash(:same_place, :listed(1)),
+    clash(:file_and_folder, :listed(4)),
+    clash(:file_and_folder, :listed(3)),
+  ]
+  backward = sync_map().translate_all(paths.reversed(), :to_right)
+  expect backward.reversed().map(kind_of) == answers.map(kind_of)
+}
+
+test "a root and the empty path are folders without a final separator" {
+  expect windows_map([("in/", `D:\`)]).translate_all(["in", "in/a"], :to_right, ["d:", ""])
+    == [:accepted(`D:\`), :accepted(`D:\a`)]
+  expect map_of([("in/<a...>", "<a...>")]).translate_all(["in", "in/a", "b"], :to_right, [""])
+    == [:accepted(""), :accepted("a"), :refused(:no_rule)]
+}
+
 fn printed(answer: Answer) -> Text { "{answer}" }
 
 test "each answer prints as a sentence" {
@@ -623,4 +666,6 @@ test "each answer prints as a sentence" {
   expect printed(:refused(:no_rule)) == "no rule matches the path"
   expect printed(clash(:same_place, :listed(2)))
     == "the path would be in the same place as paths[2]"
+  expect printed(clash(:file_and_folder, :existing(0)))
+    == "the path and existing[0] would need a file and a folder in the same place"
 }

@@ -41,15 +41,23 @@ internal fn Style.join(self, names: [Name], has_final_separator: Bool = false) -
   claim if every name in names { not @has_separator(name) } { @names_in(result) == names }
   claim if has_final_separator and names.size > 0 { @has_final_separator(result) }
 
-  last = names.last() else return ""
+  if names.is_empty() { return "" }
   proof if every name in names { not @has_separator(name) } {
     joined_names_read_back(self, names, @separator.bytes)
   }
 
-  is_root = last.is_empty() or (self == :windows and is_volume(names))
   var path = names.join(@separator.bytes)
-  if is_root or has_final_separator { path.extend(@separator) }
+  if @is_root(names) or has_final_separator { path.extend(@separator) }
   path.into_text() else panic("names are only cut between characters")
+}
+
+fn Style.is_root(self, names: [Name]) -> Bool {
+  names.last() is some(last) and (last.is_empty() or (self == :windows and is_volume(names)))
+}
+
+// It goes by the text alone, and any other path is taken for a file.
+internal fn Style.is_folder(self, path: Str) -> Bool {
+  path.is_empty() or @ends_in_separator(path) or @is_root(@split(path))
 }
 
 // Without a separator, `C:` is the drive's current folder, and `\\?\C:` is the raw disk.

@@ -37,3 +37,18 @@ test Style.is_same_path {
   :windows, `C:\Src`, "c:/src" => true
   :windows, `C:\src`, `D:\src` => false
 }
+
+test Style.is_folder {
+  :posix, ""             => true
+  :posix, "/"            => true
+  :posix, "a/"           => true
+  :posix, "a"            => false
+  :posix, `a\`           => false
+  :posix, "C:"           => false
+  :windows, `a\`         => true
+  :windows, "a/"         => true
+  :windows, "C:"         => true
+  :windows, `\\?\C:`     => true
+  :windows, `C:\a`       => false
+  :windows, `\\nas\code` => false
+}
