@@ -23,6 +23,8 @@ pub type ClashKind =
   | same_place
   // One of the two is a file, and the other is a folder at the same place, or lies under it.
   | file_and_folder
+  // With the other's spelling of the names that both start with, this path wouldn't translate back.
+  | respelled_folder
 
 // A position among the listed paths, or among those that are already there.
 pub type Other = listed(Size) | existing(Size)
@@ -37,6 +39,7 @@ Clash is Shown {
     match @kind {
       :same_place => "the path would be in the same place as {other}"
       :file_and_folder => "the path and {other} would need a file and a folder in the same place"
+      :respelled_folder => "the path wouldn't come back with its folders spelled as in {other}"
     }
   }
 }
@@ -86,6 +89,8 @@ type FarSide {
   routes: List<Route>,
   occupants: Map<Place, Occupants>,
   layout: Layout,
+  // Only a trip that loses case can be spoiled by another spelling.
+  spellings: Spellings?,
 }
 
 // Of the paths that end at one place, the first, and one that translates back to somewhere else.
@@ -95,7 +100,9 @@ fn PathMap.far_side(self, take paths: List<Text>, direction: Direction) -> FarSi
   far_style = @target(direction).style
   routes = routes_of(paths, far_style)
   occupants = @occupants_of(paths, routes, direction)
-  FarSide { layout: Layout(paths, routes, far_style), occupants, paths, routes }
+  layout = Layout(paths, routes, far_style)
+  spellings = if @loses_case(direction) { some(Spellings(paths, routes, far_style)) } else { none }
+  FarSide { paths, routes, occupants, layout, spellings }
 }
 
 fn PathMap.occupants_of(
@@ -137,5 +144,42 @@ fn PathMap.find_clash(
 
   is_file = not @target(direction).style.is_folder(far.paths[own])
   if far.layout.obstacle(route, is_file) is some(other) { return (:file_and_folder, other) }
-  none
+  (:respelled_folder, try @find_respeller(path, own, far, direction))
+}
+
+// Case changes neither the rule that brings a path back, nor where that cuts it. So a respelled
+// path comes back just if each captured byte is as it was, whichever others its folders were
+// spelled by.
+fn PathMap.find_respeller(self, path: Str, own: Size, far: FarSide, direction: Direction) -> Size? {
+  there = far.paths[own]
+  respellings = (try far.spellings).respellings(there, far.routes[own])
+  if respellings.is_empty() { return none }
+
+  is_captured = @target(direction).captured_bytes(there) else panic("strict mode brought it back")
+  found = try respellings.first_where(respelling => is_captured[respelling.offset])
+  if not @strays_if_respelled(path, there, far.paths[found.other], found.name_end, direction) {
+    panic("a captured byte is carried back")
+  }
+
+  found.other
+}
+
+fn Side.captured_bytes(self, path: Str) -> List<Bool>? {
+  names = @style.split(path)
+  :winner(rule) = choose(@patterns, names) else return none
+  @patterns[rule].pattern.captured_bytes(names)
+}
+
+// Whether the translation and the other have the same names up to `end`, and with the other's
+// spelling of those, the translation wouldn't come back as `path`.
+fn PathMap.strays_if_respelled(
+  self,
+  path: Str,
+  there: Str,
+  other: Str,
+  end: Size,
+  direction: Direction,
+) -> Bool {
+  @target(direction).style.start_alike(there, other, end)
+    and @wrong_return(path, other[..end] + there[end..], direction) is not none
 }

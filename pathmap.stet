@@ -17,6 +17,7 @@ import ./src/layout { Layout }
 import ./src/pattern { Captures, Pattern }
 import ./src/places { Place, Route, destination, routes_of }
 import ./src/specificity { Ranked, are_tied, choose, is_beaten, wins }
+import ./src/spellings { Spellings }
 import ./style { Name }
 import ./src/syntax
 
@@ -114,6 +115,11 @@ fn PathMap.source(self, direction: Direction) -> read Side {
 }
 
 fn PathMap.target(self, direction: Direction) -> read Side { @source(direction.reversed()) }
+
+// Whether the trip can take two paths that differ only in case to the same place.
+fn PathMap.loses_case(self, direction: Direction) -> Bool {
+  @target(direction).style.ignores_case and not @source(direction).style.ignores_case
+}
 
 // Translates a path by the most specific rule that matches it.
 pub fn PathMap.translate(self, path: Str, direction: Direction) -> Text fails Refusal {

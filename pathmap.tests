@@ -659,6 +659,58 @@ test "a root and the empty path are folders without a final separator" {
     == [:accepted(""), :accepted("a"), :refused(:no_rule)]
 }
 
+test "folders clash if they'd merge, or if a file is in their place" {
+  paths: List<Text> = [
+    "in/Pod/Usage.pm", "in/pod/x/perl.pod", "in/lib/", "in/lib/a.c", "in/BUILD", "in/build/a.o",
+  ]
+  expect sync_map().translate_all(paths, :to_right) == [
+    clash(:respelled_folder, :listed(1)),
+    clash(:respelled_folder, :listed(0)),
+    :accepted(`D:\out\lib\`),
+    :accepted(`D:\out\lib\a.c`),
+    clash(:file_and_folder, :listed(5)),
+    clash(:file_and_folder, :listed(4)),
+  ]
+}
+
+test "a folder that a rule spells out may be respelled, so a clash can be one-sided" {
+  map = windows_map([("in/", `D:\out\`), ("cfg/", `d:\OUT\App\cfg\`)])
+  expect map.translate_all(["in/a", "cfg/b", "in/app/c"], :to_right)
+    == [:accepted(`D:\out\a`), :accepted(`d:\OUT\App\cfg\b`), clash(:respelled_folder, :listed(1))]
+}
+
+test "only the part of a folder's name that's captured has to keep its spelling" {
+  map = windows_map([("in/<n>/", `pkg_<n>_x\`)])
+  expect map.translate_all(["in/a/f", "in/b/f"], :to_right, [`PKG_a_X\`, `PKG_b_x\`, `pkg_B_x\`])
+    == [:accepted(`pkg_a_x\f`), clash(:respelled_folder, :existing(2))]
+}
+
+test "it's how a path is cut on the way back that says which spellings matter" {
+  // The rule writes the second x, but takes the third for its own on the way back.
+  map = windows_map([("<a>x<b>/", `<b>x<a>\`)])
+  expect map.translate_all(["xxxx/f"], :to_right, [`xxXx\`]) == [:accepted(`xxxx\f`)]
+  expect map.translate_all(["xxxx/f"], :to_right, [`xXxx\`])
+    == [clash(:respelled_folder, :existing(0))]
+}
+
+test "each kind of clash is found with the paths that are already there" {
+  existing: List<Text> = [
+    "d:/OUT/a.c",
+    `D:\out\README`,
+    `D:\out\Docs\old.txt`,
+    `D:\out\log\nul`,
+    `E:\x`,
+  ]
+  paths: List<Text> = ["in/a.c", "in/readme", "in/docs/new.txt", "in/log", "in/b.c"]
+  expect sync_map().translate_all(paths, :to_right, existing) == [
+    :accepted(`D:\out\a.c`),
+    clash(:same_place, :existing(1)),
+    clash(:respelled_folder, :existing(2)),
+    clash(:file_and_folder, :existing(3)),
+    :accepted(`D:\out\b.c`),
+  ]
+}
+
 fn printed(answer: Answer) -> Text { "{answer}" }
 
 test "each answer prints as a sentence" {
@@ -668,4 +720,6 @@ test "each answer prints as a sentence" {
     == "the path would be in the same place as paths[2]"
   expect printed(clash(:file_and_folder, :existing(0)))
     == "the path and existing[0] would need a file and a folder in the same place"
+  expect printed(clash(:respelled_folder, :listed(1)))
+    == "the path wouldn't come back with its folders spelled as in paths[1]"
 }

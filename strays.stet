@@ -60,7 +60,7 @@ fn PathMap.find_stray(
   source = @source(direction)
 
   // Then "Gen" can slip past the rule for "gen" on the way out, and meet it on the way back.
-  loses_case = @target(direction).style.ignores_case and not source.style.ignores_case
+  loses_case = @loses_case(direction)
   while examples.next() is some(usual) {
     is_special = @left.makes_special_name(rule, usual) or @right.makes_special_name(rule, usual)
     example = if is_special { examples.without_devices() } else { usual }

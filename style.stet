@@ -88,6 +88,15 @@ pub fn Style.is_same_path(self, a: Str, b: Str) -> Bool {
   @folded_names(a) == @folded_names(b)
 }
 
+// Whether a name ends after `end` bytes of both paths, and they have the same names up to there.
+internal fn Style.start_alike(self, a: Str, b: Str, end: Size) -> Bool {
+  @ends_name(a, end) and @ends_name(b, end) and @is_same_path(a[..end], b[..end])
+}
+
+fn Style.ends_name(self, path: Str, end: Size) -> Bool {
+  end == path.size or (path.get(end) is some(next) and @separates(next))
+}
+
 internal fn Style.folded_names(self, path: Str) -> List<Name> {
   @split(path).map(name => name.map(byte => @fold(byte)))
 }

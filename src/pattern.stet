@@ -144,6 +144,21 @@ fn add_capture(edit captures: Captures, wildcard: Str, take names: List<Name>) {
   if captures.put(wildcard, names) is not none { panic("a pattern has each wildcard once") }
 }
 
+// For each byte of the path's text, up to the end of its last name, whether a wildcard captures it.
+pub fn Pattern.captured_bytes(self, path: [Name]) -> List<Bool>? {
+  spans = try @find_spans(path)
+  var marks = path.map(name => List.filled(name.size, true))
+  for index, block in @names.blocks {
+    for offset, pattern in block {
+      at = block_start(spans, index) + offset
+      parts = find_parts(pattern, path[at], @style) else panic("the whole path matched")
+      marks[at] = List.filled_by(path[at].size, i => parts.any(part => part.start <= i < part.end))
+    }
+  }
+
+  marks.join([false])
+}
+
 fn Pattern.find_spans(self, path: [Name]) -> List<Span>? {
   claim (result is not none) == @accepts(path)
 
