@@ -723,3 +723,135 @@ test "each answer prints as a sentence" {
   expect printed(clash(:respelled_folder, :listed(1)))
     == "the path wouldn't come back with its folders spelled as in paths[1]"
 }
+
+// Two lists for a world's rules, whose paths are close to each other. They go to the right.
+data Sync { world: World, paths: List<Text>, existing: List<Text> }
+
+fn Sync.new(seed: u32, left: Style, right: Style) -> Sync {
+  world = World(seed, left, right)
+  map = world.map()
+  passing = world.paths.filter(path => strictly(map, path) is :accepted(_))
+  var rng = random.new(seed), paths = copy world.paths[..2], existing = List<Text>()
+  for _ in 0..6 {
+    path = rng.choice(passing) else break
+    there = map.translate(path, :to_right)
+    for _ in 0..=rng.below(3) { paths.push(worlds.path_near(edit rng, path, left)) }
+    if rng.below(2) == 0 { existing.push(worlds.path_near(edit rng, there, right)) }
+  }
+
+  Sync { world, paths, existing }
+}
+
+fn strictly(map: PathMap, path: Str) -> Answer {
+  _ = map.translate(path, :to_right) catch refusal { return :refused(refusal) }
+  :accepted(map.translate_strict(path, :to_right) catch Stray(stray) { return :stray(stray) })
+}
+
+fn Sync.answers(self) -> List<Answer> { @world.map().translate_all(@paths, :to_right, @existing) }
+
+fn returns_as(map: PathMap, there: Str, path: Str) -> Bool {
+  back = map.translate(there, :to_left) catch _ { return false }
+  model.is_same_path(back, path, map.left.style)
+}
+
+// Every clash that the listed path has, found by comparing its translation with each other.
+fn Sync.clashes_of(self, own: Size, there: Str) -> List<Clash> {
+  map = @world.map()
+  var others = List<(Other, Text)>(), clashes = List<Clash>()
+  for at, path in @paths {
+    if at != own and strictly(map, path) is :accepted(text) { others.push((:listed(at), text)) }
+  }
+
+  for at, text in @existing { others.push((:existing(at), text)) }
+  far = @world.right
+  for (other, text) in others {
+    if model.is_same_path(there, text, far) and not returns_as(map, text, @paths[own]) {
+      clashes.push(Clash { kind: :same_place, other })
+    }
+
+    if model.is_file_in_way_of(there, text, far) or model.is_file_in_way_of(text, there, far) {
+      clashes.push(Clash { kind: :file_and_folder, other })
+    }
+
+    if not returns_as(map, model.respelled(there, text, far), @paths[own]) {
+      clashes.push(Clash { kind: :respelled_folder, other })
+    }
+  }
+
+  clashes
+}
+
+test "a list's clashes are real, of the first kind, and none is missed" (seed: u32) {
+  sync = Sync(seed, each(Style.all), each(Style.all))
+  map = sync.world.map()
+  answers = sync.answers()
+  expect answers.size == sync.paths.size
+  expect sync.world.mirrored().map().translate_all(sync.paths, :to_left, sync.existing) == answers
+  for at, path in sync.paths {
+    strict = strictly(map, path)
+    clashes: List<Clash> = if strict is :accepted(there) { sync.clashes_of(at, there) } else { [] }
+    if clashes.min_by(found => Int(found.kind)) is some(first) {
+      expect answers[at] is :clash(said) and clashes.has(said) and said.kind == first.kind
+    } else {
+      expect answers[at] == strict
+    }
+  }
+}
+
+test "the order of the lists changes only which other a clash names" (seed: u32, order: u32) {
+  sync = Sync(seed, each(Style.all), each(Style.all))
+  var rng = random.new(order), shuffled = copy sync
+  rng.shuffle(edit shuffled.paths)
+  rng.shuffle(edit shuffled.existing)
+  answers = sync.answers()
+  for at, answer in shuffled.answers() {
+    before = answers[sync.paths.find(shuffled.paths[at]) else panic("it was only shuffled")]
+    expect kind_of(answer) == kind_of(before)
+    expect answer is :clash(_) or answer == before
+  }
+}
+
+// A disk keeps the spelling that each file or folder was first made with.
+data DiskEntry { names: List<Text>, is_folder: Bool }
+data ModelDisk { style: Style, entries: List<DiskEntry> = [] }
+
+// Adds a path and its folders just as they're spelled, whatever is in their way.
+fn ModelDisk.add(edit self, path: Str) {
+  names = model.names_in(path, @style)
+  for depth in 1..=names.size {
+    is_folder = depth < names.size or model.is_folder(path, @style)
+    @entries.push(DiskEntry { names: names[..depth], is_folder })
+  }
+}
+
+// Writes a path, which mustn't find a file for a folder or the reverse, and returns its spelling.
+fn ModelDisk.write(edit self, path: Str) -> Text {
+  var names = model.names_in(path, @style)
+  for depth in 1..=names.size {
+    wanted = model.text_of(names[..depth], @style, true)
+    found = @entries.first_where(entry => {
+      model.is_same_path(model.text_of(entry.names, @style, true), wanted, @style)
+    }) else break
+
+    expect found.is_folder == (depth < names.size or model.is_folder(path, @style))
+    names[depth - 1] = found.names[depth - 1]
+  }
+
+  spelled = model.text_of(names, @style, model.is_folder(path, @style))
+  @add(spelled)
+  spelled
+}
+
+test "accepted paths can be written in any order, and each comes back" (seed: u32, order: u32) {
+  sync = Sync(seed, each(Style.all), each(Style.all))
+  map = sync.world.map()
+  answers = sync.answers()
+  var disk = ModelDisk { style: sync.world.right }
+  for path in sync.existing { disk.add(path) }
+  var rng = random.new(order), turns = List.filled_by(answers.size, at => at)
+  rng.shuffle(edit turns)
+  for at in turns {
+    // A path that overwrote another's file would take its spelling, and come back as that one.
+    if answers[at] is :accepted(there) { expect returns_as(map, disk.write(there), sync.paths[at]) }
+  }
+}

@@ -181,3 +181,32 @@ pub fn carries_special_name(pattern: Str, pieces: Pieces, style: Style) -> Bool 
     name.has('<') and filled.any(own => is_special(own))
   })
 }
+
+// A root is what's written with a final separator, whether or not it's asked for.
+pub fn is_folder(path: Str, style: Style) -> Bool {
+  is_root = ends_in_separator(text_of(names_in(path, style), style, false), style)
+  ends_in_separator(path, style) or is_root or path.is_empty()
+}
+
+// How many names the two paths start with in common.
+fn shared_depth(a: Str, b: Str, style: Style) -> Size {
+  (ours, theirs) = (names_in(fold(a, style), style), names_in(fold(b, style), style))
+  var depth = 0
+  while depth < ours.size and theirs.get(depth) == ours[depth] { depth += 1 }
+  depth
+}
+
+// Whether `file` is one, and the other is a folder at the same place, or lies under it.
+pub fn is_file_in_way_of(file: Str, other: Str, style: Style) -> Bool {
+  depth = names_in(file, style).size
+  not is_folder(file, style)
+    and shared_depth(file, other, style) == depth
+    and (is_folder(other, style) or names_in(other, style).size > depth)
+}
+
+// The path, with the other's spelling of the names that both start with.
+pub fn respelled(path: Str, other: Str, style: Style) -> Text {
+  depth = shared_depth(path, other, style)
+  names = names_in(other, style)[..depth] + names_in(path, style)[depth..]
+  text_of(names, style, ends_in_separator(path, style))
+}

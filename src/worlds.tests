@@ -98,3 +98,23 @@ fn piece(edit rng: Rng) -> Text {
     else => word(edit rng)
   }
 }
+
+// The path, or one that's likely to get in its way: in another case, above it or below it.
+pub fn path_near(edit rng: Rng, path: Str, style: Style) -> Text {
+  slashed = if style == :windows { path.replace(`\`, "/") } else { copy path }
+  var names = slashed.split('/').map(name => copy name)
+  for edit name in names {
+    if rng.below(5) == 0 { name = in_any_case(edit rng, name) }
+  }
+
+  if rng.below(6) == 0 { names.truncate(rng.below(names.size)) }
+  if rng.below(3) == 0 { names.push(piece(edit rng)) }
+  if rng.below(3) == 0 { names.push("") }
+  joined(edit rng, names, style)
+}
+
+fn in_any_case(edit rng: Rng, name: Str) -> Text {
+  bytes =
+    name.bytes.map(byte => if rng.below(2) == 0 { byte.upper_ascii() } else { byte.lower_ascii() })
+  bytes.utf8_lossy()
+}
