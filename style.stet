@@ -98,6 +98,8 @@ fn Style.ends_name(self, path: Str, end: Size) -> Bool {
 }
 
 internal fn Style.folded_names(self, path: Str) -> List<Name> {
+  claim result == @folded_names_in(path)
+
   @split(path).map(name => name.map(byte => @fold(byte)))
 }
 
@@ -161,6 +163,16 @@ internal spec fn Style.is_same_name(self, a: [u8], b: [u8]) -> Bool {
 
 internal spec fn Style.are_same_names(self, a: [[u8]], b: [[u8]]) -> Bool {
   a.size == b.size and every at, name in a { @is_same_name(name, b[at]) }
+}
+
+// The first `depth` names of both paths are the same.
+internal spec fn Style.share_names(self, a: [u8], b: [u8], depth: Int) -> Bool {
+  depth <= min(@names_in(a).size, @names_in(b).size)
+    and every at in 0..depth { @is_same_name(@names_in(a)[at], @names_in(b)[at]) }
+}
+
+internal spec fn Style.folded_names_in(self, path: [u8]) -> [[u8]] {
+  @names_in(path).map(name => name.map(byte => @fold(byte)))
 }
 
 // One spelling for each path, which ends in "/" unless it's empty.
