@@ -82,43 +82,41 @@ fn Answer.far_path(self) -> Text {
   if self is :accepted(path) { path } else { "" }
 }
 
-// The listed paths' translations and then the existing paths, with the few at each place that are
-// enough to show any clash there. A path is identified by its position.
+// The listed paths' translations and then the existing paths, each identified by its position.
 type FarSide {
   paths: List<Text>,
   routes: List<Route>,
-  occupants: Map<Place, Occupants>,
-  layout: Layout,
+  rivals: List<Size?>,
+  obstacles: List<Size?>,
   // Only a trip that loses case can be spoiled by another spelling.
   spellings: Spellings?,
 }
 
-// Of the paths that end at one place, the first, and one that translates back to somewhere else.
-data Occupants { first: Size, rival: Size? = none }
-
 fn PathMap.far_side(self, take paths: List<Text>, direction: Direction) -> FarSide {
   far_style = @target(direction).style
   routes = routes_of(paths, far_style)
-  occupants = @occupants_of(paths, routes, direction)
-  layout = Layout(paths, routes, far_style)
+  rivals = @find_rivals(paths, routes.map(destination), direction)
+  obstacles = find_obstacles(paths, routes, far_style)
   spellings = if @loses_case(direction) { some(Spellings(paths, routes, far_style)) } else { none }
-  FarSide { paths, routes, occupants, layout, spellings }
+  FarSide { paths, routes, rivals, obstacles, spellings }
 }
 
-fn PathMap.occupants_of(
-  self,
-  paths: [Text],
-  routes: [Route],
-  direction: Direction,
-) -> Map<Place, Occupants> {
-  var occupants = Map<Place, Occupants>()
+// For each path, one that ends at the same place, but doesn't translate back as it does.
+fn PathMap.find_rivals(self, paths: [Text], ends: [Place], direction: Direction) -> List<Size?> {
+  // Each path is only compared with the first at its place.
+  var first_at = Map<Place, Size>(), rivals = List<Size?>()
   for at, path in paths {
-    edit here = occupants.get_or_insert(destination(routes[at]), Occupants { first: at })
-    if here.rival is not none or path == paths[here.first] { continue }
-    if @origin(path, direction) != @origin(paths[here.first], direction) { here.rival = at }
+    first = first_at.get_or_insert(ends[at], at)
+    if path == paths[first] or @origin(path, direction) == @origin(paths[first], direction) {
+      rivals.push(none)
+    } else {
+      rivals.push(first)
+      rivals[first] = at
+    }
   }
 
-  occupants
+  // One that agrees with the first has the same rivals.
+  List.filled_by(paths.size, at => rivals[at] else rivals[first_at[ends[at]]])
 }
 
 // What a path on the far side translates back to, in one spelling.
@@ -135,15 +133,8 @@ fn PathMap.find_clash(
   far: FarSide,
   direction: Direction,
 ) -> (ClashKind, Size)? {
-  route = far.routes[own]
-  here = far.occupants[destination(route)]
-  if here.rival is some(rival) {
-    is_own_copy = @wrong_return(path, far.paths[here.first], direction) is none
-    return (:same_place, if is_own_copy { rival } else { here.first })
-  }
-
-  is_file = not @target(direction).style.is_folder(far.paths[own])
-  if far.layout.obstacle(route, is_file) is some(other) { return (:file_and_folder, other) }
+  if far.rivals[own] is some(other) { return (:same_place, other) }
+  if far.obstacles[own] is some(other) { return (:file_and_folder, other) }
   (:respelled_folder, try @find_respeller(path, own, far, direction))
 }
 

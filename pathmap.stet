@@ -13,7 +13,7 @@ part overlaps, strays, clashes, laws
 
 import ./src/automaton { Automaton }
 import ./src/examples { Examples, GaveUp, Vocabulary, long_runs }
-import ./src/layout { Layout }
+import ./src/obstacles { find_obstacles }
 import ./src/pattern { Captures, Pattern }
 import ./src/places { Place, Route, destination, routes_of }
 import ./src/specificity { Ranked, are_tied, choose, is_beaten, wins }
