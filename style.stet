@@ -57,6 +57,9 @@ fn Style.is_root(self, names: [Name]) -> Bool {
 
 // It goes by the text alone, and any other path is taken for a file.
 internal fn Style.is_folder(self, path: Str) -> Bool {
+  claim result == not @is_file(path)
+
+  proof last_name_is_empty_after_separator(self, path)
   path.is_empty() or @ends_in_separator(path) or @is_root(@split(path))
 }
 
@@ -169,6 +172,16 @@ internal spec fn Style.are_same_names(self, a: [[u8]], b: [[u8]]) -> Bool {
 internal spec fn Style.share_names(self, a: [u8], b: [u8], depth: Int) -> Bool {
   depth <= min(@names_in(a).size, @names_in(b).size)
     and every at in 0..depth { @is_same_name(@names_in(a)[at], @names_in(b)[at]) }
+}
+
+// It isn't empty, has no final separator, and isn't a root that lacks one.
+internal spec fn Style.is_file(self, path: [u8]) -> Bool {
+  names = @names_in(path)
+  is_drive = names.size == 1 and names[0].ends_with(":")
+  is_long_root = names.size == 4 and names[0] == "" and names[1] == "" and names[2] == "?"
+  path.size > 0
+    and not @has_final_separator(path)
+    and not (self == :windows and (is_drive or is_long_root))
 }
 
 internal spec fn Style.folded_names_in(self, path: [u8]) -> [[u8]] {

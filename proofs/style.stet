@@ -48,6 +48,15 @@ proof fn names_are_parts(style: Style, path: [u8]) {
   }
 }
 
+proof fn last_name_is_empty_after_separator(style: Style, path: [u8]) {
+  decreases path.size
+  claim if style.names_in(path).last() is some([]) { style.has_final_separator(path) }
+
+  if path.find_where(byte => style.is_separator(byte)) is some(end) {
+    last_name_is_empty_after_separator(style, path[end + 1..])
+  }
+}
+
 // A path starts with a folder's text just when it starts with the folder's names.
 internal proof fn canonical_by_names(style: Style, path: [u8], folder: [u8]) {
   decreases folder.size

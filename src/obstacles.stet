@@ -1,6 +1,8 @@
 // Finds the paths that need a file and a folder in one place.
 
-import ./places { Place, Route }
+part proofs/obstacles
+
+import ./places { Place, Route, are_routes_of, meet_at_shared_names }
 import ../style { Style }
 
 // What a path needs at one place on its route.
@@ -10,22 +12,73 @@ fn need_at(route: [Place], depth: Size, ends_in_file: Bool) -> Need {
   Need { place: route[depth], is_file: ends_in_file and depth == route.size - 1 }
 }
 
+fn Need.opposite(self) -> Need { Need { ..self, is_file: not @is_file } }
+
 // For each path, the position of one that needs a folder where it needs a file, or the reverse.
 pub fn find_obstacles(paths: [Text], routes: [Route], style: Style) -> List<Size?> {
+  proved require are_routes_of(routes, paths, style)
+  claim are_obstacles_of(result, paths, style)
+
   is_file = paths.map(path => not style.is_folder(path))
   var needs = Map<Need, Size>()
   for at, route in routes {
-    for depth in 0..route.size { needs[need_at(route, depth, is_file[at])] = at }
+    invariant are_real(needs, routes, is_file)
+    invariant every i in 0..at { has_needs_of(needs, routes[i], routes[i].size, is_file[i]) }
+
+    for depth in 0..route.size {
+      invariant are_real(needs, routes, is_file)
+      invariant every i in 0..at { has_needs_of(needs, routes[i], routes[i].size, is_file[i]) }
+      invariant has_needs_of(needs, route, depth, is_file[at])
+
+      needs[need_at(route, depth, is_file[at])] = at
+    }
   }
 
-  List.filled_by(paths.size, at => first_obstacle(needs, routes[at], is_file[at]))
+  obstacles = List.filled_by(paths.size, at => first_obstacle(needs, routes[at], is_file[at]))
+  prove every i, a in paths {
+    every j, b in paths {
+      are_file_and_folder(a, b, style) == are_at_odds(routes[i], is_file[i], routes[j], is_file[j])
+    }
+  } by {
+    routes_show_file_and_folder(a, routes[i], b, routes[j], style)
+  }
+
+  prove every i, found in obstacles {
+    is_obstacle(found, routes[i], is_file[i], routes, is_file)
+  } by {
+    needs_show_obstacle(needs, found, routes[i], is_file[i], routes, is_file)
+  }
+
+  obstacles
 }
 
 fn first_obstacle(needs: Map<Need, Size>, route: [Place], ends_in_file: Bool) -> Size? {
+  claim is_found_in(needs, result, route, ends_in_file)
+
   for depth in 0..route.size {
-    own = need_at(route, depth, ends_in_file)
-    if needs.get(Need { ..own, is_file: not own.is_file }) is some(other) { return other }
+    if needs.get(need_at(route, depth, ends_in_file).opposite()) is some(other) { return other }
   }
 
   none
+}
+
+pub spec fn are_obstacles_of(obstacles: [Size?], paths: [Text], style: Style) -> Bool {
+  obstacles.size == paths.size and every at, path in paths {
+    match obstacles[at] {
+      some(other) => other < paths.size and are_file_and_folder(path, paths[other], style)
+      none => every other in paths { not are_file_and_folder(path, other, style) }
+    }
+  }
+}
+
+// One of the two is a file, and the other is a folder at the same place, or lies anywhere under it.
+pub spec fn are_file_and_folder(a: [u8], b: [u8], style: Style) -> Bool {
+  is_file_in_way_of(a, b, style) or is_file_in_way_of(b, a, style)
+}
+
+spec fn is_file_in_way_of(file: [u8], other: [u8], style: Style) -> Bool {
+  depth = style.names_in(file).size
+  style.is_file(file)
+    and style.share_names(file, other, depth)
+    and (not style.is_file(other) or style.names_in(other).size > depth)
 }
