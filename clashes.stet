@@ -53,20 +53,87 @@ pub fn PathMap.translate_all(
   direction: Direction,
   existing: [Text] = [],
 ) -> List<Answer> {
-  var answers = paths.map(path => @strict_answer(path, direction))
-  far = @far_side(answers.map(answer => answer.far_path()) + existing, direction)
-  for at, path in paths {
-    if answers[at] is :accepted(_)
-        and @find_clash(path, at, far, direction) is some((kind, rival)) {
-      other: Other = if rival < paths.size { :listed(rival) } else { :existing(rival - paths.size) }
-      answers[at] = :clash(Clash { kind, other })
+  claim result.size == paths.size
+
+  // An answer is strict mode's, unless the path passes that and has a real clash.
+  claim every at, path in paths {
+    match result[at] {
+      :accepted(said) => @translate_strict(path, direction) returns there and there == said
+      :refused(said) =>
+        @translate_strict(path, direction) fails Refusal(refusal) and refusal == said
+      :stray(said) => @translate_strict(path, direction) fails Stray(stray) and stray == said
+      :clash(clash) => @translate_strict(path, direction) returns there
+        and @text_of(clash.other, paths, existing, direction) is some(other)
+        and @has_clash(clash.kind, path, there, other, direction)
     }
   }
 
-  answers
+  // No clash of the first two kinds is missed, or gives way to a later kind.
+  claim every at, path in paths {
+    every position: Other {
+      if @translate_strict(path, direction) returns there
+          and @text_of(position, paths, existing, direction) is some(other) {
+        @accounts_for(result[at], path, there, other, direction)
+      }
+    }
+  }
+
+  // Two accepted paths only share a place if they're the same path, and neither is in the other's
+  // way.
+  claim every i, a in paths {
+    every j, b in paths {
+      if result[i] is :accepted(x) and result[j] is :accepted(y) {
+        @can_both_be_written(a, x, b, y, direction)
+      }
+    }
+  }
+
+  strict = paths.map(path => @strict_answer(path, direction))
+  far = @far_side(strict.map(answer => answer.far_path()) + existing, direction)
+  prove every at, text in far.paths {
+    (@text_of(other_at(at, paths.size), paths, existing, direction) else "") == text
+  }
+
+  clashes = List.filled_by(paths.size, at => {
+    if strict[at] is :accepted(_) { @find_clash(paths[at], at, far, direction) } else { none }
+  })
+
+  prove every position: Other {
+    if @text_of(position, paths, existing, direction) is some(other) {
+      far.paths.get(position.among(paths.size)) == other
+    }
+  }
+
+  prove every i, a in paths {
+    every j, b in paths {
+      if strict[i] is :accepted(_) and strict[j] is :accepted(_) and clashes[i] is none {
+        @can_both_be_written(a, far.paths[i], b, far.paths[j], direction)
+      }
+    }
+  } by {
+    no_clash_is_no_harm(self, a, far.paths[i], b, far.paths[j], direction)
+  }
+
+  List.filled_by(paths.size, at => {
+    (kind, found) = clashes[at] else return strict[at]
+    :clash(Clash { kind, other: other_at(found, paths.size) })
+  })
+}
+
+fn other_at(at: Size, listed_count: Size) -> Other {
+  if at < listed_count { :listed(at) } else { :existing(at - listed_count) }
 }
 
 fn PathMap.strict_answer(self, path: Str, direction: Direction) -> Answer {
+  claim match result {
+    :accepted(said) => @translate_strict(path, direction) returns text
+      and text == said
+      and @returns_as(said, path, direction)
+    :refused(said) => @translate_strict(path, direction) fails Refusal(refusal) and refusal == said
+    :stray(said) => @translate_strict(path, direction) fails Stray(stray) and stray == said
+    :clash(_) => false
+  }
+
   there = @translate_strict(path, direction) catch problem {
     return match problem {
       Refusal(refusal) => :refused(refusal)
@@ -93,6 +160,8 @@ type FarSide {
 }
 
 fn PathMap.far_side(self, take paths: List<Text>, direction: Direction) -> FarSide {
+  claim result.paths == old paths and @is_surveyed(result, direction)
+
   far_style = @target(direction).style
   routes = routes_of(paths, far_style)
   rivals = @find_rivals(paths, routes.map(destination), direction)
@@ -103,9 +172,24 @@ fn PathMap.far_side(self, take paths: List<Text>, direction: Direction) -> FarSi
 
 // For each path, one that ends at the same place, but doesn't translate back as it does.
 fn PathMap.find_rivals(self, paths: [Text], ends: [Place], direction: Direction) -> List<Size?> {
+  proved require are_destinations_of(ends, paths, @target(direction).style)
+  claim @are_rivals_of(result, paths, direction)
+
   // Each path is only compared with the first at its place.
   var first_at = Map<Place, Size>(), rivals = List<Size?>()
   for at, path in paths {
+    invariant rivals.size == at
+    invariant every place, first in first_at { first < at and ends[first] == place }
+    invariant every i, rival in rivals {
+      first_at.get(ends[i]) is some(first) and match rival {
+        some(j) => j < at
+          and ends[j] == ends[i]
+          and rivals[first] is not none
+          and @origin_of(paths[j], direction) != @origin_of(paths[i], direction)
+        none => @origin_of(paths[i], direction) == @origin_of(paths[first], direction)
+      }
+    }
+
     first = first_at.get_or_insert(ends[at], at)
     if path == paths[first] or @origin(path, direction) == @origin(paths[first], direction) {
       rivals.push(none)
@@ -121,6 +205,8 @@ fn PathMap.find_rivals(self, paths: [Text], ends: [Place], direction: Direction)
 
 // What a path on the far side translates back to, in one spelling.
 fn PathMap.origin(self, path: Str, direction: Direction) -> List<Name>? {
+  claim result == @origin_of(path, direction)
+
   back = @translate(path, direction.reversed()) catch _ { return none }
   @source(direction).style.folded_names(back)
 }
@@ -133,6 +219,30 @@ fn PathMap.find_clash(
   far: FarSide,
   direction: Direction,
 ) -> (ClashKind, Size)? {
+  proved require @is_surveyed(far, direction), own < far.paths.size
+  proved require @returns_as(far.paths[own], path, direction)
+  claim if result is some((kind, other)) {
+    other < far.paths.size
+      and far.paths[other] != ""
+      and @has_clash(kind, path, far.paths[own], far.paths[other], direction)
+  }
+
+  claim every other in far.paths {
+    if @has_clash(:same_place, path, far.paths[own], other, direction) {
+      result is some((:same_place, _))
+    } else if @has_clash(:file_and_folder, path, far.paths[own], other, direction) {
+      result is some((:same_place | :file_and_folder, _))
+    }
+  }
+
+  prove every other in far.paths {
+    @are_rivals(far.paths[own], other, direction)
+      == @has_clash(:same_place, path, far.paths[own], other, direction)
+  } by {
+    rivals_are_in_the_same_place(self, path, far.paths[own], other, direction)
+  }
+
+  proof empty_path_never_clashes(self, path, far.paths[own], direction)
   if far.rivals[own] is some(other) { return (:same_place, other) }
   if far.obstacles[own] is some(other) { return (:file_and_folder, other) }
   (:respelled_folder, try @find_respeller(path, own, far, direction))
@@ -142,6 +252,12 @@ fn PathMap.find_clash(
 // path comes back just if each captured byte is as it was, whichever others its folders were
 // spelled by.
 fn PathMap.find_respeller(self, path: Str, own: Size, far: FarSide, direction: Direction) -> Size? {
+  claim if result is some(other) {
+    own < far.paths.size
+      and other < far.paths.size
+      and @has_clash(:respelled_folder, path, far.paths[own], far.paths[other], direction)
+  }
+
   there = far.paths[own]
   respellings = (try far.spellings).respellings(there, far.routes[own])
   if respellings.is_empty() { return none }
@@ -173,4 +289,80 @@ fn PathMap.strays_if_respelled(
 ) -> Bool {
   @target(direction).style.start_alike(there, other, end)
     and @wrong_return(path, other[..end] + there[end..], direction) is not none
+}
+
+// The other's path on the far side. A listed path has one only if it passes strict mode.
+spec fn PathMap.text_of(
+  self,
+  other: Other,
+  paths: [Text],
+  existing: [Text],
+  direction: Direction,
+) -> Text? {
+  match other {
+    :listed(at) => if paths.get(at) is some(path)
+        and @translate_strict(path, direction) returns there {
+      there
+    } else {
+      none
+    }
+    :existing(at) => existing.get(at)
+  }
+}
+
+// What it means for `path`, whose translation is `there`, to clash with another on the far side.
+spec fn PathMap.has_clash(
+  self,
+  kind: ClashKind,
+  path: Str,
+  there: Str,
+  other: Str,
+  direction: Direction,
+) -> Bool {
+  opaque
+  far_style = @target(direction).style
+  match kind {
+    :same_place =>
+      far_style.have_same_names(there, other) and not @returns_as(other, path, direction)
+    :file_and_folder => are_file_and_folder(there, other, far_style)
+    :respelled_folder => any end: Size { @strays_if_respelled(path, there, other, end, direction) }
+  }
+}
+
+// If the two have a clash of the first two kinds, the answer is one of that kind or an earlier one.
+spec fn PathMap.accounts_for(
+  self,
+  answer: Answer,
+  path: Str,
+  there: Str,
+  other: Str,
+  direction: Direction,
+) -> Bool {
+  if @has_clash(:same_place, path, there, other, direction) {
+    answer is :clash(Clash { kind: :same_place, .. })
+  } else if @has_clash(:file_and_folder, path, there, other, direction) {
+    answer is :clash(Clash { kind: :same_place | :file_and_folder, .. })
+  } else {
+    true
+  }
+}
+
+// `x` and `y` are the translations of `a` and `b`.
+spec fn PathMap.can_both_be_written(
+  self,
+  a: Str,
+  x: Str,
+  b: Str,
+  y: Str,
+  direction: Direction,
+) -> Bool {
+  opaque
+  far_style = @target(direction).style
+  (@source(direction).style.have_same_names(a, b) or not far_style.have_same_names(x, y))
+    and not are_file_and_folder(x, y, far_style)
+}
+
+spec fn PathMap.returns_as(self, there: Str, path: Str, direction: Direction) -> Bool {
+  @translate(there, direction.reversed()) returns back
+    and @source(direction).style.have_same_names(path, back)
 }

@@ -9,13 +9,13 @@
 
 pub module
 
-part overlaps, strays, clashes, laws
+part overlaps, strays, clashes, laws, proofs/clashes
 
 import ./src/automaton { Automaton }
 import ./src/examples { Examples, GaveUp, Vocabulary, long_runs }
-import ./src/obstacles { find_obstacles }
+import ./src/obstacles { are_file_and_folder, are_obstacles_of, find_obstacles }
 import ./src/pattern { Captures, Pattern }
-import ./src/places { Place, Route, destination, routes_of }
+import ./src/places { Place, Route, are_destinations_of, destination, routes_of }
 import ./src/specificity { Ranked, are_tied, choose, is_beaten, wins }
 import ./src/spellings { Spellings }
 import ./style { Name }

@@ -168,6 +168,10 @@ internal spec fn Style.are_same_names(self, a: [[u8]], b: [[u8]]) -> Bool {
   a.size == b.size and every at, name in a { @is_same_name(name, b[at]) }
 }
 
+internal spec fn Style.have_same_names(self, a: [u8], b: [u8]) -> Bool {
+  @are_same_names(@names_in(a), @names_in(b))
+}
+
 // The first `depth` names of both paths are the same.
 internal spec fn Style.share_names(self, a: [u8], b: [u8], depth: Int) -> Bool {
   depth <= min(@names_in(a).size, @names_in(b).size)

@@ -78,3 +78,10 @@ pub spec fn meet_at_shared_names(
     }
   }
 }
+
+// Two paths end at one place just if they're the same path.
+pub spec fn are_destinations_of(ends: [Place], paths: [Text], style: Style) -> Bool {
+  ends.size == paths.size and every i, a in paths {
+    every j, b in paths { (ends[i] == ends[j]) == style.have_same_names(a, b) }
+  }
+}
