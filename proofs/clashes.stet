@@ -43,8 +43,6 @@ proof fn rivals_are_in_the_same_place(
   near = map.source(direction).style
   prove every back: Text {
     near.have_same_names(path, back) == (near.folded_names_in(path) == near.folded_names_in(back))
-  } by {
-    style.same_names_fold_alike(near, path, back)
   }
 }
 

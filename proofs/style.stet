@@ -57,16 +57,6 @@ proof fn last_name_is_empty_after_separator(style: Style, path: [u8]) {
   }
 }
 
-internal proof fn same_names_fold_alike(style: Style, a: [u8], b: [u8]) {
-  ours = style.folded_names_in(a)
-  theirs = style.folded_names_in(b)
-  claim style.have_same_names(a, b) == (ours == theirs)
-
-  prove every at in 0..min(ours.size, theirs.size) {
-    (ours[at] == theirs[at]) == style.is_same_name(style.names_in(a)[at], style.names_in(b)[at])
-  }
-}
-
 // A path starts with a folder's text just when it starts with the folder's names.
 internal proof fn canonical_by_names(style: Style, path: [u8], folder: [u8]) {
   decreases folder.size

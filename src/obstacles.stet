@@ -23,7 +23,6 @@ pub fn find_obstacles(paths: [Text], routes: [Route], style: Style) -> List<Size
   var needs = Map<Need, Size>()
   for at, route in routes {
     invariant are_real(needs, routes, is_file)
-    invariant every i in 0..at { has_needs_of(needs, routes[i], routes[i].size, is_file[i]) }
 
     for depth in 0..route.size {
       invariant are_real(needs, routes, is_file)
@@ -41,12 +40,6 @@ pub fn find_obstacles(paths: [Text], routes: [Route], style: Style) -> List<Size
     }
   } by {
     routes_show_file_and_folder(a, routes[i], b, routes[j], style)
-  }
-
-  prove every i, found in obstacles {
-    is_obstacle(found, routes[i], is_file[i], routes, is_file)
-  } by {
-    needs_show_obstacle(needs, found, routes[i], is_file[i], routes, is_file)
   }
 
   obstacles

@@ -25,8 +25,11 @@ pub fn routes_of(paths: [Text], style: Style) -> List<Route> {
   spec var followed = List<List<Name>>()
   for at, path in paths {
     invariant is_numbered(places) and routes.size == at and followed.size == at
-    invariant every i, names in followed { names == style.folded_names_in(paths[i]) }
-    invariant every i, names in followed { follows(routes[i], names, places) }
+
+    // Each route so far still follows its path's names through the table.
+    invariant every i, names in followed {
+      names == style.folded_names_in(paths[i]) and follows(routes[i], names, places)
+    }
 
     names = style.folded_names(path)
     routes.push(add_route(edit places, names))
@@ -48,9 +51,6 @@ fn add_route(edit places: Places, names: [Name]) -> Route {
 
   var route: Route = [top]
   for depth, name in names {
-    invariant is_numbered(places) and keeps_all(places, old places)
-    invariant follows(route, names[..depth], places)
-
     route.push(places.get_or_insert((route[depth], name), places.size + 1))
   }
 

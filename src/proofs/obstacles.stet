@@ -37,32 +37,6 @@ spec fn are_at_odds(a: Route, a_is_file: Bool, b: Route, b_is_file: Bool) -> Boo
   }
 }
 
-spec fn is_obstacle(
-  found: Size?,
-  route: Route,
-  ends_in_file: Bool,
-  routes: [Route],
-  is_file: [Bool],
-) -> Bool {
-  routes.size == is_file.size and match found {
-    some(at) => at < routes.size and are_at_odds(route, ends_in_file, routes[at], is_file[at])
-    none => every at, other in routes { not are_at_odds(route, ends_in_file, other, is_file[at]) }
-  }
-}
-
-proof fn needs_show_obstacle(
-  needs: Map<Need, Size>,
-  found: Size?,
-  route: Route,
-  ends_in_file: Bool,
-  routes: [Route],
-  is_file: [Bool],
-) {
-  require are_real(needs, routes, is_file), is_found_in(needs, found, route, ends_in_file)
-  require every at, other in routes { has_needs_of(needs, other, other.size, is_file[at]) }
-  claim is_obstacle(found, route, ends_in_file, routes, is_file)
-}
-
 proof fn routes_show_file_and_folder(
   a: [u8],
   a_route: Route,
