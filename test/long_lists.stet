@@ -36,7 +36,9 @@ fn every_spelling() -> List<Text> {
 fn main() {
   spellings = every_spelling()
   deep = "/d".repeat(50_000)
+  deadline = Clock.monotonic() + 10s
   answers = answers_for("every spelling of a file", spellings + ["in" + deep])
+  if Clock.monotonic() > deadline { panic("that should take well under ten seconds") }
   check_clashes(answers[..spellings.size], :same_place)
   check_accepted(answers[spellings.size..])
 
