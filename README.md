@@ -50,16 +50,57 @@ If a wildcard stands for all or part of a special name, in the path that's given
 
 **To carry a file such as `aux.c`,** start the Windows pattern with `\\?\`, as in `\\?\D:\in\`. Windows takes names literally there, so none is special. A given path that starts with `//?/` is exempt too, but Windows itself needs the backslashes, which written paths always have.
 
-Two things aren't checked, even in strict mode. `a.c` and `A.c` each translate although they're one file on Windows, since one path alone can't show the clash. And a short name such as `PROGRA~1` passes, although it may be another name for some other file.
+Two things aren't checked, even in strict mode. `a.c` and `A.c` each translate although they're one file on Windows, since one path alone can't show the clash, as a whole list does. And a short name such as `PROGRA~1` passes, although it may be another name for some other file.
+
+## Translating a whole list
+A sync tool should give `translate_all` every path that it means to write, and what's already on the far side. It gets an answer for each path, in order, and can write the accepted ones in any order.
+
+```stet
+import local/pathmap { PathMap, Rule }
+
+fn main() {
+  map = PathMap([Rule { left: "in/", right: `D:\out\` }], right: :windows)
+  paths: List<Text> = ["in/lib/", "in/lib/a.c", "in/xt_MARK.h", "in/xt_mark.h", "in/pod/a.pod"]
+  existing: List<Text> = [`D:\out\lib\a.c`, `D:\out\Pod\`]
+  for at, answer in map.translate_all(paths, :to_right, existing) {
+    match answer {
+      :accepted(there) => Console.print("copy {paths[at]} to {there}")
+      :refused(_) | :stray(_) | :clash(_) => Console.print("skip {paths[at]}: {answer}")
+    }
+  }
+}
+```
+```text
+copy in/lib/ to D:\out\lib\
+copy in/lib/a.c to D:\out\lib\a.c
+skip in/xt_MARK.h: the path would be in the same place as paths[3]
+skip in/xt_mark.h: the path would be in the same place as paths[2]
+skip in/pod/a.pod: the path wouldn't come back with its folders spelled as in existing[1]
+```
+
+**A folder needs its final separator, in both lists.** Without one it's taken for a file, and clashes with everything in it, unless on the far side it's a root or the empty path. A share, such as `\\nas\code\`, needs one too.
+
+`:refused` and `:stray` hold what strict mode fails with, and such a path takes no further part. Each other path's translation is compared with the rest, even those that clash themselves, and with every existing path. A `Clash` has the first `kind` below that holds with any of them. Its `other` is one that it holds with, as `:listed(position)` or `:existing(position)`, counting from 0.
+
+| Kind | When |
+|-|-|
+| `:same_place` | The other is the same path on the far side, but doesn't translate back to this one. So a path may overwrite its own earlier copy, or be listed twice |
+| `:file_and_folder` | One of the two is a file, and the other is a folder at the same place, or lies anywhere under it |
+| `:respelled_folder` | The two start with the same names, and with the other's spelling of those, this path wouldn't translate back. Windows keeps the spelling that a folder was first made with. This can hold for just one of the two |
+
+**No clash is seen** through links, short names, the case of letters beyond ASCII, or two ways to one folder, such as `out/` and `./out/`, or `D:\` and `\\?\D:\`.
+
+Time and memory grow about in step with the lists' total length, even if every path clashes or one is very deep. With one rule, a million paths of 60 bytes to Windows took 4 s and 650 MB.
 
 ## Calls
-A direction is `:to_right` or `:to_left`. Rules are identified by their positions, from 0. Every failure, Overlap and Stray prints as a sentence.
+A direction is `:to_right` or `:to_left`. Rules are identified by their positions, from 0. Every failure, Answer, Overlap and Stray prints as a sentence.
 
 | Call | What it does | How it fails |
 |-|-|-|
 | `PathMap(rules, left, right)` | Reads the rules | `BadRule` |
 | `translate(path, direction)` | Returns the path on the other side | A `Refusal`: `:no_rule`, `:tie(rules)`, or `:unwritable(rule)` if a piece would mean something else there, as `a\b` would on Windows, or is in a special name on either side |
 | `translate_strict(path, direction)` | The same, but only if the result translates back to the same path | A `Refusal`, or a `Stray` that says where it went |
+| `translate_all(paths, direction, existing)` | Gives each path an `Answer`: `:accepted(translation)`, `:refused(refusal)`, `:stray(stray)` or `:clash(clash)`. `existing` may be left out | It doesn't |
 | `explain(path, direction)` | Like `translate`, and says which rule won | A `Refusal` |
 | `overlaps(direction)` | Lists the pairs of rules that match a common path, with an example, and says which is more specific or that they tie | `TooComplex` |
 | `strays(direction)` | Lists example paths that translate but don't come back | `TooComplex` |
@@ -87,6 +128,7 @@ These hold for every call that returns. It isn't proved that no call panics.
 - **Special names.** In a path that's translated, and in its translation, no wildcard stands for any part of a special name. So the rule spells out each special name that either has. That's proved from the caller's own texts, except that for a name with `<` or `>` it starts from the parsed pattern.
 - **No way out.** If the other pattern starts with a folder that has no `<` or `>`, so does the returned text, and after that folder it has no empty name, `.` or `..` unless the rest of the pattern spells that out. No piece adds a separator, a zero byte or, on Windows, a control character or any of `:*?"<>|`.
 - **Strict mode** translates a path exactly when it translates back to the same path, which it checks on every call. So two different paths never get the same text as their translation. Two texts are the same path exactly when they're equal after adding a final separator to any nonempty one that lacks it, ignoring on Windows the kind of slash and the case of ASCII letters.
+- **Lists.** Each path gets strict mode's answer, unless it passes strict mode and has a clash. Every clash is real, with the other that it names. For a respelled folder, that's checked on every call. No same-place or file-and-folder clash is missed, or gives way to a later kind, in any order of the lists. So, within the limits above, an accepted path overwrites nothing but its own copy, and finds no file where it needs a folder, or the reverse. Finding every respelled folder is only tested.
 - **Examples.** Both rules match an overlap's example. A rule is called more specific exactly when the package's comparison finds it so, and then it has no path that the other lacks. No rule wins the example of a tie, and a third rule beats one of the two on a settled example. A Stray's path doesn't come back, and its `there` and `back` are what `explain` gives. Each example is checked before it's returned.
 
 ## What's only tested
@@ -94,6 +136,7 @@ These hold for every call that returns. It isn't proved that no call panics.
 - Which pieces a path gives if it can be cut in several ways. The matcher is proved to give earlier wildcards all that it can, but no claim follows that through to the returned text.
 - That Windows paths are written with `\`, and that only a root gains a final separator.
 - That the comparison of two patterns notices whenever one has all of the other's paths.
+- That a list's respelled folders are all found, in any order of the lists, and so that each accepted path comes back as the disk spells it. The tests also write the accepted paths to a model disk.
 - That the searches miss no overlap and no tie, and that each rule with strays gets an example for each rule in its way. An empty list of strays is good evidence and not a proof, so use strict mode where a wrong path would do harm.
 
 All but the first are compared with a slow model, on small random rules in both styles. Those have folders, roots, both slashes, spaces and doubled brackets. Translations and strays are also compared on rules with devices and `\\?\`.
