@@ -1,7 +1,8 @@
 # Notes
 
 ## Open questions about the spec
-- **Is a bare share, such as `\\nas\code`, a root when a list is translated?** Here it isn't, since it gains no separator as roots do. So without its final separator it counts as a file, and every path under it is held back as a file-and-folder clash.
+- **Should strict mode and lists accept a path that only matches once it's cleaned?** The ticket gives it its cleaned form's answer everywhere, but then `/app//a.c` and `/app/a.c` would get one translation, which comes back as only one of them. That breaks SPEC.md and rules 3 and 9, which the ticket doesn't name. So here such a path is a `Stray`, which says where it goes and what it comes back as.
+- **Should a URL's host or drive be part of its start?** The ticket ends the start at `https://` or `file:///`, and so does the package. So `https://a/../b/x` is cleaned to `https://b/x`, and `file:///C:/../D:/x` to `file:///D:/x`.
 
 ## Rules that must always hold
 1. A folder pattern matches only whole folder names: "src" never captures "src2".
@@ -15,10 +16,14 @@
 9. If I write a list's accepted paths, in any order, none overwrites anything but its own copy, or finds a file where it needs a folder, or the reverse. Each, as the disk then spells it, translates back to itself. README.md gives the limits.
 10. Every clash that I'm shown is real, with the other that it names.
 11. The order of either list never changes which paths are accepted, or the kind of any clash.
+12. My path is only cleaned if I asked for that, and no rule matches it as I gave it. One that a rule matches keeps its answer, even a refusal.
+13. Cleaning never moves a path to another root, drive or share: its start, as README.md defines it, is never changed, lost or gained.
+14. Cleaning never changes what the two searches find.
 
 ## Other rules that a user would notice
 - A path's final separator is carried across. A root always gets one, so `/mnt/c` becomes `c:\` or `\\?\c:\`. A share or a device, such as `\\nas\code` or `\\.\C:`, doesn't.
 - A bare `C:` is the drive's root, so strict mode accepts it, though it comes back as `C:\`. Among the paths already there, it's a folder, and so is `\\?\C:`.
+- When a path is cleaned, a drive letter is a first name of just one ASCII letter and a colon, so `C:a\\` and `ab:\\` keep both separators. A share's two names are taken as they come, even if one is empty, `.` or `..`.
 - The empty path has no names. It's what `src` becomes under the rule `src/<rest...>` to `<rest...>`.
 - Rules tie even if they'd give the same answer, and a map that has ties can still be made and used.
 - Two wildcards of one kind can't be side by side, as in `<a><b>` or `<a...>/<b...>`. Nor can a folder pattern end in `<a...>/`.
