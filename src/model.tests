@@ -210,3 +210,44 @@ pub fn respelled(path: Str, other: Str, style: Style) -> Text {
   names = names_in(other, style)[..depth] + names_in(path, style)[depth..]
   text_of(names, style, ends_in_separator(path, style))
 }
+
+fn leading_slashes(text: Str) -> Str { text[..text.skip(0, "/")] }
+
+// The start of a path whose separators are all "/".
+fn start_of(path: Str, style: Style) -> Text {
+  if style == :windows and leading_slashes(path) == "//" {
+    for end in 0..=path.size {
+      if path.slice(0, end) is some(share) and share.count("/") == 4 { return share }
+    }
+
+    return path
+  }
+
+  first = path.cut('/').0
+  if not first.has(':') { return leading_slashes(path) }
+  separators = leading_slashes(path[first.size..])
+  is_drive = style == :windows and first.size == 2 and first[0] is 'a'..='z' | 'A'..='Z'
+  first + if is_drive { separators.first_bytes(1) } else { separators }
+}
+
+// The position of a name that goes along with the ".." after it.
+fn find_undone(names: [Text]) -> Size? {
+  for at in reverse 1..names.size {
+    if names[at] == ".." and names[at - 1] != ".." { return at - 1 }
+  }
+
+  none
+}
+
+pub fn cleaned(path: Str, style: Style) -> Text {
+  slashed = if style == :windows { path.replace(`\`, "/") } else { copy path }
+  if style == :windows and slashed.starts_with("//?/") { return path }
+  start = start_of(slashed, style)
+  var names = names_in(slashed[start.size..], style).filter(name => name != "" and name != ".")
+  while find_undone(names) is some(at) { names.remove_range(at, at + 2) }
+
+  var text = start + names.join("/")
+  needs_separator = slashed.split('/').last() is some("" | "." | "..")
+  if needs_separator and text != "" and not text.ends_with("/") { text.add("/") }
+  if start == "" and start_of(text, style) != "" { path } else { text }
+}
