@@ -11,6 +11,7 @@ pub proof fn strict_paths_never_collide(map: PathMap, a: Str, b: Str, direction:
 }
 
 // A rule that starts with "src/" is only used for a path that's "src", or starts with "src/".
+// Here and below, a path that had to be cleaned is judged by its cleaned form.
 pub proof fn folder_is_matched_whole(
   rules: [Rule],
   map: PathMap,
@@ -22,17 +23,23 @@ pub proof fn folder_is_matched_whole(
 
   require map.is_made_from(rules), syntax.is_plain(folder), side.style.has_final_separator(folder)
 
-  starts_with_folder = side.style.canonical(folder).is_prefix_of(side.style.canonical(path))
+  reading = map.reading_of(path, direction)
+  starts_with_folder = side.style.canonical(folder).is_prefix_of(side.style.canonical(reading))
   claim if map.explain(path, direction) returns found {
     if folder.bytes.is_prefix_of(rules[found.rule].source(direction)) { starts_with_folder }
   }
 
   prove every at, rule in rules {
-    if side.accepts(at, path) and folder.bytes.is_prefix_of(rule.source(direction)) {
+    if side.accepts(at, reading) and folder.bytes.is_prefix_of(rule.source(direction)) {
       starts_with_folder
     }
   } by {
-    syntax.plain_folder_starts_path(folder, rule.source(direction), side.patterns[at].pattern, path)
+    syntax.plain_folder_starts_path(
+      folder,
+      rule.source(direction),
+      side.patterns[at].pattern,
+      reading,
+    )
   }
 }
 
@@ -48,18 +55,21 @@ pub proof fn name_is_matched_whole(
 
   require map.is_made_from(rules), syntax.is_plain(name)
 
-  has_name = any whole in side.style.names_in(path) { side.style.is_same_name(name, whole) }
+  reading = map.reading_of(path, direction)
+  has_name = any whole in side.style.names_in(reading) { side.style.is_same_name(name, whole) }
   claim if map.explain(path, direction) returns found {
     if side.style.names_in(rules[found.rule].source(direction)).has(name) { has_name }
   }
 
   prove every at, rule in rules {
-    if side.accepts(at, path) and side.style.names_in(rule.source(direction)).has(name) { has_name }
+    if side.accepts(at, reading) and side.style.names_in(rule.source(direction)).has(name) {
+      has_name
+    }
   } by {
     syntax.plain_names_are_matched_whole(
       rule.source(direction),
       side.patterns[at].pattern,
-      side.style.names_in(path),
+      side.style.names_in(reading),
     )
   }
 }
@@ -108,7 +118,7 @@ pub proof fn special_names_are_spelled_out(
 
   source = map.source(direction)
   target = map.target(direction)
-  given = source.style.names_in(path)
+  given = source.style.names_in(map.reading_of(path, direction))
   claim if map.explain(path, direction) returns found {
     syntax.has_special_names_of(rules[found.rule].source(direction), given, source.style)
       and syntax.has_special_names_of(

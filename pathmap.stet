@@ -12,6 +12,7 @@ pub module
 part overlaps, strays, clashes, laws, proofs/clashes
 
 import ./src/automaton { Automaton }
+import ./src/cleaning { cleaned }
 import ./src/examples { Examples, GaveUp, Vocabulary, long_runs }
 import ./src/obstacles { are_file_and_folder, are_obstacles_of, find_obstacles }
 import ./src/pattern { Captures, Pattern }
@@ -66,15 +67,24 @@ Refusal is Shown {
 type Side { style: Style, patterns: List<Ranked> }
   claim every ranked in @patterns { ranked.pattern.style == @style }
 
-pub type PathMap { left: Side, right: Side } where left.patterns.size == right.patterns.size
+pub type PathMap { left: Side, right: Side, clean_paths: Bool }
+  where left.patterns.size == right.patterns.size
 
-// Fails on the first rule that can't be read. Rules may overlap or tie.
-pub fn PathMap.new(rules: [Rule], left: Style = :posix, right: Style = :posix) -> PathMap
-    fails BadRule {
+// Fails on the first rule that can't be read. Rules may overlap or tie. With `clean_paths`, a path
+// that no rule matches is tried again in its cleaned form, so "a//b/../c" is read as "a/c". That
+// goes by the text alone: on a real disk, ".." after a link may lead elsewhere.
+pub fn PathMap.new(
+  rules: [Rule],
+  left: Style = :posix,
+  right: Style = :posix,
+  clean_paths: Bool = false,
+) -> PathMap fails BadRule {
   // Each side has the style and the patterns that it was given, in their order.
   claim if succeeds {
     result.left.style == left and result.right.style == right and result.is_made_from(rules)
   }
+
+  claim if succeeds { result.clean_paths == clean_paths }
 
   var left_patterns = List<Ranked>(), right_patterns = List<Ranked>()
   for index, rule in rules {
@@ -91,6 +101,7 @@ pub fn PathMap.new(rules: [Rule], left: Style = :posix, right: Style = :posix) -
   PathMap {
     left: Side { style: left, patterns: left_patterns },
     right: Side { style: right, patterns: right_patterns },
+    clean_paths,
   }
 }
 
@@ -132,6 +143,30 @@ pub fn PathMap.translate(self, path: Str, direction: Direction) -> Text fails Re
 
 // Like `translate`, and also says which rule won.
 pub fn PathMap.explain(self, path: Str, direction: Direction) -> Translation fails Refusal {
+  spec reading = @reading_of(path, direction)
+
+  claim if succeeds {
+    @explain_as_given(reading, direction) returns found and found == result
+  }
+
+  claim if fails said {
+    @explain_as_given(reading, direction) fails refusal and refusal == said
+  }
+
+  @explain_as_given(path, direction) catch :no_rule {
+    if not @clean_paths { fail :no_rule }
+    @explain_as_given(cleaned(path, @source(direction).style), direction)
+  }
+}
+
+// A path is only cleaned if the option is on, and no rule matches it as it's given.
+spec fn PathMap.reading_of(self, path: Str, direction: Direction) -> Text {
+  side = @source(direction)
+  is_matched = any ranked in side.patterns { ranked.pattern.accepts(side.style.names_in(path)) }
+  if @clean_paths and not is_matched { cleaned(path, side.style) } else { path }
+}
+
+fn PathMap.explain_as_given(self, path: Str, direction: Direction) -> Translation fails Refusal {
   spec patterns = @source(direction).patterns
   spec parts = @source(direction).style.split(path)
 
@@ -232,6 +267,7 @@ Stray is Shown {
 }
 
 // Translates a path only if it translates back to the same path, as `Style.is_same_path` sees it.
+// A path that had to be cleaned never does, so if it translates, it's a Stray.
 pub fn PathMap.translate_strict(self, path: Str, direction: Direction) -> Text
     fails Refusal | Stray {
   claim succeeds == @comes_back(path, direction)

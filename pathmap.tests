@@ -855,3 +855,91 @@ test "accepted paths can be written in any order, and each comes back" (seed: u3
     if answers[at] is :accepted(there) { expect returns_as(map, disk.write(there), sync.paths[at]) }
   }
 }
+
+fn cleaning_map(pairs: List<(Text, Text)>, right: Style) -> PathMap {
+  PathMap(pairs.map(pair => Rule { left: pair.0, right: pair.1 }), right: right, clean_paths: true)
+}
+
+fn shop_map() -> PathMap { cleaning_map([("/app/", `C:\shop\`)], :windows) }
+
+test "a path that no rule matches is cleaned, if the option is on" {
+  path = each("/app/build/../src/a.c", "/app/./src//a.c", "/tmp/x/.././../app/src/a.c")
+  expect shop_map().explain(path, :to_right) == Translation { path: `C:\shop\src\a.c`, rule: 0 }
+  expect windows_map([("/app/", `C:\shop\`)]).explain(path, :to_right) fails :no_rule
+}
+
+test "a cleaned path is still a folder, and may still be refused" {
+  map = shop_map()
+  expect map.translate(each("/app/src/.", "/app/src//"), :to_right) == `C:\shop\src\`
+  expect map.translate("/app/src/..", :to_right) == `C:\shop\`
+  expect map.translate("/app/./..a/b", :to_right) == `C:\shop\..a\b`
+  expect_unwritable(map, "/app/./aux.c", :to_right, rule: 0)
+  outside = each("/app/../app2/a.c", "/../app/a.c", "//app/a.c")
+  expect map.translate(outside, :to_right) fails :no_rule
+}
+
+test "cleaning moves no path to another drive" {
+  map = shop_map()
+  expect map.translate(`c:\\shop\obj/..\.\a.c`, :to_left) == "/app/a.c"
+  outside = each(`C:\..\shop\a.c`, `D:\..\C:\shop\a.c`, `x\..\C:\shop\a.c`)
+  expect map.translate(outside, :to_left) fails :no_rule
+}
+
+test "cleaning moves no path to another share, and leaves a long Windows path alone" {
+  map = cleaning_map([("/nas/<s>/", `\\nas\<s>\`), ("/long/", `\\?\D:\in\`)], :windows)
+  expect map.translate(`\\nas\code\\x\..\a.c`, :to_left) == "/nas/code/a.c"
+  expect map.translate(each(`\\nas\code\..\hr\a.c`, `\\?\D:\in\x\..\a.c`), :to_left) fails :no_rule
+}
+
+test "a rule that spells out what cleaning drops still gets the paths that it matches" {
+  map = cleaning_map(
+    [("src/", "/s/"), ("./src/", "/dot/"), ("../../lib/", "/l/"), ("file:///app/", "/u/")],
+    :posix,
+  )
+  expect map.explain("./src/a.c", :to_right) == Translation { path: "/dot/a.c", rule: 1 }
+  expect map.explain("./src/./a.c", :to_right) == Translation { path: "/s/a.c", rule: 0 }
+  expect map.translate("x/../../../lib/a.c", :to_right) == "/l/a.c"
+  expect map.translate("file:///app/x/../a.js", :to_right) == "/u/a.js"
+}
+
+test "a path that's matched and refused isn't cleaned" {
+  map = cleaning_map([("a/", `0\`), ("./a/", `1\`), ("./<n>/b", `2\<n>`), ("a/nul", "3")], :windows)
+  expect map.translate("./a/b", :to_right) fails :tie([1, 2])
+  expect map.translate("././a/b", :to_right) == `0\b`
+  expect_unwritable(map, "./a/nul", :to_right, rule: 1)
+  expect map.translate("././a/nul", :to_right) == "3"
+}
+
+test "rules win and tie on the cleaned form" {
+  map = cleaning_map(
+    [("src/", "/s/"), ("src/gen/", "/g/"), ("<d...>/<n>.ts", "/t/<d...>/<n>.js")],
+    :posix,
+  )
+  expect map.explain("src/x/../gen/a.c", :to_right) == Translation { path: "/g/a.c", rule: 1 }
+  expect map.explain("src/gen/../a.c", :to_right) == Translation { path: "/s/a.c", rule: 0 }
+  expect map.translate("src//a.ts", :to_right) fails :tie([0, 2])
+  expect map.translate_strict("src//a.ts", :to_right) fails Refusal.tie([0, 2])
+  expect map.translate("https://cdn/a.ts", :to_right) fails :no_rule
+}
+
+test "cleaning lets no path out of its folder, in strict mode or in a list" {
+  map = shop_map()
+  expect map.translate_strict("/app/a.c", :to_right) == `C:\shop\a.c`
+  expect map.translate_strict("/app/../etc/passwd", :to_right) fails Refusal.no_rule
+  expect map.translate_all(["/app/a.c", "/app/../etc/passwd"], :to_right)
+    == [:accepted(`C:\shop\a.c`), :refused(:no_rule)]
+}
+
+test "a path that had to be cleaned doesn't come back, so it's a stray" {
+  map = shop_map()
+  path = each("/app//a.c", "/app/link/../a.c")
+  stray = Stray {
+    path,
+    there: Translation { path: `C:\shop\a.c`, rule: 0 },
+    back: :elsewhere(Translation { path: "/app/a.c", rule: 0 }),
+  }
+
+  expect strictly(map, path) == :stray(stray)
+  expect map.translate_all([path, "/app/a.c", "/app/./aux.c"], :to_right)
+    == [:stray(stray), :accepted(`C:\shop\a.c`), :refused(:unwritable(0))]
+}

@@ -7,7 +7,7 @@
 part of pathmap
 
 // Lists paths that `translate` accepts and `translate_strict` refuses. For each rule, there's one
-// for each rule that gets in its way on the trip back.
+// for each rule that gets in its way on the trip back. Paths that need cleaning aren't searched.
 pub fn PathMap.strays(
   self,
   direction: Direction,
