@@ -943,3 +943,45 @@ test "a path that had to be cleaned doesn't come back, so it's a stray" {
   expect map.translate_all([path, "/app/a.c", "/app/./aux.c"], :to_right)
     == [:stray(stray), :accepted(`C:\shop\a.c`), :refused(:unwritable(0))]
 }
+
+fn World.cleaning_map(self) -> PathMap { PathMap(@rules(), @left, @right, clean_paths: true) }
+
+// The paths, and then each of them again with detours.
+fn with_detours(paths: [Text], style: Style, seed: u32) -> List<Text> {
+  var rng = random.new(seed)
+  paths + paths.map(path => worlds.path_with_detours(edit rng, path, style))
+}
+
+test "translating with cleaning agrees with the model" (seed: u32, left: Style, right: Style) {
+  world = World(seed, left, right)
+  map = world.cleaning_map()
+  mirror = world.mirrored().cleaning_map()
+  for path in with_detours(world.paths, left, seed) {
+    is_matched = world.lefts.any(pattern => model.matches(pattern, path, left))
+    reading = if is_matched { copy path } else { model.cleaned(path, left) }
+    expected = outcome_of(() => world.explain(reading))
+    expect outcome_of(() => map.explain(path, :to_right)) == expected
+    expect outcome_of(() => mirror.explain(path, :to_left)) == expected
+  }
+}
+
+test "cleaning changes no path that a list accepts, and no clash" (seed: u32) {
+  sync = Sync(seed, each(Style.all), each(Style.all))
+  map = sync.world.cleaning_map()
+  paths = with_detours(sync.paths, sync.world.left, seed)
+  existing = with_detours(sync.existing, sync.world.right, seed)
+  answers = map.translate_all(paths, :to_right, existing)
+  for at, before in sync.world.map().translate_all(paths, :to_right, existing) {
+    if before == :refused(:no_rule) {
+      expect answers[at] is :refused(_) | :stray(_) and answers[at] == strictly(map, paths[at])
+    } else {
+      expect answers[at] == before
+    }
+  }
+}
+
+test "cleaning changes neither search" (seed: u32, left: Style, right: Style) {
+  world = World(seed, left, right)
+  expect world.cleaning_map().strays(:to_right) == world.map().strays(:to_right)
+  expect world.cleaning_map().overlaps(:to_right) == world.map().overlaps(:to_right)
+}

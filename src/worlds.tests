@@ -118,3 +118,15 @@ fn in_any_case(edit rng: Rng, name: Str) -> Text {
     name.bytes.map(byte => if rng.below(2) == 0 { byte.upper_ascii() } else { byte.lower_ascii() })
   bytes.utf8_lossy()
 }
+
+// The path with detours among its names. Most lead back to where they began.
+pub fn path_with_detours(edit rng: Rng, path: Str, style: Style) -> Text {
+  detours: List<Text> = ["", ".", "z/..", "nul/./b//../..", "a:/..", ".."]
+  slashed = if style == :windows { path.replace(`\`, "/") } else { copy path }
+  var names = slashed.split('/').map(name => copy name)
+  for _ in 0..=rng.below(2) {
+    names.insert(rng.below(names.size + 1), detours[rng.below(detours.size)])
+  }
+
+  joined(edit rng, names, style)
+}
