@@ -153,8 +153,8 @@ pub fn PathMap.explain(self, path: Str, direction: Direction) -> Translation fai
     @explain_as_given(reading, direction) fails refusal and refusal == said
   }
 
+  if not @clean_paths { return @explain_as_given(path, direction) }
   @explain_as_given(path, direction) catch :no_rule {
-    if not @clean_paths { fail :no_rule }
     @explain_as_given(cleaned(path, @source(direction).style), direction)
   }
 }
