@@ -4,6 +4,20 @@ import ../style { Name, Style }
 
 // Returns the path as it is if it begins with `\\?\` on Windows, or would gain a start.
 pub fn cleaned(path: Str, style: Style) -> Text {
+  spec given = style.names_in(path)
+  spec kept = resolved(given[start_of(given, style).size..])
+  spec is_left_alone = (style == :windows and given is ["", "", "?", ..])
+    or (start_of(given, style).size == 0 and start_of(kept, style).size > 0)
+
+  // The path is never moved to another root, drive or share.
+  claim start_of(style.names_in(result), style) == start_of(given, style)
+
+  claim if is_left_alone {
+    result == path
+  } else {
+    style.names_in(result) == start_of(given, style) + kept
+  }
+
   names = style.split(path)
   if style == :windows and names is ["", "", "?", ..] { return path }
 
@@ -12,12 +26,15 @@ pub fn cleaned(path: Str, style: Style) -> Text {
   if start == 0 and start_size(rest, style) > 0 { return path }
 
   is_folder = style.ends_in_separator(path) or names.last() is some("." | "..")
+  proof start_is_kept(names, rest, style)
   style.join(names[..start] + rest, is_folder)
 }
 
 // How many names make up the path's root, drive, share or scheme. Each leading separator ends an
 // empty name, so "/" has one name, "file:///" has three, and `\\nas\code\` has four.
 fn start_size(names: [Name], style: Style) -> Size {
+  claim result == start_of(names, style).size
+
   first = names.first() else return 0
   if not first.is_empty() and not first.has(':') { return 0 }
   if style == :windows and first is [letter, ':'] and letter.is_letter() { return 1 }
@@ -29,8 +46,12 @@ fn start_size(names: [Name], style: Style) -> Size {
 }
 
 fn without_detours(names: [Name]) -> List<Name> {
+  claim result == resolved(names)
+
   var kept = List<Name>()
-  for name in names {
+  for at, name in names {
+    invariant kept == resolved(names[..at])
+
     if name == ".." and kept.last() is some(last) and last != ".." {
       kept.pop()
     } else if name is not "" | "." {
@@ -39,4 +60,40 @@ fn without_detours(names: [Name]) -> List<Name> {
   }
 
   kept
+}
+
+spec fn start_of(names: [[u8]], style: Style) -> [[u8]] {
+  claim result.is_prefix_of(names)
+
+  first = names.first() else return []
+  is_drive = first is ['a'..='z' | 'A'..='Z', ':']
+  is_share = names.size >= 3 and first == "" and names[1] == "" and names[2] != ""
+  if style == :windows and is_drive { return [first] }
+  if style == :windows and is_share { return names.first_items(4) }
+  if first != "" and not first.has(':') { return [] }
+  empty_count = names[1..].find_where(name => name != "") else return names
+  names[..1 + empty_count]
+}
+
+// What's left of the names after a start.
+spec fn resolved(names: [[u8]]) -> [[u8]] {
+  // No name is made up, and a ".." is only left where there's nothing for it to undo.
+  claim every name in result { names.has(name) and name != "" and name != "." }
+  claim every at in 1..result.size { result[at] != ".." or result[at - 1] == ".." }
+
+  last = names.last() else return []
+  earlier = resolved(names[..names.size - 1])
+  if last == "" or last == "." { return earlier }
+  stays = last != ".." or earlier.size == 0 or earlier[earlier.size - 1] == ".."
+  if stays { earlier + [last] } else { earlier[..earlier.size - 1] }
+}
+
+proof fn start_is_kept(names: [[u8]], rest: [[u8]], style: Style) {
+  start = start_of(names, style)
+
+  require every name in rest { name != "" }
+  require start.size > 0 or start_of(rest, style).size == 0
+  require start.size < names.size or rest.size == 0
+
+  claim start_of(start + rest, style) == start
 }
