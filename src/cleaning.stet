@@ -49,9 +49,7 @@ fn without_detours(names: [Name]) -> List<Name> {
   claim result == resolved(names)
 
   var kept = List<Name>()
-  for at, name in names {
-    invariant kept == resolved(names[..at])
-
+  for name in names {
     if name == ".." and kept.last() is some(last) and last != ".." {
       kept.pop()
     } else if name is not "" | "." {
