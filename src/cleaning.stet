@@ -18,6 +18,10 @@ pub fn cleaned(path: Str, style: Style) -> Text {
     style.names_in(result) == start_of(given, style) + kept
   }
 
+  claim if style.has_final_separator(path) or given.last() is some("." | "..") {
+    is_left_alone or result == "" or style.has_final_separator(result)
+  }
+
   names = style.split(path)
   if style == :windows and names is ["", "", "?", ..] { return path }
 
