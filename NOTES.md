@@ -2,7 +2,7 @@
 
 ## Open questions about the spec
 - **Should strict mode and lists accept a path that only matches once it's cleaned?** The ticket gives it its cleaned form's answer everywhere, but then `/app//a.c` and `/app/a.c` would get one translation, which comes back as only one of them. That breaks SPEC.md and rules 3 and 9, which the ticket doesn't name. So here such a path is a `Stray`, which says where it goes and what it comes back as.
-- **Should a URL's host or drive be part of its start?** The ticket ends the start at `https://` or `file:///`, and so does the package. So `https://a/../b/x` is cleaned to `https://b/x`, and `file:///C:/../D:/x` to `file:///D:/x`.
+- **Should a URL's host or drive be part of its start?** The ticket ends the start at `https://` or `file:///`, and so does the package. So `https://a/../b/x` is cleaned to `https://b/x`, and `file:///C:/../D:/x` to `file:///D:/x`. Likewise, `..` can undo the share in `\\.\UNC\nas\code\`, whose start is `\\.\UNC\`.
 
 ## Rules that must always hold
 1. A folder pattern matches only whole folder names: "src" never captures "src2".

@@ -35,10 +35,33 @@ src/dist/x/y.js goes to /app/dist/x/y.js by rules[0], which comes back as src/x/
 
 - A rule's two sides have the same wildcards, once each, in any order. If one side ends in a separator, so must the other.
 - If a path can be cut in several ways, earlier wildcards take as much as they can: `<stem>.<ext>` cuts `a.test.js` at its last dot.
-- Paths aren't normalized, and no wildcard matches `.`, `..` or an empty name, so `src/../secret` doesn't match `src/`. A pattern can spell them out, as `../lib/` and `webpack:///./` do.
+- Paths aren't normalized unless you ask for `clean_paths`, and no wildcard matches `.`, `..` or an empty name, so `src/../secret` doesn't match `src/`. A pattern can spell them out, as `../lib/` and `webpack:///./` do.
 - Each side is `:posix` unless you say `left: :windows` or `right: :windows`. A Windows side reads both kinds of slash, writes `\`, and ignores the case of ASCII letters. Write a rule for each drive, such as `C:\` with `/mnt/c/`. There's no wildcard for a drive's letter: if you pair `<drive>:\` with `/mnt/<drive>/`, then `C:\` becomes `/mnt/C/`, and `/mnt/wsl/a` becomes `wsl:\a`.
 
 **The most specific rule wins,** wherever it is in the list. One pattern is more specific than another if the other matches all of its paths, and more. Neither `src/` nor `<dirs...>/<name>.ts` is, so they tie on `src/a.ts`. To settle that, add a rule for what they share: `src/<dirs...>/<name>.ts`.
+
+## Cleaning paths
+Compilers record paths such as `/app/build/../src/a.c` and `/app//a.c`. If you make the map with `clean_paths: true`, a path that no rule matches gets the answer of its cleaned form. One that any rule matches as you gave it keeps its answer, even a refusal.
+
+```stet
+import local/pathmap { PathMap, Rule }
+
+fn main() {
+  map = PathMap([Rule { left: "/app/", right: `C:\shop\` }], right: :windows, clean_paths: true)
+  Console.print(map.translate("/app/build/../src//a.c", :to_right))
+}
+```
+```text
+C:\shop\src\a.c
+```
+
+**On a real disk, `..` after a link may lead elsewhere.** If `/app/build` is a link to `/tmp/build`, the file above is really `/tmp/src/a.c`. Cleaning goes by the text alone, in time that grows in step with its length:
+- It keeps the path's *start*. That's its leading separators, or a first name with a colon in it and the separators after that, as in `file:///`. On Windows, a drive letter's start has just one separator, as in `C:\`, and exactly two leading separators take in the next two names, as in `\\nas\code\`. A URL's host or drive comes after the start, so `..` can undo it, as it can a share after `\\.\UNC\`.
+- After the start, it drops each empty name and each `.`. Then each `..` goes, along with the name before it. It stays if that name is `..` too, or there's none after the start.
+- If the path ended in a separator, or its last name was `.` or `..`, the result ends in a separator, unless it's empty.
+- A path is left alone if it would gain a start, as `x\..\C:\a` would, or if it's a Windows path that begins with `\\?\`, in either kind of slash.
+
+**Strict mode and lists accept no more paths with the option.** `/app//a.c` would come back as `/app/a.c`, and not as itself. So if its cleaned form translates, it's a `Stray`, whose `path` is as you gave it, and whose `there` and `back` are the cleaned form's. Otherwise it gets the cleaned form's refusal. A list's existing paths are compared as they're spelled, and the two searches keep their answers.
 
 ## Special names on Windows
 Windows reads some names as something else. On a Windows side, a name is *special* if any of these holds:
@@ -97,13 +120,13 @@ A direction is `:to_right` or `:to_left`. Rules are identified by their position
 
 | Call | What it does | How it fails |
 |-|-|-|
-| `PathMap(rules, left, right)` | Reads the rules | `BadRule` |
+| `PathMap(rules, left, right, clean_paths)` | Reads the rules. Cleaning is off unless you ask for it | `BadRule` |
 | `translate(path, direction)` | Returns the path on the other side | A `Refusal`: `:no_rule`, `:tie(rules)`, or `:unwritable(rule)` if a piece would mean something else there, as `a\b` would on Windows, or is in a special name on either side |
 | `translate_strict(path, direction)` | The same, but only if the result translates back to the same path | A `Refusal`, or a `Stray` that says where it went |
 | `translate_all(paths, direction, existing)` | Gives each path an `Answer`: `:accepted(translation)`, `:refused(refusal)`, `:stray(stray)` or `:clash(clash)`. `existing` may be left out | It doesn't |
 | `explain(path, direction)` | Like `translate`, and says which rule won | A `Refusal` |
 | `overlaps(direction)` | Lists the pairs of rules that match a common path, with an example, and says which is more specific or that they tie | `TooComplex` |
-| `strays(direction)` | Lists example paths that translate but don't come back | `TooComplex` |
+| `strays(direction)` | Lists example paths that translate without cleaning, but don't come back | `TooComplex` |
 
 Translating tries each rule in turn, and takes about a microsecond with ten rules. The two searches compare every pair of rules, so their time depends on how alike the rules are. These were measured on one machine, with POSIX on both sides and a rule for each K:
 
@@ -120,13 +143,14 @@ Twice the rules take four or five times as long in the first three rows, and eig
 A search fails with `TooComplex` if one pair needs more than `max_tries` examples (a million, unless you pass it). That can happen once a pattern has six or seven wildcards. Four for many names can be enough, if the pattern shares a path with one that has three for one name, as `logs/<y>/<m>/<d>` does. It can also happen if `strays` has to try a long name in every mix of upper and lower case.
 
 ## What's proved
-These hold for every call that returns. It isn't proved that no call panics.
+These hold for every call that returns. It isn't proved that no call panics. If a path had to be cleaned, the first six are about its cleaned form.
 - **Whole names.** If a pattern's text starts with a folder, such as `src/`, its rule is only used for that folder and the paths in it. Any other name that it spells out is a whole name of the path. That's proved from the caller's own texts, except that for a name with `<<` or `>>` it starts from the parsed pattern.
 - **Matching.** A pattern matches a path exactly when there's some way to fill its wildcards that gives the path.
 - **The most specific rule.** The rule that's used matches, and any other that matches the path matches all of that rule's paths. A rule wins exactly when the package's comparison finds it narrower than every other match, in any order of the rules. Otherwise the tie lists just the matching rules that none beats. That comparison never wrongly says that one pattern has all of another's paths. That it notices whenever one does is only tested, and a slip there could report a needless tie, or miss one between patterns with the same paths.
 - **Pieces.** The names in the returned text are the other pattern's, filled with exactly the pieces that the path had. A final separator is kept, unless the result is empty. `:unwritable` is returned only if a piece would mean something else there, or is in a special name on either side.
 - **Special names.** In a path that's translated, and in its translation, no wildcard stands for any part of a special name. So the rule spells out each special name that either has. That's proved from the caller's own texts, except that for a name with `<` or `>` it starts from the parsed pattern.
 - **No way out.** If the other pattern starts with a folder that has no `<` or `>`, so does the returned text, and after that folder it has no empty name, `.` or `..` unless the rest of the pattern spells that out. No piece adds a separator, a zero byte or, on Windows, a control character or any of `:*?"<>|`.
+- **Cleaning.** A path is translated as it's given, unless the option is on and no rule matches it. Then `translate` and `explain` give it its cleaned form's answer. That form has the same start as the path, or none if the path has none. Unless it's left alone, it has just the names that the steps above leave, and a final separator where they call for one.
 - **Strict mode** translates a path exactly when it translates back to the same path, which it checks on every call. So two different paths never get the same text as their translation. Two texts are the same path exactly when they're equal after adding a final separator to any nonempty one that lacks it, ignoring on Windows the kind of slash and the case of ASCII letters.
 - **Lists.** Each path gets strict mode's answer, unless it passes strict mode and has a clash. Every clash is real, with the other that it names. For a respelled folder, that's checked on every call. No same-place or file-and-folder clash is missed, or gives way to a later kind, in any order of the lists. So, within the limits above, an accepted path overwrites nothing but its own copy, and finds no file where it needs a folder, or the reverse. Finding every respelled folder is only tested.
 - **Examples.** Both rules match an overlap's example. A rule is called more specific exactly when the package's comparison finds it so, and then it has no path that the other lacks. No rule wins the example of a tie, and a third rule beats one of the two on a settled example. A Stray's path doesn't come back, and its `there` and `back` are what `explain` gives. Each example is checked before it's returned.
@@ -134,9 +158,11 @@ These hold for every call that returns. It isn't proved that no call panics.
 ## What's only tested
 - Which texts are refused as patterns, and why. One that's accepted is proved to spell its pattern. That a pattern has each wildcard once, and the same ones as its partner, is tested, and a translation panics rather than overwrite or lack a piece.
 - Which pieces a path gives if it can be cut in several ways. The matcher is proved to give earlier wildcards all that it can, but no claim follows that through to the returned text.
-- That Windows paths are written with `\`, and that only a root gains a final separator.
+- That Windows paths are written with `\`, and that only a root, or a cleaned path whose last name was `.` or `..`, gains a final separator.
 - That the comparison of two patterns notices whenever one has all of the other's paths.
 - That a list's respelled folders are all found, in any order of the lists, and so that each accepted path comes back as the disk spells it. The tests also write the accepted paths to a model disk.
 - That the searches miss no overlap and no tie, and that each rule with strays gets an example for each rule in its way. An empty list of strays is good evidence and not a proof, so use strict mode where a wrong path would do harm.
 
 All but the first are compared with a slow model, on small random rules in both styles. Those have folders, roots, both slashes, spaces and doubled brackets. Translations and strays are also compared on rules with devices and `\\?\`.
+
+It's also only tested, on such rules, that `clean_paths` changes neither search, nor which paths strict mode and lists accept. Its speed is tested on paths of 400,000 names, which take about 0.02 s.
