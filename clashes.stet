@@ -268,6 +268,7 @@ fn PathMap.find_respeller(self, path: Str, own: Size, far: FarSide, direction: D
     panic("a captured byte is carried back")
   }
 
+  proof respelling_is_a_clash(self, path, there, far.paths[found.other], found.name_end, direction)
   found.other
 }
 

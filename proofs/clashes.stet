@@ -64,3 +64,15 @@ proof fn no_clash_is_no_harm(map: PathMap, a: Str, x: Str, b: Str, y: Str, direc
   require not map.has_clash(:file_and_folder, a, x, y, direction)
   claim map.can_both_be_written(a, x, b, y, direction)
 }
+
+proof fn respelling_is_a_clash(
+  map: PathMap,
+  path: Str,
+  there: Str,
+  other: Str,
+  end: Size,
+  direction: Direction,
+) {
+  require map.strays_if_respelled(path, there, other, end, direction)
+  claim map.has_clash(:respelled_folder, path, there, other, direction)
+}
