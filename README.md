@@ -143,23 +143,25 @@ Twice the rules take four or five times as long in the first three rows, and eig
 A search fails with `TooComplex` if one pair needs more than `max_tries` examples (a million, unless you pass it). That can happen once a pattern has six or seven wildcards. Four for many names can be enough, if the pattern shares a path with one that has three for one name, as `logs/<y>/<m>/<d>` does. It can also happen if `strays` has to try a long name in every mix of upper and lower case.
 
 ## What's proved
-These hold for every call that returns. It isn't proved that no call panics. If a path had to be cleaned, the first six are about its cleaned form.
-- **Whole names.** If a pattern's text starts with a folder, such as `src/`, its rule is only used for that folder and the paths in it. Any other name that it spells out is a whole name of the path. That's proved from the caller's own texts, except that for a name with `<<` or `>>` it starts from the parsed pattern.
+These hold for every call that returns. It isn't proved that no call panics. They're about the text of paths, so they don't cover links, short names or the case of letters beyond ASCII.
+
+The first six are about a path as it's matched, which is its cleaned form if it had to be cleaned. Where a pattern has `<<` or `>>`, some of them are proved of the pattern as the package read it, and not of your text.
+- **Whole names.** A rule that starts with a folder, such as `src/`, is only used for that folder and the paths in it. Any other name that it spells out is a whole name of the path.
 - **Matching.** A pattern matches a path exactly when there's some way to fill its wildcards that gives the path.
-- **The most specific rule.** The rule that's used matches, and any other that matches the path matches all of that rule's paths. A rule wins exactly when the package's comparison finds it narrower than every other match, in any order of the rules. Otherwise the tie lists just the matching rules that none beats. That comparison never wrongly says that one pattern has all of another's paths. That it notices whenever one does is only tested, and a slip there could report a needless tie, or miss one between patterns with the same paths.
-- **Pieces.** The names in the returned text are the other pattern's, filled with exactly the pieces that the path had. A final separator is kept, unless the result is empty. `:unwritable` is returned only if a piece would mean something else there, or is in a special name on either side.
-- **Special names.** In a path that's translated, and in its translation, no wildcard stands for any part of a special name. So the rule spells out each special name that either has. That's proved from the caller's own texts, except that for a name with `<` or `>` it starts from the parsed pattern.
-- **No way out.** If the other pattern starts with a folder that has no `<` or `>`, so does the returned text, and after that folder it has no empty name, `.` or `..` unless the rest of the pattern spells that out. No piece adds a separator, a zero byte or, on Windows, a control character or any of `:*?"<>|`.
-- **Cleaning.** A path is translated as it's given, unless the option is on and no rule matches it. Then `translate` and `explain` give it its cleaned form's answer. That form has the same start as the path, or none if the path has none. Unless it's left alone, it has just the names that the steps above leave, and a final separator where they call for one.
-- **Strict mode** translates a path exactly when it translates back to the same path, which it checks on every call. So two different paths never get the same text as their translation. Two texts are the same path exactly when they're equal after adding a final separator to any nonempty one that lacks it, ignoring on Windows the kind of slash and the case of ASCII letters.
-- **Lists.** Each path gets strict mode's answer, unless it passes strict mode and has a clash. Every clash is real, with the other that it names. For a respelled folder, that's checked on every call. No same-place or file-and-folder clash is missed, or gives way to a later kind, in any order of the lists. So, within the limits above, an accepted path overwrites nothing but its own copy, and finds no file where it needs a folder, or the reverse. Finding every respelled folder is only tested.
-- **Examples.** Both rules match an overlap's example. A rule is called more specific exactly when the package's comparison finds it so, and then it has no path that the other lacks. No rule wins the example of a tie, and a third rule beats one of the two on a settled example. A Stray's path doesn't come back, and its `there` and `back` are what `explain` gives. Each example is checked before it's returned.
+- **The most specific rule.** The rule that's used matches the path, and any other that matches it also matches all of that rule's paths. In any order of the rules, one wins exactly when the package finds it more specific than every other match. Otherwise the tie lists just the matching rules that none beats.
+- **Pieces.** The translation is the rule's other pattern, filled with exactly the pieces that the path had. A final separator is kept, unless the result is empty. A path is only `:unwritable` if a piece would mean something else there, or is in a special name on either side.
+- **Special names.** No wildcard stands for any part of a special name, in a path that's translated or in its translation. If either has one, the rule spells it out.
+- **No way out.** If the rule's other pattern starts with a folder, such as `/app/`, the translation is in that folder. After it comes no empty name, `.` or `..`, unless the pattern spells that out. No piece adds a separator, a zero byte or, on Windows, a control character or any of `:*?"<>|`.
+- **Cleaning.** A path is only cleaned if the option is on and no rule matches it. Then `translate` and `explain` give it its cleaned form's answer. Unless the path is left alone, that form has just the names that the steps under "Cleaning paths" leave, and a final separator where they call for one. Its start is never changed, lost or gained. A drive or share that comes after the start isn't protected: `file:///C:/../D:/x` and `/C:/../D:/x` both end up on `D:`.
+- **Strict mode** translates a path exactly when it translates back to the same path, which it checks on every call. So two different paths never get the same text, though `a.c` and `A.c` can still be one file on Windows. "The same path" overlooks only a final separator, and on Windows the kind of slash and the case of ASCII letters.
+- **Lists.** Each path gets strict mode's answer, unless it passes strict mode and has a clash. Every clash is real, with the other that it names. For a respelled folder, that's checked on every call. No same-place or file-and-folder clash is missed, or reported as a later kind, in any order of the lists. So an accepted path overwrites nothing but its own copy, and finds no file where it needs a folder, or the reverse. That needs each folder to have its final separator, and to be reached in just one way, and not as both `out/` and `./out/`.
+- **Examples are real,** and each is checked before it's returned. Both rules match an overlap's example. A rule is called more specific exactly when the package finds it so, and then it has no path that the other lacks. No rule wins the example of a tie, and on a settled example a third rule beats one of the two. A Stray's path doesn't come back, and its `there` and `back` are what `explain` gives.
 
 ## What's only tested
-- Which texts are refused as patterns, and why. One that's accepted is proved to spell its pattern. That a pattern has each wildcard once, and the same ones as its partner, is tested, and a translation panics rather than overwrite or lack a piece.
-- Which pieces a path gives if it can be cut in several ways. The matcher is proved to give earlier wildcards all that it can, but no claim follows that through to the returned text.
+- Which texts are refused as patterns, and why. That includes a repeated wildcard, or one on just one side. If such a rule slipped through, a translation would panic rather than overwrite or lack a piece. Of an accepted pattern, it's proved that writing it out again gives the names in your text.
+- Which pieces a path gives if it can be cut in several ways. That earlier wildcards take all that they can is proved of matching, but not of the translation.
 - That Windows paths are written with `\`, and that only a root, or a cleaned path whose last name was `.` or `..`, gains a final separator.
-- That the comparison of two patterns notices whenever one has all of the other's paths.
+- That the package notices whenever one pattern has all of another's paths. A slip there could report a needless tie, or miss one between patterns with the same paths.
 - That a list's respelled folders are all found, in any order of the lists, and so that each accepted path comes back as the disk spells it. The tests also write the accepted paths to a model disk.
 - That the searches miss no overlap and no tie, and that each rule with strays gets an example for each rule in its way. An empty list of strays is good evidence and not a proof, so use strict mode where a wrong path would do harm.
 
