@@ -59,6 +59,23 @@ test "a Windows device or share gains no separator" {
   expect map_of([("a", path)], right: :windows).translate_strict("a", :to_right) == path
 }
 
+test "a device is written as a file, however it's spelled, and a drive or a volume as a root" {
+  map = windows_map([
+    ("/dev/ttyS0", "COM1:"),
+    ("/dev/ttyUSB<n>", `\\?\COM<n>`),
+    ("/dev/sda", `\\?\PhysicalDrive0`),
+    ("/c/", `C:\`),
+    ("/d/", `\\?\D:\`),
+    ("/v/", `\\?\Volume{1}\`),
+  ])
+  paths: List<Text> = ["/dev/ttyS0", "/dev/ttyUSB10", "/dev/sda", "/c", "/d", "/v"]
+  devices: List<Text> = ["COM1:", `\\?\COM10`, `\\?\PhysicalDrive0`]
+  written = devices + [`C:\`, `\\?\D:\`, `\\?\Volume{1}\`]
+  for at, path in paths { expect map.translate_strict(path, :to_right) == written[at] }
+  for at, device in devices { expect map.translate_strict(device, :to_left) == paths[at] }
+  expect map.translate_all(paths, :to_right) == written.map(there => Answer.accepted(there))
+}
+
 test "a URL is a path like any other" {
   map = map_of([("webpack:///./", "/home/ann/site/"), ("file:///", "/")])
   expect map.translate("webpack:///./src/a.js", :to_right) == "/home/ann/site/src/a.js"
