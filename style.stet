@@ -41,6 +41,11 @@ internal fn Style.join(self, names: [Name], has_final_separator: Bool = false) -
   claim if every name in names { not @has_separator(name) } { @names_in(result) == names }
   claim if has_final_separator and names.size > 0 { @has_final_separator(result) }
 
+  // Only a root gains a separator. An empty last name can't be written without one.
+  claim if names.last() is some(last) and last != "" and not @has_separator(last) {
+    @has_final_separator(result) == (has_final_separator or @is_bare_root(names))
+  }
+
   if names.is_empty() { return "" }
   proof if every name in names { not @has_separator(name) } {
     joined_names_read_back(self, names, @separator.bytes)
@@ -180,13 +185,21 @@ internal spec fn Style.share_names(self, a: [u8], b: [u8], depth: Int) -> Bool {
 
 // It isn't empty, has no final separator, and isn't a root that lacks one.
 internal spec fn Style.is_file(self, path: [u8]) -> Bool {
-  names = @names_in(path)
-  is_drive = names.size == 1 and names[0].ends_with(":")
-  is_long_root = names.size == 4 and names[0] == "" and names[1] == "" and names[2] == "?"
-  path.size > 0
-    and not @has_final_separator(path)
-    and not (self == :windows and (is_drive or is_long_root))
+  path.size > 0 and not @has_final_separator(path) and not @is_bare_root(@names_in(path))
 }
+
+spec fn Style.is_bare_root(self, names: [[u8]]) -> Bool {
+  last = names.last() else return false
+  is_long = names.size == 4 and names[0] == "" and names[1] == "" and names[2] == "?"
+  self == :windows
+    and if is_long {
+      names_a_drive(last) or last.lower_ascii().starts_with(`volume{`)
+    } else {
+      names.size == 1 and names_a_drive(last)
+    }
+}
+
+internal spec fn names_a_drive(name: [u8]) -> Bool { name is ['a'..='z' | 'A'..='Z', ':'] }
 
 internal spec fn Style.folded_names_in(self, path: [u8]) -> [[u8]] {
   @names_in(path).map(name => name.map(byte => @fold(byte)))

@@ -1,3 +1,5 @@
+import ./src/model
+
 fn names_of(style: Style, path: Str) -> List<Text> {
   style.split(path).map(name => name.utf8_lossy())
 }
@@ -51,4 +53,18 @@ test Style.is_folder {
   :windows, `\\?\C:`     => true
   :windows, `C:\a`       => false
   :windows, `\\nas\code` => false
+}
+
+test "just the model's roots gain a separator, and count as folders without one" {
+  style = each(Style.all)
+  start = each("", `\`, `C:\`, `\\nas\`, `\\.\`, `\\?\`, "//?/", `\\?\C:\`)
+  fragments: List<Text> = ["", "c", "Z", "1", "é", ":", "NUL", "vOLUME", `{`, "/"]
+  for name in fragments.flat_map(a => fragments.map(b => a + b)) {
+    for ending in fragments {
+      path = start + name + ending
+      expect style.join(style.split(path))
+        == model.text_of(model.names_in(path, style), style, false)
+      expect style.is_folder(path) == model.is_folder(path, style)
+    }
+  }
 }

@@ -16,10 +16,18 @@ pub fn names_in(path: Str, style: Style) -> List<Text> {
 pub fn text_of(names: [Text], style: Style, has_final_separator: Bool) -> Text {
   separator = if style == :windows { `\` } else { "/" }
   text = names.map(name => name + separator).join("")
-  is_drive = style == :windows and names is [only] and only.ends_with(":")
-  is_volume = style == :windows and names is ["", "", "?", _]
-  if has_final_separator or is_drive or is_volume or names.last() == "" { return text }
+  is_root = style == :windows and match names {
+    [only] => is_drive(only)
+    ["", "", "?", last] => is_drive(last) or last.upper_ascii().starts_with(`VOLUME{`)
+    else => false
+  }
+
+  if has_final_separator or is_root or names.last() == "" { return text }
   text.trim_suffix(separator)
+}
+
+fn is_drive(name: Str) -> Bool {
+  name.size == 2 and name.ends_with(":") and name[0] is 'a'..='z' | 'A'..='Z'
 }
 
 pub fn ends_in_separator(path: Str, style: Style) -> Bool {
