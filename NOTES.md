@@ -21,8 +21,8 @@
 14. Cleaning never changes what the two searches find.
 
 ## Other rules that a user would notice
-- A path's final separator is carried across. A root always gets one, so `/mnt/c` becomes `c:\` or `\\?\c:\`. A share or a device, such as `\\nas\code` or `\\.\C:`, doesn't.
-- A bare `C:` is the drive's root, so strict mode accepts it, though it comes back as `C:\`. Among the paths already there, it's a folder, and so is `\\?\C:`.
+- A path's final separator is carried across. A root always gets one, so `/mnt/c` becomes `c:\` or `\\?\c:\`. A share or a device, such as `\\nas\code`, `\\.\C:`, `COM1:` or `\\?\COM10`, doesn't.
+- A bare `C:` is the drive's root, so strict mode accepts it, though it comes back as `C:\`.
 - When a path is cleaned, a drive letter is a first name of just one ASCII letter and a colon, so `C:a\\` and `ab:\\` keep both separators. A share's two names are taken as they come, even if one is empty, `.` or `..`.
 - The empty path has no names. It's what `src` becomes under the rule `src/<rest...>` to `<rest...>`.
 - Rules tie even if they'd give the same answer, and a map that has ties can still be made and used.

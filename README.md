@@ -38,6 +38,8 @@ src/dist/x/y.js goes to /app/dist/x/y.js by rules[0], which comes back as src/x/
 - Paths aren't normalized unless you ask for `clean_paths`, and no wildcard matches `.`, `..` or an empty name, so `src/../secret` doesn't match `src/`. A pattern can spell them out, as `../lib/` and `webpack:///./` do.
 - Each side is `:posix` unless you say `left: :windows` or `right: :windows`. A Windows side reads both kinds of slash, writes `\`, and ignores the case of ASCII letters. Write a rule for each drive, such as `C:\` with `/mnt/c/`. There's no wildcard for a drive's letter: if you pair `<drive>:\` with `/mnt/<drive>/`, then `C:\` becomes `/mnt/C/`, and `/mnt/wsl/a` becomes `wsl:\a`.
 
+Below, a *drive* is a name of one ASCII letter and a colon.
+
 **The most specific rule wins,** wherever it is in the list. One pattern is more specific than another if the other matches all of its paths, and more. Neither `src/` nor `<dirs...>/<name>.ts` is, so they tie on `src/a.ts`. To settle that, add a rule for what they share: `src/<dirs...>/<name>.ts`.
 
 ## Cleaning paths
@@ -101,7 +103,7 @@ skip in/xt_mark.h: the path would be in the same place as paths[2]
 skip in/pod/a.pod: the path wouldn't come back with its folders spelled as in existing[1]
 ```
 
-**A folder needs its final separator, in both lists.** Without one it's taken for a file, and clashes with everything in it, unless on the far side it's a root or the empty path. A share, such as `\\nas\code\`, needs one too.
+**A folder needs its final separator, in both lists.** Without one it's taken for a file, and clashes with everything in it, unless on the far side it's a root or the empty path. A share, such as `\\nas\code\`, needs one too. A Windows path with no final separator is a root only if it's a drive, or `\\?\` and one name that's a drive or begins `Volume{`, in upper or lower case. So `COM1:` and `\\?\COM10` are files.
 
 `:refused` and `:stray` hold what strict mode fails with, and such a path takes no further part. Each other path's translation is compared with the rest, even those that clash themselves, and with every existing path. A `Clash` has the first `kind` below that holds with any of them. Its `other` is one that it holds with, as `:listed(position)` or `:existing(position)`, counting from 0.
 

@@ -68,13 +68,20 @@ internal fn Style.is_folder(self, path: Str) -> Bool {
   path.is_empty() or @ends_in_separator(path) or @is_root(@split(path))
 }
 
-// Without a separator, `C:` is the drive's current folder, and `\\?\C:` is the raw disk.
+// Without a separator, `C:` is the drive's current folder, and `\\?\C:` is the raw disk. With one,
+// `COM1:` and `\\?\COM10` would no longer be devices.
 fn is_volume(names: [Name]) -> Bool {
   match names {
-    [only] => only.ends_with(":")
-    ["", "", "?", _] => true
+    [only] => is_drive(only)
+    ["", "", "?", last] => is_drive(last) or last.lower_ascii().starts_with(`volume{`)
     else => false
   }
+}
+
+internal fn is_drive(name: [u8]) -> Bool {
+  claim result == names_a_drive(name)
+
+  name is [letter, ':'] and letter.is_letter()
 }
 
 internal fn Style.fold(self, byte: u8) -> u8 {
