@@ -195,6 +195,31 @@ test "rules overlap and tie on a special name as on any other" {
     == [Overlap { first: 0, second: 1, relation: :second_is_narrower, example: "x." }]
 }
 
+fn url_map() -> PathMap { map_of([("/app/", "file:///srv/app/")]) }
+
+test "no name leads out of a URL's folder, in either direction" {
+  map = url_map()
+  name = each("%2e%2e/%2e%2e/etc/passwd", ".%2E/a", "a%2F..%5cb", `..\a`, "..#a", "a\u{1}")
+  expect_unwritable(map, "/app/" + name, :to_right, rule: 0)
+  expect map.translate_all(["/app/" + name], :to_right) == [:refused(:unwritable(0))]
+  expect_unwritable(map, "file:///srv/app/" + each(name, "%2e%2e/a"), :to_left, rule: 0)
+  expect map.strays(:to_right).is_empty() and map.strays(:to_left).is_empty()
+}
+
+test "any other name goes into a URL as it is" {
+  name = each("my%20file.js", "@a%2fb", "..data", "%252e%252e")
+  expect url_map().translate_strict("/app/" + name, :to_right) == "file:///srv/app/" + name
+}
+
+test "it's a URL's whole name that's special, unless its rule spells it out" {
+  map = map_of([("/app/", "/srv/"), ("in/<n>", "https://h/%2e<n>"), ("up/", "webpack:///%2e%2e/")])
+  expect map.translate_strict("/app/%2e%2e/a", :to_right) == "/srv/%2e%2e/a"
+  expect_unwritable(map, "in/%2e", :to_right, rule: 1)
+  expect map.translate_strict("in/a", :to_right) == "https://h/%2ea"
+  expect map.translate_strict("up/a", :to_right) == "webpack:///%2e%2e/a"
+  expect_unwritable(map, "up/%2e%2e", :to_right, rule: 2)
+}
+
 test "a bad rule and a refusal say which rules they're about" {
   expect map_of([("a", "b"), ("<x>", "y")]) fails BadRule { rule: 1, mistake: :on_one_side("x") }
   expect "{BadRule { rule: 1, mistake: :on_one_side("x") }}" == "rules[1]: <x> is on one side only"
