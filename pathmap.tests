@@ -220,6 +220,24 @@ test "it's a URL's whole name that's special, unless its rule spells it out" {
   expect_unwritable(map, "up/%2e%2e", :to_right, rule: 2)
 }
 
+// The file that a program would open for a "file:" URL. Its parser drops tabs, and it takes a
+// backslash for a slash. It may or may not decode the path before it follows each "..".
+fn file_opened_by(url: Str, decodes: Bool) -> Text {
+  path = url.trim_prefix("file://").replace("\t", "").cut('#').0.cut('?').0
+  name = if decodes { path.bytes.percent_decode_lenient().utf8_lossy() } else { copy path }
+  model.cleaned(name.replace(`\`, "/"), :posix)
+}
+
+test "a URL that's written opens a file in its rule's folder" {
+  map = map_of([each(("in/", "file:///srv/app/"), ("in/<n>", "file:///srv/app/.%<n>"))])
+  fragments: List<Text> = ["", ".", "..", "%2e", "2E", "%2F", "%5c", `\`, "?", "#", "\t", "a"]
+  start = each(fragments)
+  for ending in fragments.flat_map(a => fragments.map(b => a + b)) {
+    url = map.translate("in/" + start + ending, :to_right) catch _ { continue }
+    for decodes in [false, true] { expect file_opened_by(url, decodes).starts_with("/srv/app/") }
+  }
+}
+
 test "a bad rule and a refusal say which rules they're about" {
   expect map_of([("a", "b"), ("<x>", "y")]) fails BadRule { rule: 1, mistake: :on_one_side("x") }
   expect "{BadRule { rule: 1, mistake: :on_one_side("x") }}" == "rules[1]: <x> is on one side only"
@@ -463,6 +481,19 @@ fn reworded(texts: [Text], a: Str, b: Str) -> List<Text> {
   })
 }
 
+// The world in words that make a URL's "..", alone or together. Each "a:" becomes a scheme, and
+// either side may be put under a host.
+fn World.with_urls(self) -> World {
+  (a, b) = each(("%2e", "#"), (".%2", "e"))
+  (left, right) = each(("", ""), ("url://h/", ""), ("", "url://h/"))
+  World {
+    ..self,
+    lefts: reworded(@lefts, a, b).map(text => left + text),
+    rights: reworded(@rights, a, b).map(text => right + text),
+    paths: reworded(@paths, a, b).map(text => left + text),
+  }
+}
+
 fn World.rules(self) -> List<Rule> {
   List.filled_by(@lefts.size, index => Rule { left: @lefts[index], right: @rights[index] })
 }
@@ -495,6 +526,10 @@ test "translating agrees with the model, from either side" (seed: u32, left: Sty
 
 test "translating agrees with the model among devices" (seed: u32, left: Style, right: Style) {
   expect_translations_of(World(seed, left, right).with_devices())
+}
+
+test "translating agrees with the model among URLs" (seed: u32, left: Style, right: Style) {
+  expect_translations_of(World(seed, left, right).with_urls())
 }
 
 fn expect_translations_of(world: World) {
@@ -585,6 +620,10 @@ test "each stray is real, and each rule in the way has one" (seed: u32, left: St
 
 test "strays are real, and none is missed, among devices" (seed: u32, left: Style, right: Style) {
   expect_strays_of(World(seed, left, right).with_devices())
+}
+
+test "strays are real, and none is missed, among URLs" (seed: u32, left: Style, right: Style) {
+  expect_strays_of(World(seed, left, right).with_urls())
 }
 
 fn expect_strays_of(world: World) {

@@ -181,12 +181,25 @@ pub fn is_special(name: Str) -> Bool {
   name.ends_with(".") or name.ends_with(" ") or (devices + ports).has(stem.upper_ascii())
 }
 
+fn is_url(names: [Text]) -> Bool {
+  names.first() is some(first) and first.ends_with(":") and not is_drive(first)
+}
+
+pub fn is_special_in_url(name: Str) -> Bool {
+  var text = "/{name.upper_ascii()}/".replace("%2E", ".")
+  for cut in ["%2F", "%5C", `\`, "?", "#"] { text = text.replace(cut, "/") }
+  text.contains("/../") or name.bytes.any(byte => byte < 32)
+}
+
 // Whether one of the pieces is in a special name. They have to be ones that can be written.
 pub fn carries_special_name(pattern: Str, pieces: Pieces, style: Style) -> Bool {
-  if style == :posix or written(pattern, pieces, style) is some(["", "", "?", ..]) { return false }
+  path = written(pattern, pieces, style) else panic("the pieces can be written")
+  has_devices = style == :windows and path is not ["", "", "?", ..]
   pattern_names(pattern, style).any(name => {
     filled = written(name, pieces, style) else panic("the pieces can be written")
-    name.has('<') and filled.any(own => is_special(own))
+    name.has('<') and filled.any(own => {
+      (has_devices and is_special(own)) or (is_url(path) and is_special_in_url(own))
+    })
   })
 }
 
