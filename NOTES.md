@@ -11,7 +11,7 @@
 4. What a wildcard captured arrives unchanged, and can't take the path out of the folder that the rule names.
 5. Every example that I'm shown is real: both rules match an overlap's example, and a stray path does go astray.
 6. If my rules overlap, tie or send a path astray, the search tells me, or says that it gave up.
-7. No wildcard carries a special name, as README.md defines it, to or from a Windows side, in any mode.
+7. No wildcard carries a special name, as README.md defines it, to or from a Windows side or a URL, in any mode.
 8. The check for special names never stops a path that has none, and whose translation has none. It never changes which rules match, win, tie or overlap.
 9. If I write a list's accepted paths, in any order, none overwrites anything but its own copy, or finds a file where it needs a folder, or the reverse. Each, as the disk then spells it, translates back to itself. README.md gives the limits.
 10. Every clash that I'm shown is real, with the other that it names.

@@ -38,7 +38,7 @@ src/dist/x/y.js goes to /app/dist/x/y.js by rules[0], which comes back as src/x/
 - Paths aren't normalized unless you ask for `clean_paths`, and no wildcard matches `.`, `..` or an empty name, so `src/../secret` doesn't match `src/`. A pattern can spell them out, as `../lib/` and `webpack:///./` do.
 - Each side is `:posix` unless you say `left: :windows` or `right: :windows`. A Windows side reads both kinds of slash, writes `\`, and ignores the case of ASCII letters. Write a rule for each drive, such as `C:\` with `/mnt/c/`. There's no wildcard for a drive's letter: if you pair `<drive>:\` with `/mnt/<drive>/`, then `C:\` becomes `/mnt/C/`, and `/mnt/wsl/a` becomes `wsl:\a`.
 
-Below, a *drive* is a name of one ASCII letter and a colon.
+Below, a *drive* is a name of one ASCII letter and a colon. A *URL* is a path, in either style, whose first name ends in a colon and isn't a drive.
 
 **The most specific rule wins,** wherever it is in the list. One pattern is more specific than another if the other matches all of its paths, and more. Neither `src/` nor `<dirs...>/<name>.ts` is, so they tie on `src/a.ts`. To settle that, add a rule for what they share: `src/<dirs...>/<name>.ts`.
 
@@ -76,6 +76,15 @@ If a wildcard stands for all or part of a special name, in the path that's given
 **To carry a file such as `aux.c`,** start the Windows pattern with `\\?\`, as in `\\?\D:\in\`. Windows takes names literally there, so none is special. A given path that starts with `//?/` is exempt too, but Windows itself needs the backslashes, which written paths always have.
 
 Two things aren't checked, even in strict mode. `a.c` and `A.c` each translate although they're one file on Windows, since one path alone can't show the clash, as a whole list does. And a short name such as `PROGRA~1` passes, although it may be another name for some other file.
+
+## Special names in a URL
+`file:///srv/app/%2e%2e/a` means `/srv/a`. So in a URL, a name is *special* if either of these holds:
+- It has a byte below 32.
+- It has the part `..`, once `%2e`, `%2f` and `%5c` are decoded, in upper or lower case, and it's cut at each of `/\?#`.
+
+Such a name is treated in every way as a special name on Windows is, whether it's given or written. A URL on a Windows side has both kinds.
+
+**Nothing is escaped or unescaped.** `my%20file.js` keeps that name in either direction, and never becomes `my file.js`.
 
 ## Translating a whole list
 A sync tool should give `translate_all` every path that it means to write, and what's already on the far side. It gets an answer for each path, in order, and can write the accepted ones in any order.

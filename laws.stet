@@ -107,7 +107,7 @@ pub proof fn translation_stays_in_folder(
   }
 }
 
-// If a Windows path that's given or returned has a special name, the rule's text spells it out.
+// If a path that's given or returned has a special name, the rule's text spells it out.
 pub proof fn special_names_are_spelled_out(
   rules: [Rule],
   map: PathMap,

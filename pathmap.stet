@@ -50,7 +50,7 @@ pub type Refusal =
   // These rules match, and none of them is more specific than the others.
   | tie(List<Size>)
   // This rule won, but its pieces would mean something else on the other side, as ".." would, or
-  // one is in a name that Windows reads as something else, such as "NUL", on either side.
+  // one is in a special name on either side, such as "NUL" on Windows or "%2e%2e" in a URL.
   | unwritable(Size)
 
 Refusal is Shown {

@@ -84,7 +84,7 @@ fn PathMap.find_stray(
 
 fn Side.makes_special_name(self, rule: Size, captures: Captures) -> Bool {
   own = @patterns[rule].pattern
-  @style == :windows and own.fill(captures) is some(names) and own.carries_special_name(names)
+  own.fill(captures) is some(names) and own.carries_special_name(names)
 }
 
 // Whether the rule wins the path that has these captures, and cuts it into the same ones.

@@ -1,7 +1,7 @@
 // How each kind of machine spells a path.
 //
 // A path is the list of names between its separators. Nothing is normalized, so "/a" is ["", "a"],
-// and roots, drives, network shares and URLs need no cases of their own.
+// and roots, drives, network shares and URLs are matched like any other names.
 
 part proofs/style
 
@@ -82,6 +82,12 @@ internal fn is_drive(name: [u8]) -> Bool {
   claim result == names_a_drive(name)
 
   name is [letter, ':'] and letter.is_letter()
+}
+
+internal fn is_url(names: [Name]) -> Bool {
+  claim result == names_a_url(names)
+
+  names.first() is some(first) and first.ends_with(":") and not is_drive(first)
 }
 
 internal fn Style.fold(self, byte: u8) -> u8 {
@@ -207,6 +213,10 @@ spec fn Style.is_bare_root(self, names: [[u8]]) -> Bool {
 }
 
 internal spec fn names_a_drive(name: [u8]) -> Bool { name is ['a'..='z' | 'A'..='Z', ':'] }
+
+internal spec fn names_a_url(names: [[u8]]) -> Bool {
+  names.size > 0 and names[0].last() == ':' and not names_a_drive(names[0])
+}
 
 internal spec fn Style.folded_names_in(self, path: [u8]) -> [[u8]] {
   @names_in(path).map(name => name.map(byte => @fold(byte)))

@@ -112,16 +112,16 @@ pub fn matches(pattern: Str, path: Str, style: Style) -> Bool {
   pieces_of(pattern, path, style) is not none
 }
 
-// The pattern's paths that have a # for each piece, and up to four names for each "<many...>". No
-// test's pattern has a #, or more than three wildcards for one name, so any other pattern that
+// The pattern's paths that have a ~ for each piece, and up to four names for each "<many...>". No
+// test's pattern has a ~, or more than three wildcards for one name, so any other pattern that
 // matches these matches all of its paths.
 fn telling_paths(pattern: Str, style: Style) -> List<Text> {
   var paths: List<Text> = [""]
   for name in pattern_names(pattern, style) {
     endings: List<Text> = if name.ends_with("...>") {
-      List.filled_by(5, count => "#/".repeat(count))
+      List.filled_by(5, count => "~/".repeat(count))
     } else {
-      [name.split('<').map(part => part.cut('>').1 else part).join("#") + "/"]
+      [name.split('<').map(part => part.cut('>').1 else part).join("~") + "/"]
     }
 
     paths = paths.flat_map(path => endings.map(ending => path + with_brackets(ending)))

@@ -3,7 +3,7 @@
 part proofs/pattern, proofs/captures, proofs/counting
 
 import ../style { Name, Style }
-import ./special { is_misread, is_special }
+import ./special { Readers, is_misread, is_special, who_reads }
 import ./template { Slot, Span, Template, accepts, block_start }
 
 pub type NamePattern = Template<u8>
@@ -283,16 +283,17 @@ pub fn Pattern.carries_special_name(self, path: [Name]) -> Bool {
     path_count_tells(self, path, captures)
   }
 
-  proof blocks_count_alike(@names, @names.wildcards.size)
-  if special.is_exempt(path, @style) { return false }
-  count = path.count(name => is_special(name))
+  readers = special.readers_of(path, @style)
+  proof blocks_count_alike(@names, @names.wildcards.size, readers)
+  count = path.count(name => is_special(name, readers))
 
   // Each name that the pattern spells out is one of the path's, so any more are a wildcard's.
-  count > 0 and count > @names.blocks.sum(block => block.count(spells_special_name))
+  count > 0
+    and count > @names.blocks.sum(block => block.count(name => spells_special_name(name, readers)))
 }
 
-fn spells_special_name(name: NamePattern) -> Bool {
-  name.wildcards.is_empty() and is_special(name.blocks[0])
+fn spells_special_name(name: NamePattern, readers: Readers) -> Bool {
+  name.wildcards.is_empty() and is_special(name.blocks[0], readers)
 }
 
 spec fn Pattern.accounts_for(self, name: [u8]) -> Bool {
@@ -469,13 +470,17 @@ spec fn has_ordinary_pieces(slots: [Slot<u8>], captures: Captures, style: Style)
 
 // With these pieces, a wildcard stands for all or part of a name that's special in the path.
 pub spec fn Pattern.is_misread_with(self, path: [[u8]], captures: Captures) -> Bool {
-  not special.is_taken_literally(path, @style)
-    and any slot in @names.slots() { makes_special_name(slot, captures) }
+  any slot in @names.slots() { makes_special_name(slot, captures, who_reads(path, @style)) }
 }
 
-pub spec fn makes_special_name(slot: Slot<NamePattern>, captures: Captures) -> Bool {
+pub spec fn makes_special_name(
+  slot: Slot<NamePattern>,
+  captures: Captures,
+  readers: Readers,
+) -> Bool {
   match slot {
-    :fixed(name) => name.wildcards.size > 0 and is_misread(written_name(name.slots(), captures))
-    :wildcard(wildcard) => any name in names_for(wildcard, captures) { is_misread(name) }
+    :fixed(name) =>
+      name.wildcards.size > 0 and is_misread(written_name(name.slots(), captures), readers)
+    :wildcard(wildcard) => any name in names_for(wildcard, captures) { is_misread(name, readers) }
   }
 }

@@ -1,6 +1,6 @@
 import ./model
 
-test is_special {
+test is_special_on_windows {
   ""            => false
   "a."          => true
   "a "          => true
@@ -29,6 +29,38 @@ test "every name of four fragments agrees with the model" {
   ]
   halves = fragments.flat_map(a => fragments.map(b => a + b))
   for a in halves {
-    for b in halves { expect is_special(a + b) == model.is_special(a + b) }
+    for b in halves {
+      expect is_special_on_windows(a + b) == model.is_special(a + b)
+    }
+  }
+}
+
+test "every name of four fragments agrees with the model in a URL" {
+  fragments: List<Text> = [
+    "",
+    ".",
+    "..",
+    "%2e",
+    "%2E",
+    "%2",
+    "%5",
+    "%",
+    "f",
+    "F",
+    "c",
+    "C",
+    `\`,
+    "?",
+    "#",
+    " ",
+    "\u{1f}",
+  ]
+  start = each(fragments)
+  halves = fragments.flat_map(a => fragments.map(b => a + b))
+  for middle in fragments {
+    for ending in halves {
+      name = start + middle + ending
+      expect is_special_in_url(name) == model.is_special_in_url(name)
+    }
   }
 }

@@ -8,7 +8,7 @@ import ./pattern {
   makes_special_name,
 }
 import ../style { Name, Style }
-import ./special { is_misread, is_taken_literally }
+import ./special { Readers, is_misread, who_reads }
 import ./template { Slot, Template }
 
 // What's wrong with a rule. A case that holds text names a wildcard.
@@ -185,8 +185,8 @@ pub spec fn stays_in(folder: [[u8]], later: [[u8]], path: [[u8]], style: Style) 
 
 // The text has each of the path's special names, apart from any with a bracket.
 pub spec fn has_special_names_of(text: [u8], path: [[u8]], style: Style) -> Bool {
-  is_taken_literally(path, style) or every name in path {
-    if is_misread(name) and is_plain(name) {
+  every name in path {
+    if is_misread(name, who_reads(path, style)) and is_plain(name) {
       any spelled in style.names_in(text) { style.is_same_name(spelled, name) }
     }
   }

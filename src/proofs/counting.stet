@@ -2,27 +2,36 @@
 
 part of pattern
 
-spec fn special_count(path: [[u8]]) -> Int { path.count(name => is_misread(name)) }
+spec fn special_count(path: [[u8]], readers: Readers) -> Int {
+  path.count(name => is_misread(name, readers))
+}
 
-spec fn spelled_count(slots: [Slot<NamePattern>]) -> Int {
+spec fn spelled_count(slots: [Slot<NamePattern>], readers: Readers) -> Int {
   slots.count(
-    slot => slot is :fixed(name) and name.wildcards.size == 0 and is_misread(name.blocks[0])
+    slot => slot is :fixed(name)
+      and name.wildcards.size == 0
+      and is_misread(name.blocks[0], readers)
   )
 }
 
 // The path has the special names that the slots spell out, and more just if a wildcard makes one.
-spec fn count_tells(slots: [Slot<NamePattern>], path: [[u8]], captures: Captures) -> Bool {
-  special_count(path) >= spelled_count(slots)
-    and (special_count(path) > spelled_count(slots))
-      == any slot in slots { makes_special_name(slot, captures) }
+spec fn count_tells(
+  slots: [Slot<NamePattern>],
+  path: [[u8]],
+  captures: Captures,
+  readers: Readers,
+) -> Bool {
+  special_count(path, readers) >= spelled_count(slots, readers)
+    and (special_count(path, readers) > spelled_count(slots, readers))
+      == any slot in slots { makes_special_name(slot, captures, readers) }
 }
 
-proof fn written_count_tells(slots: [Slot<NamePattern>], captures: Captures) {
+proof fn written_count_tells(slots: [Slot<NamePattern>], captures: Captures, readers: Readers) {
   decreases slots.size
-  claim count_tells(slots, written_path(slots, captures), captures)
+  claim count_tells(slots, written_path(slots, captures), captures, readers)
 
   if slots.last() is some(last) {
-    written_count_tells(slots[..slots.size - 1], captures)
+    written_count_tells(slots[..slots.size - 1], captures, readers)
     if last is :fixed(name) { block_is_written(name, 0, name.blocks[0].size, captures) }
   }
 }
@@ -64,34 +73,37 @@ pub proof fn cut_path_is_written(
   }
 }
 
-proof fn same_names_count_alike(a: [[u8]], b: [[u8]], style: Style) {
+proof fn same_names_count_alike(a: [[u8]], b: [[u8]], style: Style, readers: Readers) {
   require style.are_same_names(a, b)
   decreases a.size
-  claim special_count(a) == special_count(b)
+  claim special_count(a, readers) == special_count(b, readers)
 
   if a.size > 0 {
     last = a.size - 1
-    same_names_count_alike(a[..last], b[..last], style)
-    special.case_is_ignored(a[last], b[last])
+    same_names_count_alike(a[..last], b[..last], style, readers)
+    special.case_is_ignored(a[last], b[last], readers)
   }
 }
 
 proof fn path_count_tells(pattern: Pattern, path: [[u8]], captures: Captures) {
-  require pattern.cuts(path, captures) or path == pattern.written(captures)
-  claim count_tells(pattern.names.slots(), path, captures)
+  readers = who_reads(path, pattern.style)
 
-  written_count_tells(pattern.names.slots(), captures)
+  require pattern.cuts(path, captures) or path == pattern.written(captures)
+
+  claim count_tells(pattern.names.slots(), path, captures, readers)
+
+  written_count_tells(pattern.names.slots(), captures, readers)
   if pattern.cuts(path, captures) {
     cut_path_is_written(pattern.names.slots(), path, path.size, captures, pattern.style)
-    same_names_count_alike(pattern.written(captures), path, pattern.style)
+    same_names_count_alike(pattern.written(captures), path, pattern.style, readers)
   }
 }
 
-proof fn blocks_count_alike(names: Template<NamePattern>, at: Size) {
+proof fn blocks_count_alike(names: Template<NamePattern>, at: Size, readers: Readers) {
   require at < names.blocks.size
   decreases at
-  claim spelled_count(names.slots_through(at))
-    == names.blocks[..at + 1].sum(block => block.count(spells_special_name))
+  claim spelled_count(names.slots_through(at), readers)
+    == names.blocks[..at + 1].sum(block => block.count(name => spells_special_name(name, readers)))
 
-  if at > 0 { blocks_count_alike(names, at - 1) }
+  if at > 0 { blocks_count_alike(names, at - 1, readers) }
 }

@@ -182,15 +182,20 @@ pub proof fn plain_folder_holds_written_path(
   plain_slots_start_written_path(pattern.names.slots(), folders, later, captures, pattern.style)
 }
 
-proof fn special_name_has_a_slot(slots: [Slot<NamePattern>], captures: Captures, name: [u8]) {
-  require written_path(slots, captures).has(name), is_misread(name), is_plain(name)
-  require every slot in slots { not makes_special_name(slot, captures) }
+proof fn special_name_has_a_slot(
+  slots: [Slot<NamePattern>],
+  captures: Captures,
+  name: [u8],
+  readers: Readers,
+) {
+  require written_path(slots, captures).has(name), is_misread(name, readers), is_plain(name)
+  require every slot in slots { not makes_special_name(slot, captures, readers) }
   decreases slots.size
   claim any slot in slots { spelling_of(slot) == name }
 
   earlier = slots[..slots.size - 1]
   if written_path(earlier, captures).has(name) {
-    special_name_has_a_slot(earlier, captures, name)
+    special_name_has_a_slot(earlier, captures, name, readers)
   } else if slots[earlier.size] is :fixed(last) {
     plain_name_is_written_as_spelled(last.slots(), captures)
   }
@@ -203,11 +208,11 @@ pub proof fn written_special_names_are_spelled(text: [u8], pattern: Pattern, cap
 
   claim has_special_names_of(text, path, pattern.style)
 
-  if is_taken_literally(path, pattern.style) { return }
+  readers = who_reads(path, pattern.style)
   prove every name in path {
-    if is_misread(name) and is_plain(name) { pattern.style.names_in(text).has(name) }
+    if is_misread(name, readers) and is_plain(name) { pattern.style.names_in(text).has(name) }
   } by {
-    special_name_has_a_slot(pattern.names.slots(), captures, name)
+    special_name_has_a_slot(pattern.names.slots(), captures, name, readers)
   }
 }
 
@@ -221,13 +226,16 @@ pub proof fn cut_special_names_are_spelled(
   require not pattern.is_misread_with(path, captures)
   claim has_special_names_of(text, path, pattern.style)
 
-  if is_taken_literally(path, pattern.style) { return }
+  readers = who_reads(path, pattern.style)
   written = pattern.written(captures)
   cut_path_is_written(pattern.names.slots(), path, path.size, captures, pattern.style)
+  prove who_reads(written, pattern.style) == readers
   written_special_names_are_spelled(text, pattern, captures)
   prove every at, name in path {
-    if is_misread(name) and is_plain(name) { is_misread(written[at]) and is_plain(written[at]) }
+    if is_misread(name, readers) and is_plain(name) {
+      is_misread(written[at], readers) and is_plain(written[at])
+    }
   } by {
-    special.case_is_ignored(written[at], name)
+    special.case_is_ignored(written[at], name, readers)
   }
 }
