@@ -371,10 +371,56 @@ test "no character of a device hides a stray, on either side" {
   name = "{device[..at]}<n>{device[at + 1..]}" + each("", " .<e>")
 
   // The last rule leaves the missing character as the first choice for an example.
-  others = "abcdefghijklmnopqrstuvwxyz123456789".replace(device[at..at + 1], "")
-  pairs: List<(Text, Text)> = [("0/" + name, name), ("_/" + name, name), (others, others)]
+  missing = device[at..at + 1]
+  pairs: List<(Text, Text)> = [("0/" + name, name), ("_/" + name, name), rule_leaving(missing)]
   strays = map_of(pairs, each(Style.all), each(Style.all)).strays(:to_right)
   expect strays.map(stray => stray.there.rule) == [0, 1]
+}
+
+// A rule that leaves examples none of the ASCII letters and digits but these.
+fn rule_leaving(spare: Str) -> (Text, Text) {
+  others =
+    "abcdefghijklmnopqrstuvwxyz123456789".bytes.filter(byte => not spare.has(byte)).utf8_lossy()
+  (others, others)
+}
+
+test "no character of an escape hides a stray, on either side" {
+  name = each(".%2<n>", ".%<n>E", "..%2<n>", "..%5<n>", "..%<n>C")
+  (left, right) = each(("url:/", ""), ("", "url:/"))
+  pairs: List<(Text, Text)> = [
+    ("{left}0/{name}", right + name),
+    ("{left}_/{name}", right + name),
+    rule_leaving(each("2", "5", "c", "e", "f")),
+  ]
+  strays = map_of(pairs, each(Style.all), each(Style.all)).strays(:to_right)
+  expect strays.map(stray => stray.there.rule) == [0, 1]
+}
+
+test "a stray on a drive is found, even if the first example would be a URL" {
+  (left, right) = each(("<d>:/<e>", "<d>/<e>"), ("<d>/<e>", "<e>:/<d>"), ("<d>:/<e>", "<e>:/<d>"))
+  pairs: List<(Text, Text)> = [
+    ("{left}/0/", "{right}/"),
+    ("{left}/_/", "{right}/%2e%2e/"),
+    rule_leaving(each("", "x")),
+  ]
+  strays = map_of(pairs, each(Style.all), each(Style.all)).strays(:to_right)
+  expect strays.any(stray => stray.there.rule == 0 and is_in_the_way(1, stray))
+}
+
+test "a stray is found on the one drive that no other rule takes" {
+  taken = "abcdefghijklmnoprstuvwxyz".char_list().map(d => ("{d}:/0/", "/{d}/"))
+  pairs: List<(Text, Text)> = [("<d>:/0/", "<d>/"), ("<d>:/q/", "<d>/..#/")]
+  strays = map_of(pairs + taken, left: :windows).strays(:to_right)
+  expect strays.map(stray => stray.path) == [`q:\0\..#`]
+}
+
+test "a stray that's due to a folder's case is found on a drive too" {
+  map = windows_map([
+    ("<d>:/..#<n>/", `0\<d>\<n>\`),
+    ("<d>:/..#<n>/gen/", `0\<d>\<n>\gen\`),
+    rule_leaving(""),
+  ])
+  expect map.strays(:to_right).map(stray => stray.path) == ["a:/..#β/Gen"]
 }
 
 test "a stray is found even if only deep paths go astray" {

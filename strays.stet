@@ -62,24 +62,45 @@ fn PathMap.find_stray(
   // Then "Gen" can slip past the rule for "gen" on the way out, and meet it on the way back.
   loses_case = @loses_case(direction)
   while examples.next() is some(usual) {
-    is_special = @left.makes_special_name(rule, usual) or @right.makes_special_name(rule, usual)
-    example = if is_special { examples.without_devices() } else { usual }
+    stand_ins = @stand_ins(rule, usual, examples)
 
-    // All the spellings come back as one path, so of any two, one goes astray.
-    spellings: List<Captures> = if loses_case {
-      examples.spellings(example, 2, captures => source.reads_back(rule, captures))
-    } else {
-      [example]
-    }
+    // All the spellings come back as one path, so of any two, one goes astray. But a drive's letter
+    // may come back in either case, and each side can have one.
+    count = if stand_ins.size == 1 { 2 } else { 5 }
+    for example in take stand_ins {
+      spellings: List<Captures> = if loses_case {
+        examples.spellings(example, count, captures => source.reads_back(rule, captures))
+      } else {
+        [example]
+      }
 
-    for captures in spellings {
-      path = source.style.join(source.patterns[rule].pattern.fill(captures) else continue)
-      stray = @stray_at(path, direction) else continue
-      if stray.there.rule == rule and stray.rivals().has(rival) { return stray }
+      for captures in spellings {
+        path = source.style.join(source.patterns[rule].pattern.fill(captures) else continue)
+        stray = @stray_at(path, direction) else continue
+        if stray.there.rule == rule and stray.rivals().has(rival) { return stray }
+      }
     }
   }
 
   none
+}
+
+// What to try for the latest example. A filler may make a name special, as the x of "aux" does, or
+// the 1 of "1:/%2e%2e". If these all have a special name, so does every path that lines up that
+// way.
+fn PathMap.stand_ins(self, rule: Size, take usual: Captures, examples: Examples) -> List<Captures>
+    fails GaveUp {
+  if not @makes_special_name(rule, usual) { return [usual] }
+  without_devices = examples.latest(:devices)
+  if not @makes_special_name(rule, without_devices) { return [without_devices] }
+
+  on_left =
+    examples.on_each_drive(examples.latest(:devices_and_escapes), @left.patterns[rule].pattern)
+  on_left.flat_map(example => examples.on_each_drive(example, @right.patterns[rule].pattern))
+}
+
+fn PathMap.makes_special_name(self, rule: Size, captures: Captures) -> Bool {
+  @left.makes_special_name(rule, captures) or @right.makes_special_name(rule, captures)
 }
 
 fn Side.makes_special_name(self, rule: Size, captures: Captures) -> Bool {

@@ -5,10 +5,10 @@
 // that matches such an example matches every path that lines up that way, so if any of those paths
 // slips past the other rules, the example does too.
 
-import ../style { Name }
+import ../style { Name, is_url }
 import ./automaton { Automaton, shared_by }
 import ./pattern { Captures, Pattern }
-import ./special
+import ./special { Avoided }
 
 // The search used up its tries, or the rules left it no characters to build examples from.
 pub data GaveUp {}
@@ -29,17 +29,18 @@ pub fn Vocabulary.add(edit self, pattern: Pattern) {
 }
 
 const plain_fillers: List<Char> = "xyzqwvkjuhgfdcbaeimnoprstl123456789αβγδεζηθλμξπστφψω".char_list()
+const drive_letters: [u8] = "abcdefghijklmnopqrstuvwxyzABCDEFGHIJKLMNOPQRSTUVWXYZ"
 const first_ideograph = 0x4e00
 const last_character = 0x10_ffff
 
 // Returns the next character that no rule uses. `position` starts at 0.
-fn Vocabulary.next_filler(self, edit position: Int, avoids_devices: Bool = false) -> Char
+fn Vocabulary.next_filler(self, edit position: Int, avoided: Avoided = :nothing) -> Char
     fails GaveUp {
   while position <= last_character - first_ideograph {
     candidate = plain_fillers.get(position) else Char.of(u32(first_ideograph + position))
     position += 1
     character = candidate else continue
-    if avoids_devices and special.is_in_a_device(character) { continue }
+    if avoided.has(character) { continue }
     if not @characters.has(character) { return character }
   }
 
@@ -150,12 +151,26 @@ fn pairs_of(firsts: [Size], seconds: [Size]) -> List<Pair> {
 pub fn Examples.next(edit self) -> Captures? fails GaveUp {
   if not @walk_to_end() { return none }
   @use_try()
-  @captures(avoids_devices: false)
+  @latest(:nothing)
 }
 
-// Returns the latest example again, with no filler that could complete a device's name, as the x
-// of "aux" does. If it still has a special name, so does every path that lines up that way.
-pub fn Examples.without_devices(self) -> Captures fails GaveUp { @captures(avoids_devices: true) }
+// If the pattern starts the example with a filler and a colon, this returns it with each ASCII
+// letter in that filler's place, since those make a drive where any other character makes a URL.
+pub fn Examples.on_each_drive(self, example: Captures, pattern: Pattern) -> List<Captures> {
+  names = pattern.fill(example) else return [example]
+  if not is_url(names) { return [example] }
+  [filler, ':'] = names[0].utf8_lossy().char_list() else return [example]
+  if @vocabulary.characters.has(filler) { return [example] }
+
+  drive_letters.map(letter => {
+    var on_drive = example
+    for _, edit pieces in on_drive {
+      for edit piece in pieces { piece = piece.replace("{filler}", [letter]) }
+    }
+
+    on_drive
+  })
+}
 
 // Finds the next way to line the patterns up, or returns false if there are no more.
 fn Examples.walk_to_end(edit self) -> Bool {
@@ -227,7 +242,8 @@ fn Examples.can_step_to(self, pair: Pair) -> Bool {
   not (a is :many(_) and b is :many(_)) or @walk.count(step => step.pair == pair) < @long_run
 }
 
-fn Examples.captures(self, avoids_devices: Bool) -> Captures fails GaveUp {
+// Returns the latest example, with none of these characters for a filler.
+pub fn Examples.latest(self, avoided: Avoided) -> Captures fails GaveUp {
   var captures = Captures(), piece = Name(), filler_position = 0
   for node in @first.nodes {
     if node.token is :part(wildcard) | :many(wildcard) { captures[wildcard] = [] }
@@ -239,7 +255,7 @@ fn Examples.captures(self, avoids_devices: Bool) -> Captures fails GaveUp {
       if @second.nodes[step.pair.1].token is :capturable(byte) {
         piece.push(byte)
       } else {
-        piece.extend("{@vocabulary.next_filler(edit filler_position, avoids_devices)}")
+        piece.extend("{@vocabulary.next_filler(edit filler_position, avoided)}")
       }
 
       following = @walk.get(index + 1) else panic("a walk ends in a separator")

@@ -42,11 +42,6 @@ fn is_device(stem: [u8]) -> Bool {
   }
 }
 
-// Whether it's an ASCII character of some device's name.
-pub fn is_in_a_device(character: Char) -> Bool {
-  character is '1'..='9' or (devices + ports).any(name => name.any(byte => Char(byte) == character))
-}
-
 fn is_special_in_url(name: [u8]) -> Bool {
   claim result == is_misread_in_url(name)
 
@@ -88,6 +83,22 @@ fn has_parent_part(text: [u8]) -> Bool {
   }
 
   false
+}
+
+// The characters that an example does without, so that it completes no special name.
+pub type Avoided = nothing | devices | devices_and_escapes
+
+pub fn Avoided.has(self, character: Char) -> Bool {
+  match self {
+    :nothing => false
+    :devices => is_in_a_device(character)
+    :devices_and_escapes => is_in_a_device(character) or character is '2' | '5' | 'c' | 'e' | 'f'
+  }
+}
+
+// Whether it's an ASCII character of some device's name.
+fn is_in_a_device(character: Char) -> Bool {
+  character is '1'..='9' or (devices + ports).any(name => name.any(byte => Char(byte) == character))
 }
 
 // Windows takes every name literally after `\\?\`.
