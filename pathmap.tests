@@ -1018,6 +1018,41 @@ test "cleaning moves no path to another share, and leaves a long Windows path al
   expect map.translate(each(`\\nas\code\..\hr\a.c`, `\\?\D:\in\x\..\a.c`), :to_left) fails :no_rule
 }
 
+test "cleaning moves no URL to another host or drive" {
+  map = cleaning_map(
+    [
+      ("file:///C:/", "/c/"),
+      ("file:///D:/", "/d/"),
+      ("https://<h>/", "/web/<h>/"),
+      ("/D:/", "/e/"),
+      ("file://pc/D:/", "/f/"),
+    ],
+    :posix,
+  )
+  outside = each(
+    "file:///C:/../D:/x",
+    "file:///x/../D:/x",
+    "https://a/../b/x",
+    "/C:/../D:/x",
+    "file://pc/C:/../D:/x",
+  )
+  expect map.translate(outside, :to_right) fails :no_rule
+  expect map.translate("file:///C://y/../x", :to_right) == "/c/x"
+  expect map.translate("https://a//y/../x", :to_right) == "/web/a/x"
+}
+
+test "cleaning keeps the share after UNC, and leaves an NT path alone" {
+  rules = [
+    Rule { left: `\\.\UNC\nas\<s>\`, right: "/nas/<s>/" },
+    Rule { left: `\??\D:\`, right: "/nt/" },
+  ]
+  map = PathMap(rules, left: :windows, clean_paths: true)
+  outside =
+    each(`\\.\UNC\nas\code\..\hr\a`, "//./unc/nas/code/../hr/a", `\??\C:\..\D:\x`, `\??\D:\y\..\x`)
+  expect map.translate(outside, :to_right) fails :no_rule
+  expect map.translate(`\\.\UNC\nas\code\x\..\a`, :to_right) == "/nas/code/a"
+}
+
 test "a rule that spells out what cleaning drops still gets the paths that it matches" {
   map = cleaning_map(
     [("src/", "/s/"), ("./src/", "/dot/"), ("../../lib/", "/l/"), ("file:///app/", "/u/")],
