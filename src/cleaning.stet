@@ -1,15 +1,15 @@
 // Takes the empty names, "." and ".." out of a path, by its text alone.
 
-import ../style { Name, Style }
+import ../style { Name, Style, names_a_drive, names_a_url }
 
 // Returns the path as it is if it begins with `\\?\` on Windows, or would gain a start.
 pub fn cleaned(path: Str, style: Style) -> Text {
   spec given = style.names_in(path)
   spec kept = resolved(given[start_of(given, style).size..])
-  spec is_left_alone = (style == :windows and given is ["", "", "?", ..])
-    or (start_of(given, style).size == 0 and start_of(kept, style).size > 0)
+  spec is_left_alone = (style == :windows and given is ["", "", "?", ..] | ["", "??", ..])
+    or start_of(start_of(given, style) + kept, style) != start_of(given, style)
 
-  // The path is never moved to another root, drive or share.
+  // The path is never moved to another root, host, drive or share.
   claim start_of(style.names_in(result), style) == start_of(given, style)
 
   claim if is_left_alone {
@@ -30,7 +30,6 @@ pub fn cleaned(path: Str, style: Style) -> Text {
   if start == 0 and start_size(rest, style) > 0 { return path }
 
   is_folder = style.ends_in_separator(path) or names.last() is some("." | "..")
-  proof start_is_kept(names, rest, style)
   style.join(names[..start] + rest, is_folder)
 }
 
@@ -67,10 +66,20 @@ fn without_detours(names: [Name]) -> List<Name> {
 spec fn start_of(names: [[u8]], style: Style) -> [[u8]] {
   claim result.is_prefix_of(names)
 
+  root = root_of(names, style)
+  has_host = names_a_url(names) and names.size >= 3 and names[1] == "" and names[2] != ""
+  has_share =
+    style == :windows and names is ["", "", ".", device, ..] and device.lower_ascii() == "unc"
+  start = if has_host { names[..3] } else if has_share { names.first_items(6) } else { root }
+  if names.get(start.size) is some(next) and names_a_drive(next) { start + [next] } else { start }
+}
+
+spec fn root_of(names: [[u8]], style: Style) -> [[u8]] {
+  claim result.is_prefix_of(names)
+
   first = names.first() else return []
-  is_drive = first is ['a'..='z' | 'A'..='Z', ':']
   is_share = names.size >= 3 and first == "" and names[1] == "" and names[2] != ""
-  if style == :windows and is_drive { return [first] }
+  if style == :windows and names_a_drive(first) { return [first] }
   if style == :windows and is_share { return names.first_items(4) }
   if first != "" and not first.has(':') { return [] }
   empty_count = names[1..].find_where(name => name != "") else return names
@@ -88,14 +97,4 @@ spec fn resolved(names: [[u8]]) -> [[u8]] {
   if last == "" or last == "." { return earlier }
   stays = last != ".." or earlier.size == 0 or earlier[earlier.size - 1] == ".."
   if stays { earlier + [last] } else { earlier[..earlier.size - 1] }
-}
-
-proof fn start_is_kept(names: [[u8]], rest: [[u8]], style: Style) {
-  start = start_of(names, style)
-
-  require every name in rest { name != "" }
-  require start.size > 0 or start_of(rest, style).size == 0
-  require start.size < names.size or rest.size == 0
-
-  claim start_of(start + rest, style) == start
 }

@@ -15,7 +15,7 @@ test cleaned {
   `a\b/../é`, :posix            => "é"
   "C://a//b", :posix            => "C://a/b"
   "file:///a/../../b", :posix   => "file:///../b"
-  "https://a/../b/x", :posix    => "https://b/x"
+  "https://a/../b/x", :posix    => "https://a/../b/x"
   "./a:b//c", :posix            => "./a:b//c"
   "/./a:b", :posix              => "/a:b"
   `C:\\a/..\..\b`, :windows     => `C:\..\b`
@@ -36,16 +36,40 @@ fn as_written(path: Str, style: Style) -> Text {
   model.text_of(model.names_in(path, style), style, model.ends_in_separator(path, style))
 }
 
+fn expect_cleaned_as_in_model(path: Str, style: Style) {
+  expect as_written(cleaned(path, style), style) == as_written(model.cleaned(path, style), style)
+}
+
 test "every path of a start and four fragments is cleaned as the model cleans it" {
   style = each(Style.all)
   start = each("", "/", `\\`, `\\a\b`, "//?/", "C:", "1:", "file://", "a/../")
   fragments: List<Text> = ["", "/", `\`, ".", "./", "../", "é/", "a", ":"]
   halves = fragments.flat_map(a => fragments.map(b => a + b))
   for a in halves {
-    for b in halves {
-      path = start + a + b
-      expect as_written(cleaned(path, style), style)
-        == as_written(model.cleaned(path, style), style)
-    }
+    for b in halves { expect_cleaned_as_in_model(start + a + b, style) }
+  }
+}
+
+test "every path of a start and four names is cleaned as the model cleans it" {
+  style = each(Style.all)
+  start = each(
+    "",
+    "/",
+    "//",
+    "/??/",
+    "//./",
+    `\\.\uNc\`,
+    "//./UNC/a/b/",
+    "C:/",
+    "C://",
+    "a:b//",
+    "ab:/",
+    "ab://",
+    `ab:\\`,
+  )
+  names: List<Text> = ["", ".", "..", "a", "d:", "é:"]
+  halves = names.flat_map(a => names.map(b => "{a}/{b}"))
+  for a in halves {
+    for b in halves { expect_cleaned_as_in_model("{start}{a}/{b}", style) }
   }
 }

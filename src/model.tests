@@ -234,21 +234,31 @@ pub fn respelled(path: Str, other: Str, style: Style) -> Text {
 
 fn leading_slashes(text: Str) -> Str { text[..text.skip(0, "/")] }
 
+// The path up to the end of the name that follows `start`, and its separator.
+fn with_next_name(start: Str, path: Str) -> Text {
+  path.first_bytes(start.size + path[start.size..].cut('/').0.size + 1)
+}
+
 // The start of a path whose separators are all "/".
 fn start_of(path: Str, style: Style) -> Text {
-  if style == :windows and leading_slashes(path) == "//" {
-    for end in 0..=path.size {
-      if path.slice(0, end) is some(share) and share.count("/") == 4 { return share }
-    }
+  var start = root_of(path, style)
+  if is_url(names_in(path, style)) and start.count("/") == 2 { start = with_next_name(start, path) }
+  if style == :windows and start.upper_ascii() == "//./UNC/" {
+    start = with_next_name(with_next_name(start, path), path)
+  }
 
-    return path
+  if is_drive(path[start.size..].cut('/').0) { with_next_name(start, path) } else { start }
+}
+
+fn root_of(path: Str, style: Style) -> Text {
+  if style == :windows and leading_slashes(path) == "//" {
+    return with_next_name(with_next_name("//", path), path)
   }
 
   first = path.cut('/').0
   if not first.has(':') { return leading_slashes(path) }
   separators = leading_slashes(path[first.size..])
-  is_drive = style == :windows and first.size == 2 and first[0] is 'a'..='z' | 'A'..='Z'
-  first + if is_drive { separators.first_bytes(1) } else { separators }
+  first + if style == :windows and is_drive(first) { separators.first_bytes(1) } else { separators }
 }
 
 // The position of a name that goes along with the ".." after it.
@@ -262,7 +272,10 @@ fn find_undone(names: [Text]) -> Size? {
 
 pub fn cleaned(path: Str, style: Style) -> Text {
   slashed = if style == :windows { path.replace(`\`, "/") } else { copy path }
-  if style == :windows and slashed.starts_with("//?/") { return path }
+  if style == :windows and (slashed.starts_with("//?/") or slashed.starts_with("/??/")) {
+    return path
+  }
+
   start = start_of(slashed, style)
   var names = names_in(slashed[start.size..], style).filter(name => name != "" and name != ".")
   while find_undone(names) is some(at) { names.remove_range(at, at + 2) }
@@ -270,5 +283,5 @@ pub fn cleaned(path: Str, style: Style) -> Text {
   var text = start + names.join("/")
   needs_separator = slashed.split('/').last() is some("" | "." | "..")
   if needs_separator and text != "" and not text.ends_with("/") { text.add("/") }
-  if start == "" and start_of(text, style) != "" { path } else { text }
+  if names_in(start_of(text, style), style) == names_in(start, style) { text } else { path }
 }
