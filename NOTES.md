@@ -1,8 +1,7 @@
 # Notes
 
 ## Open questions about the spec
-- **Should strict mode and lists accept a path that only matches once it's cleaned?** The ticket gives it its cleaned form's answer everywhere, but then `/app//a.c` and `/app/a.c` would get one translation, which comes back as only one of them. That breaks SPEC.md and rules 3 and 9, which the ticket doesn't name. So here such a path is a `Stray`, which says where it goes and what it comes back as.
-- **Should a URL's host or drive be part of its start?** The ticket ends the start at `https://` or `file:///`, and so does the package. So `https://a/../b/x` is cleaned to `https://b/x`, and `file:///C:/../D:/x` to `file:///D:/x`. Likewise, `..` can undo the share in `\\.\UNC\nas\code\`, whose start is `\\.\UNC\`.
+- **Should a path be left alone if cleaning would make it begin with `\??\`?** The ticket only names one that begins so as it's given, and the start is `\` either way. So `\x\..\??\D:\a` is still cleaned to `\??\D:\a`, which Windows reads as a file on drive D.
 
 ## Rules that must always hold
 1. A folder pattern matches only whole folder names: "src" never captures "src2".
@@ -17,13 +16,13 @@
 10. Every clash that I'm shown is real, with the other that it names.
 11. The order of either list never changes which paths are accepted, or the kind of any clash.
 12. My path is only cleaned if I asked for that, and no rule matches it as I gave it. One that a rule matches keeps its answer, even a refusal.
-13. Cleaning never moves a path to another root, drive or share: its start, as README.md defines it, is never changed, lost or gained.
+13. Cleaning never moves a path to another root, host, drive or share: its start, as README.md defines it, is never changed, lost or gained.
 14. Cleaning never changes what the two searches find.
 
 ## Other rules that a user would notice
 - A path's final separator is carried across. A root always gets one, so `/mnt/c` becomes `c:\` or `\\?\c:\`. A share or a device, such as `\\nas\code`, `\\.\C:`, `COM1:` or `\\?\COM10`, doesn't.
 - A bare `C:` is the drive's root, so strict mode accepts it, though it comes back as `C:\`.
-- When a path is cleaned, a drive letter is a first name of just one ASCII letter and a colon, so `C:a\\` and `ab:\\` keep both separators. A share's two names are taken as they come, even if one is empty, `.` or `..`.
+- When a Windows path is cleaned, `C:a\\` and `ab:\\` keep both separators, since neither is a drive. A share's two names are taken as they come, even if one is empty, `.` or `..`, and a host may be `.` or `..` too. A start takes in just one more drive, so `/C:/D:/../a` becomes `/C:/a`.
 - The empty path has no names. It's what `src` becomes under the rule `src/<rest...>` to `<rest...>`.
 - Rules tie even if they'd give the same answer, and a map that has ties can still be made and used.
 - Two wildcards of one kind can't be side by side, as in `<a><b>` or `<a...>/<b...>`. Nor can a folder pattern end in `<a...>/`.

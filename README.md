@@ -58,10 +58,15 @@ C:\shop\src\a.c
 ```
 
 **On a real disk, `..` after a link may lead elsewhere.** If `/app/build` is a link to `/tmp/build`, the file above is really `/tmp/src/a.c`. Cleaning goes by the text alone, in time that grows in step with its length:
-- It keeps the path's *start*. That's its leading separators, or a first name with a colon in it and the separators after that, as in `file:///`. On Windows, a drive letter's start has just one separator, as in `C:\`, and exactly two leading separators take in the next two names, as in `\\nas\code\`. A URL's host or drive comes after the start, so `..` can undo it, as it can a share after `\\.\UNC\`.
+- It keeps the path's *start*. That's its leading separators, or a first name with a colon in it and the separators after that, as in `file:///`. On Windows, a drive letter's start has just one separator, as in `C:\`, and exactly two leading separators take in the next two names, as in `\\nas\code\`. The start then takes in these, in order:
+  - A URL's host, which is the next name if exactly two separators follow its first, as in `https://a/`.
+  - On Windows, the two names after `\\.\UNC\`, in upper or lower case.
+  - A drive that comes straight after any start, as in `file:///C:/` or `/C:/`.
 - After the start, it drops each empty name and each `.`. Then each `..` goes, along with the name before it. It stays if that name is `..` too, or there's none after the start.
 - If the path ended in a separator, or its last name was `.` or `..`, the result ends in a separator, unless it's empty.
-- A path is left alone if it would gain a start, as `x\..\C:\a` would, or if it's a Windows path that begins with `\\?\`, in either kind of slash.
+- A path is left alone if cleaning would change its start, as it would for `x\..\C:\a` and `file:///x/../D:/a`, or if it's a Windows path that begins with `\\?\` or `\??\`.
+
+On Windows, either kind of slash counts throughout. **A share isn't recognized inside a URL, or on a POSIX side,** so `..` can undo it there: `file://nas/code/../hr` is cleaned to `file://nas/hr`.
 
 **Strict mode and lists accept no more paths with the option.** `/app//a.c` would come back as `/app/a.c`, and not as itself. So if its cleaned form translates, it's a `Stray`, whose `path` is as you gave it, and whose `there` and `back` are the cleaned form's. Otherwise it gets the cleaned form's refusal. A list's existing paths are compared as they're spelled, and the two searches keep their answers.
 
@@ -163,7 +168,7 @@ The first six are about a path as it's matched, which is its cleaned form if it 
 - **Pieces.** The translation is the rule's other pattern, filled with exactly the pieces that the path had. A final separator is kept, unless the result is empty. A path is only `:unwritable` if a piece would mean something else there, or is in a special name on either side.
 - **Special names.** No wildcard stands for any part of a special name, in a path that's translated or in its translation. If either has one, the rule spells it out.
 - **No way out.** If the rule's other pattern starts with a folder, such as `/app/`, the translation is in that folder. After it comes no empty name, `.` or `..`, unless the pattern spells that out. No piece adds a separator, a zero byte or, on Windows, a control character or any of `:*?"<>|`.
-- **Cleaning.** A path is only cleaned if the option is on and no rule matches it. Then `translate` and `explain` give it its cleaned form's answer. Unless the path is left alone, that form has just the names that the steps under "Cleaning paths" leave, and a final separator where they call for one. Its start is never changed, lost or gained. A drive or share that comes after the start isn't protected: `file:///C:/../D:/x` and `/C:/../D:/x` both end up on `D:`.
+- **Cleaning.** A path is only cleaned if the option is on and no rule matches it. Then `translate` and `explain` give it its cleaned form's answer. Unless the path is left alone, that form has just the names that the steps under "Cleaning paths" leave, and a final separator where they call for one. Its start, with any host, drive or share that's part of that, is never changed, lost or gained.
 - **Strict mode** translates a path exactly when it translates back to the same path, which it checks on every call. So two different paths never get the same text, though `a.c` and `A.c` can still be one file on Windows. "The same path" overlooks only a final separator, and on Windows the kind of slash and the case of ASCII letters.
 - **Lists.** Each path gets strict mode's answer, unless it passes strict mode and has a clash. Every clash is real, with the other that it names. For a respelled folder, that's checked on every call. No same-place or file-and-folder clash is missed, or reported as a later kind, in any order of the lists. So an accepted path overwrites nothing but its own copy, and finds no file where it needs a folder, or the reverse. That needs each folder to have its final separator, and to be reached in just one way, and not as both `out/` and `./out/`.
 - **Examples are real,** and each is checked before it's returned. Both rules match an overlap's example. A rule is called more specific exactly when the package finds it so, and then it has no path that the other lacks. No rule wins the example of a tie, and on a settled example a third rule beats one of the two. A Stray's path doesn't come back, and its `there` and `back` are what `explain` gives.

@@ -1,8 +1,8 @@
 // Takes the empty names, "." and ".." out of a path, by its text alone.
 
-import ../style { Name, Style, names_a_drive, names_a_url }
+import ../style { Name, Style, is_drive, is_url, names_a_drive, names_a_url }
 
-// Returns the path as it is if it begins with `\\?\` on Windows, or would gain a start.
+// Returns the path as it is if its start would change, or on Windows it begins `\\?\` or `\??\`.
 pub fn cleaned(path: Str, style: Style) -> Text {
   spec given = style.names_in(path)
   spec kept = resolved(given[start_of(given, style).size..])
@@ -23,24 +23,39 @@ pub fn cleaned(path: Str, style: Style) -> Text {
   }
 
   names = style.split(path)
-  if style == :windows and names is ["", "", "?", ..] { return path }
+  if style == :windows and names is ["", "", "?", ..] | ["", "??", ..] { return path }
 
   start = start_size(names, style)
-  rest = without_detours(names[start..])
-  if start == 0 and start_size(rest, style) > 0 { return path }
+  clean = names[..start] + without_detours(names[start..])
+  if start_size(clean, style) != start { return path }
 
   is_folder = style.ends_in_separator(path) or names.last() is some("." | "..")
-  style.join(names[..start] + rest, is_folder)
+  style.join(clean, is_folder)
+}
+
+// How many names make up the path's root, along with any host, share and drive after that.
+fn start_size(names: [Name], style: Style) -> Size {
+  claim result == start_of(names, style).size
+
+  var size = root_size(names, style)
+  if size == 2 and is_url(names) { size = min(3, names.size) }
+  if style == :windows
+      and names is ["", "", ".", device, ..]
+      and device.equals_no_case_ascii("unc") {
+    size = min(6, names.size)
+  }
+
+  if names.get(size) is some(next) and is_drive(next) { size + 1 } else { size }
 }
 
 // How many names make up the path's root, drive, share or scheme. Each leading separator ends an
 // empty name, so "/" has one name, "file:///" has three, and `\\nas\code\` has four.
-fn start_size(names: [Name], style: Style) -> Size {
-  claim result == start_of(names, style).size
+fn root_size(names: [Name], style: Style) -> Size {
+  claim result == root_of(names, style).size
 
   first = names.first() else return 0
   if not first.is_empty() and not first.has(':') { return 0 }
-  if style == :windows and first is [letter, ':'] and letter.is_letter() { return 1 }
+  if style == :windows and is_drive(first) { return 1 }
 
   var size = 1
   while size < names.size and names[size].is_empty() { size += 1 }
@@ -70,8 +85,9 @@ spec fn start_of(names: [[u8]], style: Style) -> [[u8]] {
   has_host = names_a_url(names) and names.size >= 3 and names[1] == "" and names[2] != ""
   has_share =
     style == :windows and names is ["", "", ".", device, ..] and device.lower_ascii() == "unc"
-  start = if has_host { names[..3] } else if has_share { names.first_items(6) } else { root }
-  if names.get(start.size) is some(next) and names_a_drive(next) { start + [next] } else { start }
+  size = if has_host { 3 } else if has_share { min(6, names.size) } else { root.size }
+  has_drive = size < names.size and names_a_drive(names[size])
+  if has_drive { names[..size + 1] } else { names[..size] }
 }
 
 spec fn root_of(names: [[u8]], style: Style) -> [[u8]] {
