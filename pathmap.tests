@@ -1064,6 +1064,36 @@ test "a rule that spells out what cleaning drops still gets the paths that it ma
   expect map.translate("file:///app/x/../a.js", :to_right) == "/u/a.js"
 }
 
+test "a cleaned path keeps its first dot for a rule that spells it out" {
+  map = cleaning_map(
+    [("webpack:///./", "/app/"), ("webpack:///", "/ext/"), ("webpack://shop/./", "/shop/")],
+    :posix,
+  )
+  path = each("webpack:///./src//a.js", "webpack:///./src/x/../a.js")
+  expect map.explain(path, :to_right) == Translation { path: "/app/src/a.js", rule: 0 }
+  expect strictly(map, path) is :stray(_)
+  expect map.translate("webpack:///lib/./a.js", :to_right) == "/ext/lib/a.js"
+  expect map.translate("webpack://shop/././a.js", :to_right) == "/shop/a.js"
+  expect map.translate("webpack:///./x/..", :to_right) == "/app/"
+  expect map.translate("webpack:///./../a.js", :to_right) fails :no_rule
+}
+
+test "the first dot is only dropped if no rule matches with it" {
+  map = cleaning_map(
+    [
+      ("src/", "/s/"),
+      ("./src/", "/dot/"),
+      ("lib/", "/l/"),
+      ("./<d...>/<n>.ts", "/t/<d...>/<n>.js"),
+    ],
+    :posix,
+  )
+  expect map.explain("./src/./a.c", :to_right) == Translation { path: "/dot/a.c", rule: 1 }
+  expect map.explain("./lib//a.c", :to_right) == Translation { path: "/l/a.c", rule: 2 }
+  expect map.explain("x/../src/a.c", :to_right) == Translation { path: "/s/a.c", rule: 0 }
+  expect map.explain("./src//a.ts", :to_right) fails :tie([1, 3])
+}
+
 test "a path that's matched and refused isn't cleaned" {
   map = cleaning_map([("a/", `0\`), ("./a/", `1\`), ("./<n>/b", `2\<n>`), ("a/nul", "3")], :windows)
   expect map.translate("./a/b", :to_right) fails :tie([1, 2])
