@@ -225,7 +225,7 @@ test "it's a URL's whole name that's special, unless its rule spells it out" {
 fn file_opened_by(url: Str, decodes: Bool) -> Text {
   path = url.trim_prefix("file://").replace("\t", "").cut('#').0.cut('?').0
   name = if decodes { path.bytes.percent_decode_lenient().utf8_lossy() } else { copy path }
-  model.cleaned(name.replace(`\`, "/"), :posix)
+  model.cleaned(name.replace(`\`, "/"), :posix)[0]
 }
 
 test "a URL that's written opens a file in its rule's folder" {
@@ -1144,13 +1144,32 @@ fn with_detours(paths: [Text], style: Style, seed: u32) -> List<Text> {
   paths + paths.map(path => worlds.path_with_detours(edit rng, path, style))
 }
 
+// The world under one start, after which about half of its left patterns and paths have a ".".
+fn World.with_dots(self, seed: u32) -> World {
+  start = each("", "url://h/")
+  var rng = random.new(seed)
+  World {
+    ..self,
+    lefts: @lefts.map(pattern => start + "./".repeat(rng.below(2)) + pattern),
+    paths: @paths.map(path => start + "./".repeat(rng.below(2)) + path),
+  }
+}
+
 test "translating with cleaning agrees with the model" (seed: u32, left: Style, right: Style) {
-  world = World(seed, left, right)
+  expect_cleaned_translations_of(World(seed, left, right), seed)
+}
+
+test "cleaning agrees with the model among first dots" (seed: u32, left: Style, right: Style) {
+  expect_cleaned_translations_of(World(seed, left, right).with_dots(seed), seed)
+}
+
+fn expect_cleaned_translations_of(world: World, seed: u32) {
   map = world.cleaning_map()
   mirror = world.mirrored().cleaning_map()
-  for path in with_detours(world.paths, left, seed) {
-    is_matched = world.lefts.any(pattern => model.matches(pattern, path, left))
-    reading = if is_matched { copy path } else { model.cleaned(path, left) }
+  for path in with_detours(world.paths, world.left, seed) {
+    forms = [copy path] + model.cleaned(path, world.left)
+    matched = forms.filter(form => world.lefts.any(left => model.matches(left, form, world.left)))
+    reading = matched.first() else path
     expected = outcome_of(() => world.explain(reading))
     expect outcome_of(() => map.explain(path, :to_right)) == expected
     expect outcome_of(() => mirror.explain(path, :to_left)) == expected

@@ -37,7 +37,8 @@ fn as_written(path: Str, style: Style) -> Text {
 }
 
 fn expect_cleaned_as_in_model(path: Str, style: Style) {
-  expect as_written(cleaned(path, style), style) == as_written(model.cleaned(path, style), style)
+  expected = model.cleaned(path, style).map(form => as_written(form, style))
+  expect expected.last() == as_written(cleaned(path, style), style)
 }
 
 test "every path of a start and four fragments is cleaned as the model cleans it" {

@@ -270,10 +270,10 @@ fn find_undone(names: [Text]) -> Size? {
   none
 }
 
-pub fn cleaned(path: Str, style: Style) -> Text {
-  slashed = if style == :windows { path.replace(`\`, "/") } else { copy path }
+// Returns none if the path is left alone.
+fn cleaned_form(slashed: Str, style: Style) -> Text? {
   if style == :windows and (slashed.starts_with("//?/") or slashed.starts_with("/??/")) {
-    return path
+    return none
   }
 
   start = start_of(slashed, style)
@@ -283,5 +283,14 @@ pub fn cleaned(path: Str, style: Style) -> Text {
   var text = start + names.join("/")
   needs_separator = slashed.split('/').last() is some("" | "." | "..")
   if needs_separator and text != "" and not text.ends_with("/") { text.add("/") }
-  if names_in(start_of(text, style), style) == names_in(start, style) { text } else { path }
+  if names_in(start_of(text, style), style) == names_in(start, style) { text } else { none }
+}
+
+// The forms to try for a path that no rule matches, in order.
+pub fn cleaned(path: Str, style: Style) -> List<Text> {
+  slashed = if style == :windows { path.replace(`\`, "/") } else { copy path }
+  text = cleaned_form(slashed, style) else return [path]
+  start = start_of(slashed, style)
+  if slashed[start.size..].cut('/').0 != "." { return [text] }
+  ["{start}./{text[start.size..]}", text]
 }
