@@ -23,6 +23,7 @@
 - A path's final separator is carried across. A root always gets one, so `/mnt/c` becomes `c:\` or `\\?\c:\`. A share or a device, such as `\\nas\code`, `\\.\C:`, `COM1:` or `\\?\COM10`, doesn't.
 - A bare `C:` is the drive's root, so strict mode accepts it, though it comes back as `C:\`.
 - When a Windows path is cleaned, `C:a\\` and `ab:\\` keep both separators, since neither is a drive. A share's two names are taken as they come, even if one is empty, `.` or `..`, and a host may be `.` or `..` too. A start takes in just one more drive, so `/C:/D:/../a` becomes `/C:/a`.
+- A `./` isn't put back if an empty name comes before it, as in `webpack://shop//./a.js`, or if the path is left alone, as `./a:b//c` is.
 - The empty path has no names. It's what `src` becomes under the rule `src/<rest...>` to `<rest...>`.
 - Rules tie even if they'd give the same answer, and a map that has ties can still be made and used.
 - Two wildcards of one kind can't be side by side, as in `<a><b>` or `<a...>/<b...>`. Nor can a folder pattern end in `<a...>/`.

@@ -68,6 +68,8 @@ C:\shop\src\a.c
 
 On Windows, either kind of slash counts throughout. **A share isn't recognized inside a URL, or on a POSIX side,** so `..` can undo it there: `file://nas/code/../hr` is cleaned to `file://nas/hr`.
 
+**A first `./` is tried too.** If a path is cleaned, and its first name after the start is `.`, the cleaned form is first tried with that `./` put back. If any rule matches that, its answer stands, even a refusal. So `webpack:///./src//a.js` goes by a rule for `webpack:///./`, and not by one for `webpack:///`. Any later `.` is still dropped, so a rule for `a/./b/` matches no cleaned path.
+
 **Strict mode and lists accept no more paths with the option.** `/app//a.c` would come back as `/app/a.c`, and not as itself. So if its cleaned form translates, it's a `Stray`, whose `path` is as you gave it, and whose `there` and `back` are the cleaned form's. Otherwise it gets the cleaned form's refusal. A list's existing paths are compared as they're spelled, and the two searches keep their answers.
 
 ## Special names on Windows
@@ -168,7 +170,7 @@ The first six are about a path as it's matched, which is its cleaned form if it 
 - **Pieces.** The translation is the rule's other pattern, filled with exactly the pieces that the path had. A final separator is kept, unless the result is empty. A path is only `:unwritable` if a piece would mean something else there, or is in a special name on either side.
 - **Special names.** No wildcard stands for any part of a special name, in a path that's translated or in its translation. If either has one, the rule spells it out.
 - **No way out.** If the rule's other pattern starts with a folder, such as `/app/`, the translation is in that folder. After it comes no empty name, `.` or `..`, unless the pattern spells that out. No piece adds a separator, a zero byte or, on Windows, a control character or any of `:*?"<>|`.
-- **Cleaning.** A path is only cleaned if the option is on and no rule matches it. Then `translate` and `explain` give it its cleaned form's answer. Unless the path is left alone, that form has just the names that the steps under "Cleaning paths" leave, and a final separator where they call for one. Its start, with any host, drive or share that's part of that, is never changed, lost or gained.
+- **Cleaning.** A path is only cleaned if the option is on and no rule matches it. Then `translate` and `explain` give it the answer of its cleaned form, with a first `./` put back if any rule matches that. Unless the path is left alone, that form has, apart from the `./`, just the names that the steps under "Cleaning paths" leave, and a final separator where they call for one. Its start, with any host, drive or share that's part of that, is never changed, lost or gained.
 - **Strict mode** translates a path exactly when it translates back to the same path, which it checks on every call. So two different paths never get the same text, though `a.c` and `A.c` can still be one file on Windows. "The same path" overlooks only a final separator, and on Windows the kind of slash and the case of ASCII letters.
 - **Lists.** Each path gets strict mode's answer, unless it passes strict mode and has a clash. Every clash is real, with the other that it names. For a respelled folder, that's checked on every call. No same-place or file-and-folder clash is missed, or reported as a later kind, in any order of the lists. So an accepted path overwrites nothing but its own copy, and finds no file where it needs a folder, or the reverse. That needs each folder to have its final separator, and to be reached in just one way, and not as both `out/` and `./out/`.
 - **Examples are real,** and each is checked before it's returned. Both rules match an overlap's example. A rule is called more specific exactly when the package finds it so, and then it has no path that the other lacks. No rule wins the example of a tie, and on a settled example a third rule beats one of the two. A Stray's path doesn't come back, and its `there` and `back` are what `explain` gives.

@@ -155,15 +155,29 @@ pub fn PathMap.explain(self, path: Str, direction: Direction) -> Translation fai
 
   if not @clean_paths { return @explain_as_given(path, direction) }
   @explain_as_given(path, direction) catch :no_rule {
-    @explain_as_given(cleaned(path, @source(direction).style), direction)
+    forms = cleaned(path, @source(direction).style)
+    with_dot = forms.with_dot else return @explain_as_given(forms.plain, direction)
+    @explain_as_given(with_dot, direction) catch :no_rule {
+      @explain_as_given(forms.plain, direction)
+    }
   }
 }
 
-// A path is only cleaned if the option is on, and no rule matches it as it's given.
+// A path is only cleaned if the option is on, and no rule matches it as it's given. Then it only
+// loses a first "." if no rule matches it with that.
 spec fn PathMap.reading_of(self, path: Str, direction: Direction) -> Text {
   side = @source(direction)
-  is_matched = any ranked in side.patterns { ranked.pattern.accepts(side.style.names_in(path)) }
-  if @clean_paths and not is_matched { cleaned(path, side.style) } else { path }
+  if not @clean_paths or side.has_rule_for(path) { return path }
+  forms = cleaned(path, side.style)
+  if forms.with_dot is some(with_dot) and side.has_rule_for(with_dot) {
+    with_dot
+  } else {
+    forms.plain
+  }
+}
+
+spec fn Side.has_rule_for(self, path: [u8]) -> Bool {
+  any ranked in @patterns { ranked.pattern.accepts(@style.names_in(path)) }
 }
 
 fn PathMap.explain_as_given(self, path: Str, direction: Direction) -> Translation fails Refusal {

@@ -1059,7 +1059,7 @@ test "a rule that spells out what cleaning drops still gets the paths that it ma
     :posix,
   )
   expect map.explain("./src/a.c", :to_right) == Translation { path: "/dot/a.c", rule: 1 }
-  expect map.explain("./src/./a.c", :to_right) == Translation { path: "/s/a.c", rule: 0 }
+  expect map.explain("./src/./a.c", :to_right) == Translation { path: "/dot/a.c", rule: 1 }
   expect map.translate("x/../../../lib/a.c", :to_right) == "/l/a.c"
   expect map.translate("file:///app/x/../a.js", :to_right) == "/u/a.js"
 }
@@ -1096,10 +1096,10 @@ test "the first dot is only dropped if no rule matches with it" {
 
 test "a path that's matched and refused isn't cleaned" {
   map = cleaning_map([("a/", `0\`), ("./a/", `1\`), ("./<n>/b", `2\<n>`), ("a/nul", "3")], :windows)
-  expect map.translate("./a/b", :to_right) fails :tie([1, 2])
-  expect map.translate("././a/b", :to_right) == `0\b`
-  expect_unwritable(map, "./a/nul", :to_right, rule: 1)
-  expect map.translate("././a/nul", :to_right) == "3"
+  expect map.translate(each("./a/b", "././a/b"), :to_right) fails :tie([1, 2])
+  expect map.translate("a/./b", :to_right) == `0\b`
+  expect_unwritable(map, each("./a/nul", "././a/nul"), :to_right, rule: 1)
+  expect map.translate("a/./nul", :to_right) == "3"
 }
 
 test "rules win and tie on the cleaned form" {

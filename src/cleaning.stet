@@ -2,35 +2,49 @@
 
 import ../style { Name, Style, is_drive, is_url, names_a_drive, names_a_url }
 
-// Returns the path as it is if its start would change, or on Windows it begins `\\?\` or `\??\`.
-pub fn cleaned(path: Str, style: Style) -> Text {
+// If the first name after the path's start was ".", `with_dot` is `plain` with that put back.
+pub data Cleaned { plain: Text, with_dot: Text? = none }
+
+// Leaves the path alone if its start would change, or on Windows it begins `\\?\` or `\??\`.
+pub fn cleaned(path: Str, style: Style) -> Cleaned {
   spec given = style.names_in(path)
-  spec kept = resolved(given[start_of(given, style).size..])
+  spec given_start = start_of(given, style)
+  spec kept = resolved(given[given_start.size..])
   spec is_left_alone = (style == :windows and given is ["", "", "?", ..] | ["", "??", ..])
-    or start_of(start_of(given, style) + kept, style) != start_of(given, style)
+    or start_of(given_start + kept, style) != given_start
 
   // The path is never moved to another root, host, drive or share.
-  claim start_of(style.names_in(result), style) == start_of(given, style)
+  claim start_of(style.names_in(result.plain), style) == given_start
+  claim if result.with_dot is some(form) { start_of(style.names_in(form), style) == given_start }
 
   claim if is_left_alone {
-    result == path
+    result.plain == path
   } else {
-    style.names_in(result) == start_of(given, style) + kept
+    style.names_in(result.plain) == given_start + kept
   }
 
+  claim (result.with_dot is not none)
+    == (not is_left_alone and given.get(given_start.size) is some("."))
+  claim if result.with_dot is some(form) { style.names_in(form) == given_start + [['.']] + kept }
+
   claim if style.has_final_separator(path) or given.last() is some("." | "..") {
-    is_left_alone or result == "" or style.has_final_separator(result)
+    (is_left_alone or result.plain == "" or style.has_final_separator(result.plain))
+      and (result.with_dot is not some(form) or style.has_final_separator(form))
   }
 
   names = style.split(path)
-  if style == :windows and names is ["", "", "?", ..] | ["", "??", ..] { return path }
+  if style == :windows and names is ["", "", "?", ..] | ["", "??", ..] {
+    return Cleaned { plain: path }
+  }
 
   start = start_size(names, style)
   clean = names[..start] + without_detours(names[start..])
-  if start_size(clean, style) != start { return path }
+  if start_size(clean, style) != start { return Cleaned { plain: path } }
 
   is_folder = style.ends_in_separator(path) or names.last() is some("." | "..")
-  style.join(clean, is_folder)
+  plain = style.join(clean, is_folder)
+  if names.get(start) is not some(".") { return Cleaned { plain } }
+  Cleaned { plain, with_dot: style.join(names[..start + 1] + clean[start..], is_folder) }
 }
 
 // How many names make up the path's root, along with any host, share and drive after that.

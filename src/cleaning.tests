@@ -1,6 +1,8 @@
 import ./model
 
-test cleaned {
+fn plain_form(path: Str, style: Style) -> Text { cleaned(path, style).plain }
+
+test plain_form {
   "", :posix                    => ""
   "./", :posix                  => ""
   "a/..", :posix                => ""
@@ -38,7 +40,9 @@ fn as_written(path: Str, style: Style) -> Text {
 
 fn expect_cleaned_as_in_model(path: Str, style: Style) {
   expected = model.cleaned(path, style).map(form => as_written(form, style))
-  expect expected.last() == as_written(cleaned(path, style), style)
+  forms = cleaned(path, style)
+  in_order = [forms.with_dot, some(forms.plain)].filter_map(form => as_written(try form, style))
+  expect in_order == expected
 }
 
 test "every path of a start and four fragments is cleaned as the model cleans it" {
