@@ -1,7 +1,7 @@
 // Searches for strays among rules that start with different folders, as a built program, and prints
 // how long that took.
 
-import pathmap { PathMap, Rule }
+import pathmap { PathMap, Rule, Style }
 
 fn rule_for_each_k(count: Size, left: Str, right: Str) -> List<Rule> {
   List.filled_by(count, k => Rule {
@@ -26,4 +26,30 @@ fn search_cameras() {
   if elapsed > 10s { panic("that should take well under ten seconds") }
 }
 
-fn main() { search_cameras() }
+fn time_to_search(rules: [Rule], right: Style) -> Duration {
+  start = Clock.monotonic()
+  _ = PathMap(rules, right: right).strays(:to_right)
+  Clock.monotonic() - start
+}
+
+// The rule for each K is searched along with the `common` ones, in one map and in a map for each.
+fn compare(count: Size, left: Str, right: Str, style: Style = :posix, common: [Rule] = []) {
+  rules = rule_for_each_k(count, left, right)
+  together = time_to_search(rules + common, style)
+  var apart = 0s
+  for rule in rules { apart += time_to_search([rule] + common, style) }
+  Console.print("{count} of {left}: {together} together, and {apart} apart")
+
+  // The margin is for a busy machine.
+  if together > apart * 4 + 1s { panic("that should take about as long together as apart") }
+}
+
+fn main() {
+  compare(20_000, "/home/me/work/pK/", "/srv/builds/pK/")
+  compare(10_000, "src/pK/<a>/<b>", "out/pK/<a>-<b>")
+  compare(2000, "srcK/<d...>/<n>.<e>", `D:\OutK\<d...>\<n>.<e>`, :windows)
+  compare(2000, "src/pK/<y>-<m>.<e>", "out/pK/<y>-<m>.<e>", common: [
+    Rule { left: "src/", right: "out/" },
+  ])
+  search_cameras()
+}
