@@ -146,17 +146,18 @@ A direction is `:to_right` or `:to_left`. Rules are identified by their position
 | `overlaps(direction)` | Lists the pairs of rules that match a common path, with an example, and says which is more specific or that they tie | `TooComplex` |
 | `strays(direction)` | Lists example paths that translate without cleaning, but don't come back | `TooComplex` |
 
-Translating tries each rule in turn, and takes about a microsecond with ten rules. The two searches compare every pair of rules, so their time depends on how alike the rules are. These were measured on one machine, with POSIX on both sides and a rule for each K:
+Translating takes about a microsecond with ten rules. With many more, it only tries those whose first folders the path has. The two searches compare pairs of rules, so their time depends on how alike the rules are. For `strays`, rules that start with different folders on both sides take about as long together as apart. Those folders are the names before the first with a wildcard. These were measured on one machine, with POSIX on both sides and a rule for each K:
 
 | Patterns | Rules | `overlaps` | `strays` |
 |-|-:|-:|-:|
-| Start differently, as `src/pK/` do | 1,000 | 0.01 s | 0.05 s |
+| Start differently, as `src/pK/` do | 1,000 | 0.01 s | 0.004 s |
+| Start differently, with more wildcards, as `src/camK/<y>-<m>-<d>.<e>` do | 1,000 | 0.01 s | 0.8 s |
 | End differently, as `src/<d...>/<n>.eK` do | 1,000 | 0.01 s | 0.1 s |
 | Differ only between wildcards, as `src/<d...>/tK_<n>.c` do | 1,000 | 0.5 s | 1.3 s |
 | All overlap, as `src/<d...>/pK/` do | 100 | 0.03 s | 0.9 s |
 | All tie, as `out/` does with itself | 400 | 3 s | 7 s |
 
-Twice the rules take four or five times as long in the first three rows, and eight times in the last two. So the searches suit up to a few hundred rules that share one path.
+Twice the rules take `strays` twice as long in the first two rows. Otherwise they take four or five times as long in the first four, and eight times in the last two. So the searches suit up to a few hundred rules that share one path.
 
 A search fails with `TooComplex` if one pair needs more than `max_tries` examples (a million, unless you pass it). That can happen once a pattern has six or seven wildcards. Four for many names can be enough, if the pattern shares a path with one that has three for one name, as `logs/<y>/<m>/<d>` does. It can also happen if `strays` has to try a long name in every mix of upper and lower case.
 
@@ -168,7 +169,7 @@ The first six are about a path as it's matched, which is its cleaned form if it 
 - **Matching.** A pattern matches a path exactly when there's some way to fill its wildcards that gives the path.
 - **The most specific rule.** The rule that's used matches the path, and any other that matches it also matches all of that rule's paths. In any order of the rules, one wins exactly when the package finds it more specific than every other match. Otherwise the tie lists just the matching rules that none beats.
 - **Pieces.** The translation is the rule's other pattern, filled with exactly the pieces that the path had. A final separator is kept, unless the result is empty. A path is only `:unwritable` if a piece would mean something else there, or is in a special name on either side.
-- **Special names.** No wildcard stands for any part of a special name, in a path that's translated or in its translation. If either has one, the rule spells it out.
+- **Special names.** No wildcard stands for any part of a special name, on Windows or in a URL, in a path that's translated or in its translation. If either has one, the rule spells it out.
 - **No way out.** If the rule's other pattern starts with a folder, such as `/app/`, the translation is in that folder. After it comes no empty name, `.` or `..`, unless the pattern spells that out. No piece adds a separator, a zero byte or, on Windows, a control character or any of `:*?"<>|`.
 - **Cleaning.** A path is only cleaned if the option is on and no rule matches it. Then `translate` and `explain` give it the answer of its cleaned form, with a first `./` put back if any rule matches that. Unless the path is left alone, that form has, apart from the `./`, just the names that the steps under "Cleaning paths" leave, and a final separator where they call for one. Its start, with any host, drive or share that's part of that, is never changed, lost or gained.
 - **Strict mode** translates a path exactly when it translates back to the same path, which it checks on every call. So two different paths never get the same text, though `a.c` and `A.c` can still be one file on Windows. "The same path" overlooks only a final separator, and on Windows the kind of slash and the case of ASCII letters.
@@ -183,6 +184,6 @@ The first six are about a path as it's matched, which is its cleaned form if it 
 - That a list's respelled folders are all found, in any order of the lists, and so that each accepted path comes back as the disk spells it. The tests also write the accepted paths to a model disk.
 - That the searches miss no overlap and no tie, and that each rule with strays gets an example for each rule in its way. An empty list of strays is good evidence and not a proof, so use strict mode where a wrong path would do harm.
 
-All but the first are compared with a slow model, on small random rules in both styles. Those have folders, roots, both slashes, spaces and doubled brackets. Translations and strays are also compared on rules with devices and `\\?\`.
+All but the first are compared with a slow model, on small random rules in both styles. Those have folders, roots, both slashes, spaces and doubled brackets. Translations and strays are also compared on rules with devices and `\\?\`, and on URLs with escapes. That a `file:` URL with no special name stays in its folder, as a program would read it, is tested on short names.
 
 It's also only tested, on such rules, that `clean_paths` changes neither search, nor which paths strict mode and lists accept. Its speed is tested on paths of 400,000 names, which take about 0.02 s.

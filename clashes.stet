@@ -274,7 +274,7 @@ fn PathMap.find_respeller(self, path: Str, own: Size, far: FarSide, direction: D
 
 fn Side.captured_bytes(self, path: Str) -> List<Bool>? {
   names = @style.split(path)
-  :winner(rule) = choose(@patterns, names) else return none
+  :winner(rule) = @choose(names) else return none
   @patterns[rule].pattern.captured_bytes(names)
 }
 

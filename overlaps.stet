@@ -51,7 +51,7 @@ pub fn PathMap.overlaps(
 
   side = @source(direction)
   automata = side.automata()
-  runs = long_runs(automata)
+  runs = side.long_runs(automata)
   vocabulary = @vocabulary()
   var overlaps = List<Overlap>()
   for first in 0..automata.size {
@@ -107,6 +107,13 @@ fn Side.relation_at(self, first: Size, second: Size, path: Str) -> Relation {
 }
 
 fn Side.automata(self) -> List<Automaton> { @patterns.map(ranked => Automaton(ranked.pattern)) }
+
+// The rules that could share a path with this one, including itself.
+fn Side.neighbors(self, rule: Size) -> List<Size> { @folders.neighbors(@patterns[rule].pattern) }
+
+fn Side.long_runs(self, automata: [Automaton]) -> List<Size> {
+  List.filled_by(automata.size, rule => long_run_for(automata[rule], automata, @neighbors(rule)))
+}
 
 fn PathMap.vocabulary(self) -> Vocabulary {
   var vocabulary = Vocabulary()

@@ -13,11 +13,12 @@ part overlaps, strays, clashes, laws, proofs/clashes
 
 import ./src/automaton { Automaton }
 import ./src/cleaning { cleaned }
-import ./src/examples { Examples, GaveUp, Vocabulary, long_runs }
+import ./src/examples { Examples, GaveUp, Vocabulary, long_run_for }
+import ./src/folders { FolderIndex }
 import ./src/obstacles { are_file_and_folder, are_obstacles_of, find_obstacles }
 import ./src/pattern { Captures, Pattern }
 import ./src/places { Place, Route, are_destinations_of, destination, routes_of }
-import ./src/specificity { Ranked, are_tied, choose, is_beaten, wins }
+import ./src/specificity { Choice, Ranked, are_tied, choose, is_beaten, wins }
 import ./src/spellings { Spellings }
 import ./style { Name }
 import ./src/syntax
@@ -64,8 +65,28 @@ Refusal is Shown {
 }
 
 // One layout, with its pattern from each rule.
-type Side { style: Style, patterns: List<Ranked> }
+type Side { style: Style, patterns: List<Ranked>, folders: FolderIndex }
   claim every ranked in @patterns { ranked.pattern.style == @style }
+  claim @folders.is_index_of(@patterns, @style)
+
+fn Side.new(style: Style, take patterns: List<Ranked>) -> Side {
+  proved require every ranked in patterns { ranked.pattern.style == style }
+
+  Side { style, folders: FolderIndex(patterns, style), patterns }
+}
+
+// With this many rules, trying them all takes about as long as looking up a path's folders.
+const few_rules = 16
+
+fn Side.choose(self, path: [Name]) -> Choice {
+  candidates = if @patterns.size <= few_rules {
+    List.filled_by(@patterns.size, rule => Size(rule))
+  } else {
+    @folders.candidates(path)
+  }
+
+  choose(@patterns, candidates, path)
+}
 
 pub type PathMap { left: Side, right: Side, clean_paths: Bool }
   where left.patterns.size == right.patterns.size
@@ -98,11 +119,7 @@ pub fn PathMap.new(
     right_patterns.push(Ranked(right_pattern))
   }
 
-  PathMap {
-    left: Side { style: left, patterns: left_patterns },
-    right: Side { style: right, patterns: right_patterns },
-    clean_paths,
-  }
+  PathMap { left: Side(left, left_patterns), right: Side(right, right_patterns), clean_paths }
 }
 
 spec fn PathMap.is_made_from(self, rules: [Rule]) -> Bool {
@@ -231,7 +248,7 @@ fn PathMap.explain_as_given(self, path: Str, direction: Direction) -> Translatio
   source = @source(direction)
   target = @target(direction)
   names = source.style.split(path)
-  rule = match choose(source.patterns, names) {
+  rule = match source.choose(names) {
     :winner(index) => index
     :tie(rules) => fail :tie(rules)
     :no_match => fail :no_rule

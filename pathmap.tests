@@ -706,6 +706,22 @@ test "a rule that shares no path changes no search" (seed: u32, left: Style, rig
   }
 }
 
+test "many rules in other folders change no answer" (seed: u32, left: Style, right: Style) {
+  world = World(seed, left, right)
+  map = world.map()
+  others = List.filled_by(few_rules, n => Rule {
+    left: "/".repeat(n + 9) + "_",
+    right: "/".repeat(n + 9) + "_",
+  })
+
+  larger = PathMap(world.rules() + others, left, right)
+  expect larger.strays(:to_right) == map.strays(:to_right)
+  for path in world.paths {
+    expect outcome_of(() => larger.explain(path, :to_right))
+      == outcome_of(() => map.explain(path, :to_right))
+  }
+}
+
 fn sync_map() -> PathMap { windows_map([("in/", `D:\out\`)]) }
 
 fn clash(kind: ClashKind, other: Other) -> Answer { :clash(Clash { kind, other }) }

@@ -19,15 +19,15 @@ pub fn PathMap.strays(
 
   targets = @target(direction).patterns
   automata = @target(direction).automata()
-  source_runs = long_runs(@source(direction).automata())
-  target_runs = long_runs(automata)
+  source_runs = @source(direction).long_runs(@source(direction).automata())
+  target_runs = @target(direction).long_runs(automata)
   vocabulary = @vocabulary()
   var strays = List<Stray>()
   for rule in 0..automata.size {
     invariant every stray in strays { @sends_astray(stray, direction) }
 
     var known_rivals = Set<Size>()
-    for rival in 0..automata.size {
+    for rival in @target(direction).neighbors(rule) {
       if automata[rule].is_plainly_unlike(automata[rival]) { continue }
       if known_rivals.has(rival) or targets[rule].is_narrower_than(targets[rival]) { continue }
 
@@ -112,7 +112,7 @@ fn Side.makes_special_name(self, rule: Size, captures: Captures) -> Bool {
 fn Side.reads_back(self, rule: Size, captures: Captures) -> Bool {
   own = @patterns[rule].pattern
   names = own.fill(captures) else return false
-  own.capture(names) == captures and choose(@patterns, names) == :winner(rule)
+  own.capture(names) == captures and @choose(names) == :winner(rule)
 }
 
 fn PathMap.stray_at(self, path: Str, direction: Direction) -> Stray? {

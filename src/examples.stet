@@ -118,17 +118,17 @@ pub fn Examples.new(
   Examples { first, second, vocabulary, long_run, tries_left: max_tries, untried_starts }
 }
 
-// The `long_run` for the paths of each of a side's patterns. Each extra name multiplies the number
-// of examples, so it's only lengthened for a pattern that could match one.
-pub fn long_runs(automata: [Automaton]) -> List<Size> {
-  automata.map(own => {
-    var run: Size = own.any_name_count + 1
-    for other in automata {
-      if other.any_name_count >= run and share_a_path(own, other) { run = other.any_name_count + 1 }
-    }
+// The `long_run` for a pattern's paths, given its neighbors' positions in `automata`. Each extra
+// name multiplies the number of examples, so it's only lengthened for a pattern that could match
+// one.
+pub fn long_run_for(own: Automaton, automata: [Automaton], neighbors: [Size]) -> Size {
+  var run: Size = own.any_name_count + 1
+  for at in neighbors {
+    other = automata[at]
+    if other.any_name_count >= run and share_a_path(own, other) { run = other.any_name_count + 1 }
+  }
 
-    run
-  })
+  run
 }
 
 fn share_a_path(first: Automaton, second: Automaton) -> Bool {

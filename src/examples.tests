@@ -16,7 +16,8 @@ fn shared_paths(
   vocabulary.add(a)
   vocabulary.add(b)
   automata = [Automaton(a), Automaton(b)]
-  var examples = Examples(automata[0], automata[1], vocabulary, long_runs(automata)[0], max_tries)
+  long_run = long_run_for(automata[0], automata, [0, 1])
+  var examples = Examples(automata[0], automata[1], vocabulary, long_run, max_tries)
   while examples.next() is some(captures) {
     if a.fill(captures) is some(names) { paths.push(style.join(names)) }
   }

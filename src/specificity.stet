@@ -114,7 +114,9 @@ pub fn Ranked.is_narrower_than(self, other: Ranked) -> Bool {
 // A tie lists the patterns that match, apart from those that are wider than another that does.
 pub type Choice = winner(Size) | tie(List<Size>) | no_match
 
-pub fn choose(patterns: [Ranked], path: [Name]) -> Choice {
+// Only the patterns at the positions in `candidates` are tried.
+pub fn choose(patterns: [Ranked], take candidates: List<Size>, path: [Name]) -> Choice {
+  proved require are_candidates(candidates, patterns, path)
   claim (result is :no_match) == every ranked in patterns { not ranked.pattern.matches(path) }
   claim if result is :winner(index) { index < patterns.size and wins(patterns, index, path) }
   claim every index in 0..patterns.size {
@@ -123,16 +125,7 @@ pub fn choose(patterns: [Ranked], path: [Name]) -> Choice {
 
   claim if result is :tie(tied) { are_tied(patterns, tied, path) }
 
-  var matching = List<Size>()
-  for index, ranked in patterns {
-    invariant every at in matching { at < index and patterns[at].pattern.matches(path) }
-    invariant every at in 0..index {
-      if patterns[at].pattern.matches(path) { matching.has(at) }
-    }
-
-    if ranked.pattern.matches(path) { matching.push(index) }
-  }
-
+  matching = matches_among(patterns, candidates, path)
   if matching.is_empty() { return :no_match }
   for index in matching {
     if matching.all(other => other == index or patterns[index].is_narrower_than(patterns[other])) {
@@ -143,6 +136,26 @@ pub fn choose(patterns: [Ranked], path: [Name]) -> Choice {
   :tie(matching.filter(index => {
     not matching.any(other => patterns[other].is_narrower_than(patterns[index]))
   }))
+}
+
+// The positions of the patterns that match, in order.
+fn matches_among(patterns: [Ranked], take candidates: List<Size>, path: [Name]) -> List<Size> {
+  proved require are_candidates(candidates, patterns, path)
+  claim every at in result { at < patterns.size and patterns[at].pattern.matches(path) }
+  claim every at in 0..patterns.size {
+    if patterns[at].pattern.matches(path) { result.has(at) }
+  }
+
+  candidates.retain(at => patterns[at].pattern.matches(path))
+  candidates.sort()
+  candidates
+}
+
+// These are positions of patterns, and no pattern that matches is left out.
+pub spec fn are_candidates(candidates: [Size], patterns: [Ranked], path: [Name]) -> Bool {
+  (every index in candidates { index < patterns.size }) and every index, ranked in patterns {
+    if ranked.pattern.matches(path) { candidates.has(index) }
+  }
 }
 
 // The pattern matches, and is narrower than every other that does. Its position plays no part.
@@ -170,6 +183,8 @@ pub proof fn order_is_ignored(
   patterns: [Ranked],
   shuffled: [Ranked],
   origins: [Size],
+  candidates: List<Size>,
+  shuffled_candidates: List<Size>,
   at: Size,
   path: [Name],
 ) {
@@ -179,8 +194,12 @@ pub proof fn order_is_ignored(
   }
 
   require every i, origin in origins { i == at or origin != origins[at] }
+  require are_candidates(candidates, patterns, path)
+  require are_candidates(shuffled_candidates, shuffled, path)
 
-  claim if choose(patterns, path) == :winner(origins[at]) { choose(shuffled, path) == :winner(at) }
+  claim if choose(patterns, candidates, path) == :winner(origins[at]) {
+    choose(shuffled, shuffled_candidates, path) == :winner(at)
+  }
 
   prove if wins(patterns, origins[at], path) { wins(shuffled, at, path) }
 }

@@ -55,7 +55,8 @@ test "every pair of short patterns compares as the model says" {
 }
 
 fn choice(patterns: List<Text>, path: Str) -> Choice {
-  choose(patterns.map(text => Ranked(parse(text, :posix))), Style.posix.split(path))
+  backward = List.filled_by(patterns.size, at => Size(at)).reversed()
+  choose(patterns.map(text => Ranked(parse(text, :posix))), backward, Style.posix.split(path))
 }
 
 test choice {
