@@ -3,7 +3,8 @@
 import pathmap { PathMap, Rule }
 
 fn check(title: Str, path: Str, expected: Str?) {
-  map = PathMap([Rule { left: "/app/", right: `C:\shop\` }], right: :windows, clean_paths: true)
+  rules = [Rule { left: "/app/", right: `C:\shop\` }, Rule { left: "https://h/./", right: `C:\` }]
+  map = PathMap(rules, right: :windows, clean_paths: true)
   start = Clock.monotonic()
   there = some(map.translate(path, :to_right)) catch :no_rule { none }
   elapsed = Clock.monotonic() - start
@@ -17,6 +18,9 @@ fn main() {
   (down, up) = ("/d".repeat(depth), "/..".repeat(depth))
   check("down and up again", "/app{down}{up}/a.c", `C:\shop\a.c`)
   check("dots and empty names", "/app" + "/d/./".repeat(depth), `C:\shop\` + `d\`.repeat(depth))
+  check("a first dot", "/./app{down}{up}/a.c", `C:\shop\a.c`)
+  escapes = "/%2e%2ea".repeat(depth) + "%2e".repeat(5 * depth)
+  check("a URL with escapes", "https://h/.{escapes}//a", "C:" + escapes.replace("/", `\`) + `\a`)
   check("up past the root", "{up}/app/a.c", none)
   check("a long start", "/".repeat(depth) + "app{down}{up}", none)
 }
