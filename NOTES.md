@@ -2,6 +2,7 @@
 
 ## Open questions about the spec
 - **Should a path be left alone if cleaning would make it begin with `\??\`?** The ticket only names one that begins so as it's given, and the start is `\` either way. So `\x\..\??\D:\a` is still cleaned to `\??\D:\a`, which Windows reads as a file on drive D.
+- **Should more names be special in a URL?** Just the ticket's are. But browsers strip a URL's final spaces, so `file:///srv/app/.. ` means `/srv/`, and on a POSIX side strict mode accepts it. It also accepts `%2e` and `a#b`, which stay in the folder, but may mean the same file as another path.
 
 ## Rules that must always hold
 1. A folder pattern matches only whole folder names: "src" never captures "src2".

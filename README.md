@@ -91,7 +91,7 @@ Two things aren't checked, even in strict mode. `a.c` and `A.c` each translate a
 
 Such a name is treated in every way as a special name on Windows is, whether it's given or written. A URL on a Windows side has both kinds.
 
-**Nothing is escaped or unescaped.** `my%20file.js` keeps that name in either direction, and never becomes `my file.js`.
+**Nothing is escaped or unescaped.** `my%20file.js` keeps that name in either direction, and never becomes `my file.js`. Nor is `.. ` with a final space special on a POSIX side, though a browser drops a space at the end of a URL.
 
 ## Translating a whole list
 A sync tool should give `translate_all` every path that it means to write, and what's already on the far side. It gets an answer for each path, in order, and can write the accepted ones in any order.
@@ -184,6 +184,6 @@ The first six are about a path as it's matched, which is its cleaned form if it 
 - That a list's respelled folders are all found, in any order of the lists, and so that each accepted path comes back as the disk spells it. The tests also write the accepted paths to a model disk.
 - That the searches miss no overlap and no tie, and that each rule with strays gets an example for each rule in its way. An empty list of strays is good evidence and not a proof, so use strict mode where a wrong path would do harm.
 
-All but the first are compared with a slow model, on small random rules in both styles. Those have folders, roots, both slashes, spaces and doubled brackets. Translations and strays are also compared on rules with devices and `\\?\`, and on URLs with escapes. That a `file:` URL with no special name stays in its folder, as a program would read it, is tested on short names.
+All but the first are compared with a slow model, on small random rules in both styles. Those have folders, roots, both slashes, spaces and doubled brackets. Translations and strays are also compared on rules with devices and `\\?\`, and on URLs with escapes. "No way out" is proved of a URL's text. That a program would open a file in the same folder is only tested, on short names made of dots, escapes, tabs and `\?#`.
 
-It's also only tested, on such rules, that `clean_paths` changes neither search, nor which paths strict mode and lists accept. Its speed is tested on paths of 400,000 names, which take about 0.02 s.
+It's also only tested, on such rules, that `clean_paths` changes neither search, nor which paths strict mode and lists accept. Its speed is tested on paths of 400,000 names, which take under 0.1 s.
