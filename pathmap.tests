@@ -1,6 +1,6 @@
 import random { Rng }
-import ./src/model
-import ./src/worlds
+import ./tests/support/model
+import ./tests/support/random_texts
 
 fn map_of(pairs: List<(Text, Text)>, left: Style = :posix, right: Style = :posix) -> PathMap {
   PathMap(pairs.map(pair => Rule { left: pair.0, right: pair.1 }), left, right)
@@ -494,15 +494,18 @@ data World { lefts: List<Text>, rights: List<Text>, left: Style, right: Style, p
 fn World.new(seed: u32, left: Style, right: Style) -> World {
   var rng = random.new(seed), world = World { lefts: [], rights: [], left, right, paths: [] }
   for _ in 0..=rng.below(5) {
-    wildcards = worlds.some_wildcards(edit rng)
+    wildcards = random_texts.some_wildcards(edit rng)
     var replay = copy rng
-    pattern = worlds.pattern_with(edit rng, wildcards, left)
-    for _ in 0..25 { world.paths.push(worlds.path_like(edit rng, pattern, left)) }
+    pattern = random_texts.pattern_with(edit rng, wildcards, left)
+    for _ in 0..25 {
+      world.paths.push(random_texts.path_like(edit rng, pattern, left))
+    }
+
     world.lefts.push(pattern)
 
     // Some rules have the same names on both sides, so that their paths only just go astray.
     if rng.below(4) > 0 { replay = random.new(rng.below(1 << 32)) }
-    world.rights.push(worlds.pattern_with(edit replay, wildcards, right))
+    world.rights.push(random_texts.pattern_with(edit replay, wildcards, right))
   }
 
   world
@@ -878,8 +881,10 @@ fn Sync.new(seed: u32, left: Style, right: Style) -> Sync {
   for _ in 0..6 {
     path = rng.choice(passing) else break
     there = map.translate(path, :to_right)
-    for _ in 0..=rng.below(3) { paths.push(worlds.path_near(edit rng, path, left)) }
-    if rng.below(2) == 0 { existing.push(worlds.path_near(edit rng, there, right)) }
+    for _ in 0..=rng.below(3) { paths.push(random_texts.path_near(edit rng, path, left)) }
+    if rng.below(2) == 0 {
+      existing.push(random_texts.path_near(edit rng, there, right))
+    }
   }
 
   Sync { world, paths, existing }
@@ -1157,7 +1162,7 @@ fn World.cleaning_map(self) -> PathMap { PathMap(@rules(), @left, @right, clean_
 // The paths, and then each of them again with detours.
 fn with_detours(paths: [Text], style: Style, seed: u32) -> List<Text> {
   var rng = random.new(seed)
-  paths + paths.map(path => worlds.path_with_detours(edit rng, path, style))
+  paths + paths.map(path => random_texts.path_with_detours(edit rng, path, style))
 }
 
 // The world under one start, after which about half of its left patterns and paths have a ".".

@@ -1,4 +1,4 @@
-import ./src/model
+import ./tests/support/model
 
 fn names_of(style: Style, path: Str) -> List<Text> {
   style.split(path).map(name => name.utf8_lossy())

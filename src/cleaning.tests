@@ -1,4 +1,4 @@
-import ./model
+import /tests/support/model
 
 fn plain_form(path: Str, style: Style) -> Text { cleaned(path, style).plain }
 

@@ -1,8 +1,8 @@
 import random
 import ../style { Style }
-import ./model
 import ./syntax { parse }
-import ./worlds
+import /tests/support/model
+import /tests/support/random_texts
 
 fn shared_paths(
   first: Str,
@@ -63,15 +63,15 @@ test "examples match both patterns, and there's one if they share a path" (
 ) {
   var rng = random.new(seed)
   for _ in 0..10 {
-    first = worlds.any_pattern(edit rng, style)
-    second = worlds.any_pattern(edit rng, style)
+    first = random_texts.any_pattern(edit rng, style)
+    second = random_texts.any_pattern(edit rng, style)
     paths = shared_paths(first, second, style)
     for path in paths {
       expect model.matches(first, path, style) and model.matches(second, path, style)
     }
 
     for _ in 0..20 {
-      path = worlds.path_like(edit rng, first, style)
+      path = random_texts.path_like(edit rng, first, style)
       if model.matches(first, path, style) and model.matches(second, path, style) {
         expect not paths.is_empty()
       }

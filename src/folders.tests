@@ -1,7 +1,7 @@
 import random
-import ./model
 import ./syntax { parse }
-import ./worlds
+import /tests/support/model
+import /tests/support/random_texts
 
 fn index_of(texts: [Text], style: Style) -> FolderIndex {
   FolderIndex(texts.map(text => Ranked(parse(text, style))), style)
@@ -23,10 +23,10 @@ test "the patterns that match a path are its candidates once each, and each othe
   style: Style,
 ) {
   var rng = random.new(seed)
-  texts = List.filled_by(30, _ => worlds.any_pattern(edit rng, style))
+  texts = List.filled_by(30, _ => random_texts.any_pattern(edit rng, style))
   index = index_of(texts, style)
   for own in texts {
-    path = worlds.path_like(edit rng, own, style)
+    path = random_texts.path_like(edit rng, own, style)
     if not model.matches(own, path, style) { continue }
     candidates = index.candidates(style.split(path))
     neighbors = index.neighbors(parse(own, style))

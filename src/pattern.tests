@@ -1,7 +1,7 @@
 import random
-import ./model
 import ./syntax { parse }
-import ./worlds
+import /tests/support/model
+import /tests/support/random_texts
 
 // The captures in the model's form.
 fn pieces_of(text: Str, path: Str, style: Style) -> model.Pieces? {
@@ -49,11 +49,11 @@ test "no wildcard captures a root, a drive or a step out of its folder" {
 test "matching agrees with the model" (seed: u32, style: Style) {
   var rng = random.new(seed)
   for _ in 0..20 {
-    pattern = worlds.any_pattern(edit rng, style)
-    other = worlds.any_pattern(edit rng, style)
+    pattern = random_texts.any_pattern(edit rng, style)
+    other = random_texts.any_pattern(edit rng, style)
     for path in [
-      worlds.path_like(edit rng, pattern, style),
-      worlds.path_like(edit rng, other, style),
+      random_texts.path_like(edit rng, pattern, style),
+      random_texts.path_like(edit rng, other, style),
     ] {
       expect pieces_of(pattern, path, style) == model.pieces_of(pattern, path, style)
     }

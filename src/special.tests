@@ -1,4 +1,4 @@
-import ./model
+import /tests/support/model
 
 test is_special_on_windows {
   ""            => false

@@ -1,8 +1,8 @@
 import random
-import ./model
 import ../style { Style }
 import ./syntax { parse }
-import ./worlds
+import /tests/support/model
+import /tests/support/random_texts
 
 fn covers(wide: Str, narrow: Str, style: Style = :posix) -> Bool {
   Ranked(parse(wide, style)).covers(Ranked(parse(narrow, style)))
@@ -26,7 +26,7 @@ test covers {
 
 test "one pattern covers another just when the model says so" (seed: u32, style: Style) {
   var rng = random.new(seed)
-  patterns = List.filled_by(8, _ => worlds.any_pattern(edit rng, style))
+  patterns = List.filled_by(8, _ => random_texts.any_pattern(edit rng, style))
   for wide in patterns {
     for narrow in patterns {
       expect covers(wide, narrow, style) == model.covers(wide, narrow, style)

@@ -1,7 +1,7 @@
 // Makes patterns and paths from very few characters, so that they often match each other.
 
 import random { Rng }
-import ../style { Style }
+import ../../style { Style }
 
 const words: List<Text> = ["a", "a", "a", "b", "b", "A", "ab", "é", ".", "..", "a:"]
 const odd_words: List<Text> = [" ", "a ", `a\b`, "<<", ">>"]

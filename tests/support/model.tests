@@ -1,7 +1,7 @@
 // A slow, plain reading of README.md, which works on a pattern's text and tries every split. It
 // calls nothing of the package's.
 
-import ../style { Style }
+import ../../style { Style }
 
 // Each wildcard's text. Many names are each followed by a slash.
 pub type Pieces = Map<Text, Text>
