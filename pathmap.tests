@@ -1,10 +1,7 @@
 import random { Rng }
+import ./tests/support/maps { clash, expect_unwritable, map_of, outcome_of, strictly, windows_map }
 import ./tests/support/model
 import ./tests/support/random_texts
-
-fn map_of(pairs: List<(Text, Text)>, left: Style = :posix, right: Style = :posix) -> PathMap {
-  PathMap(pairs.map(pair => Rule { left: pair.0, right: pair.1 }), left, right)
-}
 
 test "pieces are carried across in both directions" {
   map = map_of([("pkg/<name>/src/<dirs...>/<stem>.ts", "out/<dirs...>/<name>-<stem>.js")])
@@ -76,7 +73,7 @@ test "a device is written as a file, however it's spelled, and a drive or a volu
   expect map.translate_all(paths, :to_right) == written.map(there => Answer.accepted(there))
 }
 
-test "a URL is a path like any other" {
+test "a pattern can spell out a URL's scheme and slashes" {
   map = map_of([("webpack:///./", "/home/ann/site/"), ("file:///", "/")])
   expect map.translate("webpack:///./src/a.js", :to_right) == "/home/ann/site/src/a.js"
   expect map.translate("/etc/hosts", :to_left) == "file:///etc/hosts"
@@ -117,15 +114,6 @@ test "each ASCII character is carried across, unless it means something else on 
       expect from_style.translate("in/{name}", :to_right) == "in/{name}"
     }
   }
-}
-
-// The left is POSIX, and the right is Windows.
-fn windows_map(pairs: List<(Text, Text)>) -> PathMap { map_of(pairs, right: :windows) }
-
-fn expect_unwritable(map: PathMap, path: Str, direction: Direction, rule: Size) {
-  expect map.explain(path, direction) fails Refusal.unwritable(rule)
-  expect map.translate(path, direction) fails Refusal.unwritable(rule)
-  expect map.translate_strict(path, direction) fails Refusal.unwritable(rule)
 }
 
 test "a final dot can't lead into another rule's folder on Windows" {
@@ -563,12 +551,6 @@ fn World.explain(self, path: Str) -> Translation fails Refusal {
   Translation { path: model.text_of(names, @right, model.ends_in_separator(path, @left)), rule }
 }
 
-type Outcome = translated(Translation) | refused(Refusal)
-
-fn outcome_of(explain: fn() -> Translation fails Refusal) -> Outcome {
-  :translated(explain() catch refusal { return :refused(refusal) })
-}
-
 test "translating agrees with the model, from either side" (seed: u32, left: Style, right: Style) {
   expect_translations_of(World(seed, left, right))
 }
@@ -726,8 +708,6 @@ test "many rules in other folders change no answer" (seed: u32, left: Style, rig
 }
 
 fn sync_map() -> PathMap { windows_map([("in/", `D:\out\`)]) }
-
-fn clash(kind: ClashKind, other: Other) -> Answer { :clash(Clash { kind, other }) }
 
 test "a list's paths clash if they'd be in the same place, unless they're the same path" {
   paths: List<Text> = ["in/Makefile", "in/a.c", "in/makefile", "in/aux.c", "etc/x", "in/a.c"]
@@ -890,11 +870,6 @@ fn Sync.new(seed: u32, left: Style, right: Style) -> Sync {
   Sync { world, paths, existing }
 }
 
-fn strictly(map: PathMap, path: Str) -> Answer {
-  _ = map.translate(path, :to_right) catch refusal { return :refused(refusal) }
-  :accepted(map.translate_strict(path, :to_right) catch Stray(stray) { return :stray(stray) })
-}
-
 fn Sync.answers(self) -> List<Answer> { @world.map().translate_all(@paths, :to_right, @existing) }
 
 fn returns_as(map: PathMap, there: Str, path: Str) -> Bool {
@@ -1004,11 +979,9 @@ test "accepted paths can be written in any order, and each comes back" (seed: u3
   }
 }
 
-fn cleaning_map(pairs: List<(Text, Text)>, right: Style) -> PathMap {
-  PathMap(pairs.map(pair => Rule { left: pair.0, right: pair.1 }), right: right, clean_paths: true)
+fn shop_map() -> PathMap {
+  map_of([("/app/", `C:\shop\`)], right: :windows, clean_paths: true)
 }
-
-fn shop_map() -> PathMap { cleaning_map([("/app/", `C:\shop\`)], :windows) }
 
 test "a path that no rule matches is cleaned, if the option is on" {
   path = each("/app/build/../src/a.c", "/app/./src//a.c", "/tmp/x/.././../app/src/a.c")
@@ -1034,13 +1007,17 @@ test "cleaning moves no path to another drive" {
 }
 
 test "cleaning moves no path to another share, and leaves a long Windows path alone" {
-  map = cleaning_map([("/nas/<s>/", `\\nas\<s>\`), ("/long/", `\\?\D:\in\`)], :windows)
+  map = map_of(
+    [("/nas/<s>/", `\\nas\<s>\`), ("/long/", `\\?\D:\in\`)],
+    right: :windows,
+    clean_paths: true,
+  )
   expect map.translate(`\\nas\code\\x\..\a.c`, :to_left) == "/nas/code/a.c"
   expect map.translate(each(`\\nas\code\..\hr\a.c`, `\\?\D:\in\x\..\a.c`), :to_left) fails :no_rule
 }
 
 test "cleaning moves no URL to another host or drive" {
-  map = cleaning_map(
+  map = map_of(
     [
       ("file:///C:/", "/c/"),
       ("file:///D:/", "/d/"),
@@ -1048,7 +1025,7 @@ test "cleaning moves no URL to another host or drive" {
       ("/D:/", "/e/"),
       ("file://pc/D:/", "/f/"),
     ],
-    :posix,
+    clean_paths: true,
   )
   outside = each(
     "file:///C:/../D:/x",
@@ -1063,11 +1040,8 @@ test "cleaning moves no URL to another host or drive" {
 }
 
 test "cleaning keeps the share after UNC, and leaves an NT path alone" {
-  rules = [
-    Rule { left: `\\.\UNC\nas\<s>\`, right: "/nas/<s>/" },
-    Rule { left: `\??\D:\`, right: "/nt/" },
-  ]
-  map = PathMap(rules, left: :windows, clean_paths: true)
+  pairs: List<(Text, Text)> = [(`\\.\UNC\nas\<s>\`, "/nas/<s>/"), (`\??\D:\`, "/nt/")]
+  map = map_of(pairs, left: :windows, clean_paths: true)
   outside =
     each(`\\.\UNC\nas\code\..\hr\a`, "//./unc/nas/code/../hr/a", `\??\C:\..\D:\x`, `\??\D:\y\..\x`)
   expect map.translate(outside, :to_right) fails :no_rule
@@ -1075,9 +1049,9 @@ test "cleaning keeps the share after UNC, and leaves an NT path alone" {
 }
 
 test "a rule that spells out what cleaning drops still gets the paths that it matches" {
-  map = cleaning_map(
+  map = map_of(
     [("src/", "/s/"), ("./src/", "/dot/"), ("../../lib/", "/l/"), ("file:///app/", "/u/")],
-    :posix,
+    clean_paths: true,
   )
   expect map.explain("./src/a.c", :to_right) == Translation { path: "/dot/a.c", rule: 1 }
   expect map.explain("./src/./a.c", :to_right) == Translation { path: "/dot/a.c", rule: 1 }
@@ -1086,9 +1060,9 @@ test "a rule that spells out what cleaning drops still gets the paths that it ma
 }
 
 test "a cleaned path keeps its first dot for a rule that spells it out" {
-  map = cleaning_map(
+  map = map_of(
     [("webpack:///./", "/app/"), ("webpack:///", "/ext/"), ("webpack://shop/./", "/shop/")],
-    :posix,
+    clean_paths: true,
   )
   path = each("webpack:///./src//a.js", "webpack:///./src/x/../a.js")
   expect map.explain(path, :to_right) == Translation { path: "/app/src/a.js", rule: 0 }
@@ -1100,14 +1074,14 @@ test "a cleaned path keeps its first dot for a rule that spells it out" {
 }
 
 test "the first dot is only dropped if no rule matches with it" {
-  map = cleaning_map(
+  map = map_of(
     [
       ("src/", "/s/"),
       ("./src/", "/dot/"),
       ("lib/", "/l/"),
       ("./<d...>/<n>.ts", "/t/<d...>/<n>.js"),
     ],
-    :posix,
+    clean_paths: true,
   )
   expect map.explain("./src/./a.c", :to_right) == Translation { path: "/dot/a.c", rule: 1 }
   expect map.explain("./lib//a.c", :to_right) == Translation { path: "/l/a.c", rule: 2 }
@@ -1116,7 +1090,11 @@ test "the first dot is only dropped if no rule matches with it" {
 }
 
 test "a path that's matched and refused isn't cleaned" {
-  map = cleaning_map([("a/", `0\`), ("./a/", `1\`), ("./<n>/b", `2\<n>`), ("a/nul", "3")], :windows)
+  map = map_of(
+    [("a/", `0\`), ("./a/", `1\`), ("./<n>/b", `2\<n>`), ("a/nul", "3")],
+    right: :windows,
+    clean_paths: true,
+  )
   expect map.translate(each("./a/b", "././a/b"), :to_right) fails :tie([1, 2])
   expect map.translate("a/./b", :to_right) == `0\b`
   expect_unwritable(map, each("./a/nul", "././a/nul"), :to_right, rule: 1)
@@ -1124,9 +1102,9 @@ test "a path that's matched and refused isn't cleaned" {
 }
 
 test "rules win and tie on the cleaned form" {
-  map = cleaning_map(
+  map = map_of(
     [("src/", "/s/"), ("src/gen/", "/g/"), ("<d...>/<n>.ts", "/t/<d...>/<n>.js")],
-    :posix,
+    clean_paths: true,
   )
   expect map.explain("src/x/../gen/a.c", :to_right) == Translation { path: "/g/a.c", rule: 1 }
   expect map.explain("src/gen/../a.c", :to_right) == Translation { path: "/s/a.c", rule: 0 }
