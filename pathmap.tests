@@ -1,7 +1,10 @@
 import random { Rng }
 import ./tests/support/maps { clash, expect_unwritable, map_of, outcome_of, strictly, windows_map }
 import ./tests/support/model
+import ./tests/support/model_disk { ModelDisk }
 import ./tests/support/random_texts
+import ./tests/support/syncs { Sync }
+import ./tests/support/worlds { World }
 
 test "pieces are carried across in both directions" {
   map = map_of([("pkg/<name>/src/<dirs...>/<stem>.ts", "out/<dirs...>/<name>-<stem>.js")])
@@ -476,81 +479,6 @@ test "a thousand rules and a very deep path need no limits" {
   expect map.translate_strict("/work/pkg99/" + deep, :to_right) == "/app/99/" + deep
 }
 
-// A few small rules, and paths that are likely to match their left sides.
-data World { lefts: List<Text>, rights: List<Text>, left: Style, right: Style, paths: List<Text> }
-
-fn World.new(seed: u32, left: Style, right: Style) -> World {
-  var rng = random.new(seed), world = World { lefts: [], rights: [], left, right, paths: [] }
-  for _ in 0..=rng.below(5) {
-    wildcards = random_texts.some_wildcards(edit rng)
-    var replay = copy rng
-    pattern = random_texts.pattern_with(edit rng, wildcards, left)
-    for _ in 0..25 {
-      world.paths.push(random_texts.path_like(edit rng, pattern, left))
-    }
-
-    world.lefts.push(pattern)
-
-    // Some rules have the same names on both sides, so that their paths only just go astray.
-    if rng.below(4) > 0 { replay = random.new(rng.below(1 << 32)) }
-    world.rights.push(random_texts.pattern_with(edit replay, wildcards, right))
-  }
-
-  world
-}
-
-// The world in other words, which make devices alone or together. Its shares become long paths.
-fn World.with_devices(self) -> World {
-  (a, b) = each(("au", "nul"), ("a", "ux"), ("com", "²"))
-  World {
-    ..self,
-    lefts: reworded(@lefts, a, b),
-    rights: reworded(@rights, a, b),
-    paths: reworded(@paths, a, b),
-  }
-}
-
-fn reworded(texts: [Text], a: Str, b: Str) -> List<Text> {
-  texts.map(text => {
-    is_share = text.replace(`\`, "/").starts_with("//")
-    long = if is_share { "{text[..2]}?/{text[2..]}" } else { copy text }
-    long.replace("a", a).replace("A", a.upper_ascii()).replace("b", b)
-  })
-}
-
-// The world in words that make a URL's "..", alone or together. Each "a:" becomes a scheme, and
-// either side may be put under a host.
-fn World.with_urls(self) -> World {
-  (a, b) = each(("%2e", "#"), (".%2", "e"))
-  (left, right) = each(("", ""), ("url://h/", ""), ("", "url://h/"))
-  World {
-    ..self,
-    lefts: reworded(@lefts, a, b).map(text => left + text),
-    rights: reworded(@rights, a, b).map(text => right + text),
-    paths: reworded(@paths, a, b).map(text => left + text),
-  }
-}
-
-fn World.rules(self) -> List<Rule> {
-  List.filled_by(@lefts.size, index => Rule { left: @lefts[index], right: @rights[index] })
-}
-
-fn World.map(self) -> PathMap { PathMap(@rules(), @left, @right) }
-
-fn World.mirrored(self) -> World {
-  World { lefts: @rights, rights: @lefts, left: @right, right: @left, paths: [] }
-}
-
-fn World.explain(self, path: Str) -> Translation fails Refusal {
-  best = model.most_specific(@lefts, path, @left)
-  [rule] = best else fail if best.is_empty() { :no_rule } else { :tie(best) }
-  pieces = model.pieces_of(@lefts[rule], path, @left) else panic("it matched")
-  names = model.written(@rights[rule], pieces, @right) else fail :unwritable(rule)
-  if model.carries_special_name(@lefts[rule], pieces, @left) { fail :unwritable(rule) }
-  if model.carries_special_name(@rights[rule], pieces, @right) { fail :unwritable(rule) }
-  Translation { path: model.text_of(names, @right, model.ends_in_separator(path, @left)), rule }
-}
-
 test "translating agrees with the model, from either side" (seed: u32, left: Style, right: Style) {
   expect_translations_of(World(seed, left, right))
 }
@@ -566,8 +494,9 @@ test "translating agrees with the model among URLs" (seed: u32, left: Style, rig
 fn expect_translations_of(world: World) {
   map = world.map()
   mirror = world.mirrored().map()
+  model_map = world.model_map()
   for path in world.paths {
-    expected = outcome_of(() => world.explain(path))
+    expected = outcome_of(() => model_map.explain(path))
     expect outcome_of(() => map.explain(path, :to_right)) == expected
     expect outcome_of(() => mirror.explain(path, :to_left)) == expected
   }
@@ -585,28 +514,18 @@ test "the order of the rules changes nothing" (seed: u32, left: Style, right: St
   }
 }
 
-// Returns none unless the model translates the path, and then doesn't bring it back.
-fn World.stray_at(self, path: Str) -> Stray? {
-  there = @explain(path) catch _ { return none }
-  back = @mirrored().explain(there.path) catch refusal {
-    return Stray { path, there, back: :refused(refusal) }
-  }
-
-  if model.is_same_path(path, back.path, @left) { return none }
-  Stray { path, there, back: :elsewhere(back) }
-}
-
 test "strict mode refuses just the paths that go astray" (seed: u32, left: Style, right: Style) {
   world = World(seed, left, right)
   map = world.map()
+  model_map = world.model_map()
   for path in world.paths {
     lenient = map.translate(path, :to_right) catch _ { continue }
     strict = map.translate_strict(path, :to_right) catch Stray(stray) {
-      expect world.stray_at(path) == stray
+      expect model_map.stray_at(path) == stray
       continue
     }
 
-    expect world.stray_at(path) is none and strict == lenient
+    expect model_map.stray_at(path) is none and strict == lenient
   }
 }
 
@@ -658,11 +577,12 @@ test "strays are real, and none is missed, among URLs" (seed: u32, left: Style, 
 }
 
 fn expect_strays_of(world: World) {
+  model_map = world.model_map()
   strays = world.map().strays(:to_right)
   expect world.mirrored().map().strays(:to_left) == strays
-  for stray in strays { expect world.stray_at(stray.path) == stray }
+  for stray in strays { expect model_map.stray_at(stray.path) == stray }
   for path in world.paths {
-    known = world.stray_at(path) else continue
+    known = model_map.stray_at(path) else continue
     examples = strays.filter(stray => stray.there.rule == known.there.rule)
     for rival in 0..world.lefts.size {
       if is_in_the_way(rival, known) { expect examples.any(stray => is_in_the_way(rival, stray)) }
@@ -850,45 +770,23 @@ test "each answer prints as a sentence" {
     == "the path wouldn't come back with its folders spelled as in paths[1]"
 }
 
-// Two lists for a world's rules, whose paths are close to each other. They go to the right.
-data Sync { world: World, paths: List<Text>, existing: List<Text> }
-
-fn Sync.new(seed: u32, left: Style, right: Style) -> Sync {
-  world = World(seed, left, right)
-  map = world.map()
-  passing = world.paths.filter(path => strictly(map, path) is :accepted(_))
-  var rng = random.new(seed), paths = copy world.paths[..2], existing = List<Text>()
-  for _ in 0..6 {
-    path = rng.choice(passing) else break
-    there = map.translate(path, :to_right)
-    for _ in 0..=rng.below(3) { paths.push(random_texts.path_near(edit rng, path, left)) }
-    if rng.below(2) == 0 {
-      existing.push(random_texts.path_near(edit rng, there, right))
-    }
-  }
-
-  Sync { world, paths, existing }
-}
-
-fn Sync.answers(self) -> List<Answer> { @world.map().translate_all(@paths, :to_right, @existing) }
-
 fn returns_as(map: PathMap, there: Str, path: Str) -> Bool {
   back = map.translate(there, :to_left) catch _ { return false }
   model.is_same_path(back, path, map.left.style)
 }
 
 // Every clash that the listed path has, found by comparing its translation with each other.
-fn Sync.clashes_of(self, own: Size, there: Str) -> List<Clash> {
-  map = @world.map()
+fn clashes_of(sync: Sync, own: Size, there: Str) -> List<Clash> {
+  map = sync.world.map()
   var others = List<(Other, Text)>(), clashes = List<Clash>()
-  for at, path in @paths {
+  for at, path in sync.paths {
     if at != own and strictly(map, path) is :accepted(text) { others.push((:listed(at), text)) }
   }
 
-  for at, text in @existing { others.push((:existing(at), text)) }
-  far = @world.right
+  for at, text in sync.existing { others.push((:existing(at), text)) }
+  far = sync.world.right
   for (other, text) in others {
-    if model.is_same_path(there, text, far) and not returns_as(map, text, @paths[own]) {
+    if model.is_same_path(there, text, far) and not returns_as(map, text, sync.paths[own]) {
       clashes.push(Clash { kind: :same_place, other })
     }
 
@@ -896,7 +794,7 @@ fn Sync.clashes_of(self, own: Size, there: Str) -> List<Clash> {
       clashes.push(Clash { kind: :file_and_folder, other })
     }
 
-    if not returns_as(map, model.respelled(there, text, far), @paths[own]) {
+    if not returns_as(map, model.respelled(there, text, far), sync.paths[own]) {
       clashes.push(Clash { kind: :respelled_folder, other })
     }
   }
@@ -912,7 +810,7 @@ test "a list's clashes are real, of the first kind, and none is missed" (seed: u
   expect sync.world.mirrored().map().translate_all(sync.paths, :to_left, sync.existing) == answers
   for at, path in sync.paths {
     strict = strictly(map, path)
-    clashes: List<Clash> = if strict is :accepted(there) { sync.clashes_of(at, there) } else { [] }
+    clashes: List<Clash> = if strict is :accepted(there) { clashes_of(sync, at, there) } else { [] }
     if clashes.min_by(found => Int(found.kind)) is some(first) {
       expect answers[at] is :clash(said) and clashes.has(said) and said.kind == first.kind
     } else {
@@ -932,37 +830,6 @@ test "the order of the lists changes only which other a clash names" (seed: u32,
     expect kind_of(answer) == kind_of(before)
     expect answer is :clash(_) or answer == before
   }
-}
-
-// A disk keeps the spelling that each file or folder was first made with.
-data DiskEntry { names: List<Text>, is_folder: Bool }
-data ModelDisk { style: Style, entries: List<DiskEntry> = [] }
-
-// Adds a path and its folders just as they're spelled, whatever is in their way.
-fn ModelDisk.add(edit self, path: Str) {
-  names = model.names_in(path, @style)
-  for depth in 1..=names.size {
-    is_folder = depth < names.size or model.is_folder(path, @style)
-    @entries.push(DiskEntry { names: names[..depth], is_folder })
-  }
-}
-
-// Writes a path, which mustn't find a file for a folder or the reverse, and returns its spelling.
-fn ModelDisk.write(edit self, path: Str) -> Text {
-  var names = model.names_in(path, @style)
-  for depth in 1..=names.size {
-    wanted = model.text_of(names[..depth], @style, true)
-    found = @entries.first_where(entry => {
-      model.is_same_path(model.text_of(entry.names, @style, true), wanted, @style)
-    }) else break
-
-    expect found.is_folder == (depth < names.size or model.is_folder(path, @style))
-    names[depth - 1] = found.names[depth - 1]
-  }
-
-  spelled = model.text_of(names, @style, model.is_folder(path, @style))
-  @add(spelled)
-  spelled
 }
 
 test "accepted paths can be written in any order, and each comes back" (seed: u32, order: u32) {
@@ -1135,23 +1002,10 @@ test "a path that had to be cleaned doesn't come back, so it's a stray" {
     == [:stray(stray), :accepted(`C:\shop\a.c`), :refused(:unwritable(0))]
 }
 
-fn World.cleaning_map(self) -> PathMap { PathMap(@rules(), @left, @right, clean_paths: true) }
-
 // The paths, and then each of them again with detours.
 fn with_detours(paths: [Text], style: Style, seed: u32) -> List<Text> {
   var rng = random.new(seed)
   paths + paths.map(path => random_texts.path_with_detours(edit rng, path, style))
-}
-
-// The world under one start, after which about half of its left patterns and paths have a ".".
-fn World.with_dots(self, seed: u32) -> World {
-  start = each("", "url://h/")
-  var rng = random.new(seed)
-  World {
-    ..self,
-    lefts: @lefts.map(pattern => start + "./".repeat(rng.below(2)) + pattern),
-    paths: @paths.map(path => start + "./".repeat(rng.below(2)) + path),
-  }
 }
 
 test "translating with cleaning agrees with the model" (seed: u32, left: Style, right: Style) {
@@ -1163,13 +1017,11 @@ test "cleaning agrees with the model among first dots" (seed: u32, left: Style, 
 }
 
 fn expect_cleaned_translations_of(world: World, seed: u32) {
-  map = world.cleaning_map()
-  mirror = world.mirrored().cleaning_map()
+  map = world.map(clean_paths: true)
+  mirror = world.mirrored().map(clean_paths: true)
+  model_map = world.model_map()
   for path in with_detours(world.paths, world.left, seed) {
-    forms = [copy path] + model.cleaned(path, world.left)
-    matched = forms.filter(form => world.lefts.any(left => model.matches(left, form, world.left)))
-    reading = matched.first() else path
-    expected = outcome_of(() => world.explain(reading))
+    expected = outcome_of(() => model_map.explain_with_cleaning(path))
     expect outcome_of(() => map.explain(path, :to_right)) == expected
     expect outcome_of(() => mirror.explain(path, :to_left)) == expected
   }
@@ -1177,7 +1029,7 @@ fn expect_cleaned_translations_of(world: World, seed: u32) {
 
 test "cleaning changes no path that a list accepts, and no clash" (seed: u32) {
   sync = Sync(seed, each(Style.all), each(Style.all))
-  map = sync.world.cleaning_map()
+  map = sync.world.map(clean_paths: true)
   paths = with_detours(sync.paths, sync.world.left, seed)
   existing = with_detours(sync.existing, sync.world.right, seed)
   answers = map.translate_all(paths, :to_right, existing)
@@ -1192,6 +1044,6 @@ test "cleaning changes no path that a list accepts, and no clash" (seed: u32) {
 
 test "cleaning changes neither search" (seed: u32, left: Style, right: Style) {
   world = World(seed, left, right)
-  expect world.cleaning_map().strays(:to_right) == world.map().strays(:to_right)
-  expect world.cleaning_map().overlaps(:to_right) == world.map().overlaps(:to_right)
+  expect world.map(clean_paths: true).strays(:to_right) == world.map().strays(:to_right)
+  expect world.map(clean_paths: true).overlaps(:to_right) == world.map().overlaps(:to_right)
 }
