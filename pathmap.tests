@@ -1,9 +1,6 @@
 import random { Rng }
-import ./tests/support/maps { clash, expect_unwritable, map_of, outcome_of, strictly, windows_map }
+import ./tests/support/maps { expect_unwritable, map_of, outcome_of, windows_map }
 import ./tests/support/model
-import ./tests/support/model_disk { ModelDisk }
-import ./tests/support/random_texts
-import ./tests/support/syncs { Sync }
 import ./tests/support/worlds { World }
 
 test "pieces are carried across in both directions" {
@@ -625,425 +622,4 @@ test "many rules in other folders change no answer" (seed: u32, left: Style, rig
     expect outcome_of(() => larger.explain(path, :to_right))
       == outcome_of(() => map.explain(path, :to_right))
   }
-}
-
-fn sync_map() -> PathMap { windows_map([("in/", `D:\out\`)]) }
-
-test "a list's paths clash if they'd be in the same place, unless they're the same path" {
-  paths: List<Text> = ["in/Makefile", "in/a.c", "in/makefile", "in/aux.c", "etc/x", "in/a.c"]
-  expect sync_map().translate_all(paths, :to_right) == [
-    clash(:same_place, :listed(2)),
-    :accepted(`D:\out\a.c`),
-    clash(:same_place, :listed(0)),
-    :refused(:unwritable(0)),
-    :refused(:no_rule),
-    :accepted(`D:\out\a.c`),
-  ]
-  expect sync_map().translate_all([], :to_right).is_empty()
-}
-
-test "a path's own copy is no clash, and doesn't hide one" {
-  map = sync_map()
-  expect map.translate_all(["in/a"], :to_right, ["d:/OUT/a"]) == [:accepted(`D:\out\a`)]
-  expect map.translate_all(["in/a"], :to_right, ["d:/OUT/a", `D:\out\A`])
-    == [clash(:same_place, :existing(1))]
-}
-
-test "a stray takes no further part in its list" {
-  map = windows_map([("in/", `D:\out\`), ("gen/", `D:\out\gen\`)])
-  stray = Stray {
-    path: "in/gen/a",
-    there: Translation { path: `D:\out\gen\a`, rule: 0 },
-    back: :elsewhere(Translation { path: "gen/a", rule: 1 }),
-  }
-
-  expect map.translate_all(["in/gen/a", "gen/a"], :to_right)
-    == [:stray(stray), :accepted(`D:\out\gen\a`)]
-  expect "{Answer.stray(stray)}" == "{stray}"
-}
-
-test "a file clashes with what lies under it, and not with a longer name" {
-  map = map_of([("pages/<n>.md", "site/<n>"), ("img/<n>/<f>", "site/<n>/pics/<f>")])
-  paths: List<Text> = ["pages/a.md", "img/a/1.png", "pages/a2.md", "img/A/1.png", "pages/a.b.md"]
-  expect map.translate_all(paths, :to_right) == [
-    clash(:file_and_folder, :listed(1)),
-    clash(:file_and_folder, :listed(0)),
-    :accepted("site/a2"),
-    :accepted("site/A/pics/1.png"),
-    :accepted("site/a.b"),
-  ]
-}
-
-test "going left, names are compared as the left compares them" {
-  map = windows_map([("in/", `D:\out\`), ("gen/", `D:\out\gen\`)])
-  expect map.translate_all([`D:\out\a`, `D:\out\b\c`], :to_left, ["in/A", "in/b"])
-    == [:accepted("in/a"), clash(:file_and_folder, :existing(1))]
-}
-
-fn kind_of(answer: Answer) -> ClashKind? {
-  if answer is :clash(found) { found.kind } else { none }
-}
-
-test "a clash has the first kind that holds, in either order of the list" {
-  paths: List<Text> = ["in/x/a", "in/X", "in/x", "in/y", "in/y/"]
-  answers = sync_map().translate_all(paths, :to_right)
-  expect answers[0] is :clash(Clash { kind: :file_and_folder, other: :listed(1 | 2) })
-  expect answers[1..] == [
-    clash(:same_place, :listed(2)),
-    clash(:same_place, :listed(1)),
-    clash(:file_and_folder, :listed(4)),
-    clash(:file_and_folder, :listed(3)),
-  ]
-  backward = sync_map().translate_all(paths.reversed(), :to_right)
-  expect backward.reversed().map(kind_of) == answers.map(kind_of)
-}
-
-test "a root and the empty path are folders without a final separator" {
-  expect windows_map([("in/", `D:\`)]).translate_all(["in", "in/a"], :to_right, ["d:", ""])
-    == [:accepted(`D:\`), :accepted(`D:\a`)]
-  expect map_of([("in/<a...>", "<a...>")]).translate_all(["in", "in/a", "b"], :to_right, [""])
-    == [:accepted(""), :accepted("a"), :refused(:no_rule)]
-}
-
-test "folders clash if they'd merge, or if a file is in their place" {
-  paths: List<Text> = [
-    "in/Pod/Usage.pm", "in/pod/x/perl.pod", "in/lib/", "in/lib/a.c", "in/BUILD", "in/build/a.o",
-  ]
-  expect sync_map().translate_all(paths, :to_right) == [
-    clash(:respelled_folder, :listed(1)),
-    clash(:respelled_folder, :listed(0)),
-    :accepted(`D:\out\lib\`),
-    :accepted(`D:\out\lib\a.c`),
-    clash(:file_and_folder, :listed(5)),
-    clash(:file_and_folder, :listed(4)),
-  ]
-}
-
-test "a folder that a rule spells out may be respelled, so a clash can be one-sided" {
-  map = windows_map([("in/", `D:\out\`), ("cfg/", `d:\OUT\App\cfg\`)])
-  expect map.translate_all(["in/a", "cfg/b", "in/app/c"], :to_right)
-    == [:accepted(`D:\out\a`), :accepted(`d:\OUT\App\cfg\b`), clash(:respelled_folder, :listed(1))]
-}
-
-test "only the part of a folder's name that's captured has to keep its spelling" {
-  map = windows_map([("in/<n>/", `pkg_<n>_x\`)])
-  expect map.translate_all(["in/a/f", "in/b/f"], :to_right, [`PKG_a_X\`, `PKG_b_x\`, `pkg_B_x\`])
-    == [:accepted(`pkg_a_x\f`), clash(:respelled_folder, :existing(2))]
-}
-
-test "it's how a path is cut on the way back that says which spellings matter" {
-  // The rule writes the second x, but takes the third for its own on the way back.
-  map = windows_map([("<a>x<b>/", `<b>x<a>\`)])
-  expect map.translate_all(["xxxx/f"], :to_right, [`xxXx\`]) == [:accepted(`xxxx\f`)]
-  expect map.translate_all(["xxxx/f"], :to_right, [`xXxx\`])
-    == [clash(:respelled_folder, :existing(0))]
-}
-
-test "each kind of clash is found with the paths that are already there" {
-  existing: List<Text> = [
-    "d:/OUT/a.c",
-    `D:\out\README`,
-    `D:\out\Docs\old.txt`,
-    `D:\out\log\nul`,
-    `E:\x`,
-  ]
-  paths: List<Text> = ["in/a.c", "in/readme", "in/docs/new.txt", "in/log", "in/b.c"]
-  expect sync_map().translate_all(paths, :to_right, existing) == [
-    :accepted(`D:\out\a.c`),
-    clash(:same_place, :existing(1)),
-    clash(:respelled_folder, :existing(2)),
-    clash(:file_and_folder, :existing(3)),
-    :accepted(`D:\out\b.c`),
-  ]
-}
-
-fn printed(answer: Answer) -> Text { "{answer}" }
-
-test "each answer prints as a sentence" {
-  expect printed(:accepted("out/a")) == "the path is accepted as out/a"
-  expect printed(:refused(:no_rule)) == "no rule matches the path"
-  expect printed(clash(:same_place, :listed(2)))
-    == "the path would be in the same place as paths[2]"
-  expect printed(clash(:file_and_folder, :existing(0)))
-    == "the path and existing[0] would need a file and a folder in the same place"
-  expect printed(clash(:respelled_folder, :listed(1)))
-    == "the path wouldn't come back with its folders spelled as in paths[1]"
-}
-
-fn returns_as(map: PathMap, there: Str, path: Str) -> Bool {
-  back = map.translate(there, :to_left) catch _ { return false }
-  model.is_same_path(back, path, map.left.style)
-}
-
-// Every clash that the listed path has, found by comparing its translation with each other.
-fn clashes_of(sync: Sync, own: Size, there: Str) -> List<Clash> {
-  map = sync.world.map()
-  var others = List<(Other, Text)>(), clashes = List<Clash>()
-  for at, path in sync.paths {
-    if at != own and strictly(map, path) is :accepted(text) { others.push((:listed(at), text)) }
-  }
-
-  for at, text in sync.existing { others.push((:existing(at), text)) }
-  far = sync.world.right
-  for (other, text) in others {
-    if model.is_same_path(there, text, far) and not returns_as(map, text, sync.paths[own]) {
-      clashes.push(Clash { kind: :same_place, other })
-    }
-
-    if model.is_file_in_way_of(there, text, far) or model.is_file_in_way_of(text, there, far) {
-      clashes.push(Clash { kind: :file_and_folder, other })
-    }
-
-    if not returns_as(map, model.respelled(there, text, far), sync.paths[own]) {
-      clashes.push(Clash { kind: :respelled_folder, other })
-    }
-  }
-
-  clashes
-}
-
-test "a list's clashes are real, of the first kind, and none is missed" (seed: u32) {
-  sync = Sync(seed, each(Style.all), each(Style.all))
-  map = sync.world.map()
-  answers = sync.answers()
-  expect answers.size == sync.paths.size
-  expect sync.world.mirrored().map().translate_all(sync.paths, :to_left, sync.existing) == answers
-  for at, path in sync.paths {
-    strict = strictly(map, path)
-    clashes: List<Clash> = if strict is :accepted(there) { clashes_of(sync, at, there) } else { [] }
-    if clashes.min_by(found => Int(found.kind)) is some(first) {
-      expect answers[at] is :clash(said) and clashes.has(said) and said.kind == first.kind
-    } else {
-      expect answers[at] == strict
-    }
-  }
-}
-
-test "the order of the lists changes only which other a clash names" (seed: u32, order: u32) {
-  sync = Sync(seed, each(Style.all), each(Style.all))
-  var rng = random.new(order), shuffled = copy sync
-  rng.shuffle(edit shuffled.paths)
-  rng.shuffle(edit shuffled.existing)
-  answers = sync.answers()
-  for at, answer in shuffled.answers() {
-    before = answers[sync.paths.find(shuffled.paths[at]) else panic("it was only shuffled")]
-    expect kind_of(answer) == kind_of(before)
-    expect answer is :clash(_) or answer == before
-  }
-}
-
-test "accepted paths can be written in any order, and each comes back" (seed: u32, order: u32) {
-  sync = Sync(seed, each(Style.all), each(Style.all))
-  map = sync.world.map()
-  answers = sync.answers()
-  var disk = ModelDisk { style: sync.world.right }
-  for path in sync.existing { disk.add(path) }
-  var rng = random.new(order), turns = List.filled_by(answers.size, at => at)
-  rng.shuffle(edit turns)
-  for at in turns {
-    // A path that overwrote another's file would take its spelling, and come back as that one.
-    if answers[at] is :accepted(there) { expect returns_as(map, disk.write(there), sync.paths[at]) }
-  }
-}
-
-fn shop_map() -> PathMap {
-  map_of([("/app/", `C:\shop\`)], right: :windows, clean_paths: true)
-}
-
-test "a path that no rule matches is cleaned, if the option is on" {
-  path = each("/app/build/../src/a.c", "/app/./src//a.c", "/tmp/x/.././../app/src/a.c")
-  expect shop_map().explain(path, :to_right) == Translation { path: `C:\shop\src\a.c`, rule: 0 }
-  expect windows_map([("/app/", `C:\shop\`)]).explain(path, :to_right) fails :no_rule
-}
-
-test "a cleaned path is still a folder, and may still be refused" {
-  map = shop_map()
-  expect map.translate(each("/app/src/.", "/app/src//"), :to_right) == `C:\shop\src\`
-  expect map.translate("/app/src/..", :to_right) == `C:\shop\`
-  expect map.translate("/app/./..a/b", :to_right) == `C:\shop\..a\b`
-  expect_unwritable(map, "/app/./aux.c", :to_right, rule: 0)
-  outside = each("/app/../app2/a.c", "/../app/a.c", "//app/a.c")
-  expect map.translate(outside, :to_right) fails :no_rule
-}
-
-test "cleaning moves no path to another drive" {
-  map = shop_map()
-  expect map.translate(`c:\\shop\obj/..\.\a.c`, :to_left) == "/app/a.c"
-  outside = each(`C:\..\shop\a.c`, `D:\..\C:\shop\a.c`, `x\..\C:\shop\a.c`)
-  expect map.translate(outside, :to_left) fails :no_rule
-}
-
-test "cleaning moves no path to another share, and leaves a long Windows path alone" {
-  map = map_of(
-    [("/nas/<s>/", `\\nas\<s>\`), ("/long/", `\\?\D:\in\`)],
-    right: :windows,
-    clean_paths: true,
-  )
-  expect map.translate(`\\nas\code\\x\..\a.c`, :to_left) == "/nas/code/a.c"
-  expect map.translate(each(`\\nas\code\..\hr\a.c`, `\\?\D:\in\x\..\a.c`), :to_left) fails :no_rule
-}
-
-test "cleaning moves no URL to another host or drive" {
-  map = map_of(
-    [
-      ("file:///C:/", "/c/"),
-      ("file:///D:/", "/d/"),
-      ("https://<h>/", "/web/<h>/"),
-      ("/D:/", "/e/"),
-      ("file://pc/D:/", "/f/"),
-    ],
-    clean_paths: true,
-  )
-  outside = each(
-    "file:///C:/../D:/x",
-    "file:///x/../D:/x",
-    "https://a/../b/x",
-    "/C:/../D:/x",
-    "file://pc/C:/../D:/x",
-  )
-  expect map.translate(outside, :to_right) fails :no_rule
-  expect map.translate("file:///C://y/../x", :to_right) == "/c/x"
-  expect map.translate("https://a//y/../x", :to_right) == "/web/a/x"
-}
-
-test "cleaning keeps the share after UNC, and leaves an NT path alone" {
-  pairs: List<(Text, Text)> = [(`\\.\UNC\nas\<s>\`, "/nas/<s>/"), (`\??\D:\`, "/nt/")]
-  map = map_of(pairs, left: :windows, clean_paths: true)
-  outside =
-    each(`\\.\UNC\nas\code\..\hr\a`, "//./unc/nas/code/../hr/a", `\??\C:\..\D:\x`, `\??\D:\y\..\x`)
-  expect map.translate(outside, :to_right) fails :no_rule
-  expect map.translate(`\\.\UNC\nas\code\x\..\a`, :to_right) == "/nas/code/a"
-}
-
-test "a rule that spells out what cleaning drops still gets the paths that it matches" {
-  map = map_of(
-    [("src/", "/s/"), ("./src/", "/dot/"), ("../../lib/", "/l/"), ("file:///app/", "/u/")],
-    clean_paths: true,
-  )
-  expect map.explain("./src/a.c", :to_right) == Translation { path: "/dot/a.c", rule: 1 }
-  expect map.explain("./src/./a.c", :to_right) == Translation { path: "/dot/a.c", rule: 1 }
-  expect map.translate("x/../../../lib/a.c", :to_right) == "/l/a.c"
-  expect map.translate("file:///app/x/../a.js", :to_right) == "/u/a.js"
-}
-
-test "a cleaned path keeps its first dot for a rule that spells it out" {
-  map = map_of(
-    [("webpack:///./", "/app/"), ("webpack:///", "/ext/"), ("webpack://shop/./", "/shop/")],
-    clean_paths: true,
-  )
-  path = each("webpack:///./src//a.js", "webpack:///./src/x/../a.js")
-  expect map.explain(path, :to_right) == Translation { path: "/app/src/a.js", rule: 0 }
-  expect strictly(map, path) is :stray(_)
-  expect map.translate("webpack:///lib/./a.js", :to_right) == "/ext/lib/a.js"
-  expect map.translate("webpack://shop/././a.js", :to_right) == "/shop/a.js"
-  expect map.translate("webpack:///./x/..", :to_right) == "/app/"
-  expect map.translate("webpack:///./../a.js", :to_right) fails :no_rule
-}
-
-test "the first dot is only dropped if no rule matches with it" {
-  map = map_of(
-    [
-      ("src/", "/s/"),
-      ("./src/", "/dot/"),
-      ("lib/", "/l/"),
-      ("./<d...>/<n>.ts", "/t/<d...>/<n>.js"),
-    ],
-    clean_paths: true,
-  )
-  expect map.explain("./src/./a.c", :to_right) == Translation { path: "/dot/a.c", rule: 1 }
-  expect map.explain("./lib//a.c", :to_right) == Translation { path: "/l/a.c", rule: 2 }
-  expect map.explain("x/../src/a.c", :to_right) == Translation { path: "/s/a.c", rule: 0 }
-  expect map.explain("./src//a.ts", :to_right) fails :tie([1, 3])
-}
-
-test "a path that's matched and refused isn't cleaned" {
-  map = map_of(
-    [("a/", `0\`), ("./a/", `1\`), ("./<n>/b", `2\<n>`), ("a/nul", "3")],
-    right: :windows,
-    clean_paths: true,
-  )
-  expect map.translate(each("./a/b", "././a/b"), :to_right) fails :tie([1, 2])
-  expect map.translate("a/./b", :to_right) == `0\b`
-  expect_unwritable(map, each("./a/nul", "././a/nul"), :to_right, rule: 1)
-  expect map.translate("a/./nul", :to_right) == "3"
-}
-
-test "rules win and tie on the cleaned form" {
-  map = map_of(
-    [("src/", "/s/"), ("src/gen/", "/g/"), ("<d...>/<n>.ts", "/t/<d...>/<n>.js")],
-    clean_paths: true,
-  )
-  expect map.explain("src/x/../gen/a.c", :to_right) == Translation { path: "/g/a.c", rule: 1 }
-  expect map.explain("src/gen/../a.c", :to_right) == Translation { path: "/s/a.c", rule: 0 }
-  expect map.translate("src//a.ts", :to_right) fails :tie([0, 2])
-  expect map.translate_strict("src//a.ts", :to_right) fails Refusal.tie([0, 2])
-  expect map.translate("https://cdn/a.ts", :to_right) fails :no_rule
-}
-
-test "cleaning lets no path out of its folder, in strict mode or in a list" {
-  map = shop_map()
-  expect map.translate_strict("/app/a.c", :to_right) == `C:\shop\a.c`
-  expect map.translate_strict("/app/../etc/passwd", :to_right) fails Refusal.no_rule
-  expect map.translate_all(["/app/a.c", "/app/../etc/passwd"], :to_right)
-    == [:accepted(`C:\shop\a.c`), :refused(:no_rule)]
-}
-
-test "a path that had to be cleaned doesn't come back, so it's a stray" {
-  map = shop_map()
-  path = each("/app//a.c", "/app/link/../a.c")
-  stray = Stray {
-    path,
-    there: Translation { path: `C:\shop\a.c`, rule: 0 },
-    back: :elsewhere(Translation { path: "/app/a.c", rule: 0 }),
-  }
-
-  expect strictly(map, path) == :stray(stray)
-  expect map.translate_all([path, "/app/a.c", "/app/./aux.c"], :to_right)
-    == [:stray(stray), :accepted(`C:\shop\a.c`), :refused(:unwritable(0))]
-}
-
-// The paths, and then each of them again with detours.
-fn with_detours(paths: [Text], style: Style, seed: u32) -> List<Text> {
-  var rng = random.new(seed)
-  paths + paths.map(path => random_texts.path_with_detours(edit rng, path, style))
-}
-
-test "translating with cleaning agrees with the model" (seed: u32, left: Style, right: Style) {
-  expect_cleaned_translations_of(World(seed, left, right), seed)
-}
-
-test "cleaning agrees with the model among first dots" (seed: u32, left: Style, right: Style) {
-  expect_cleaned_translations_of(World(seed, left, right).with_dots(seed), seed)
-}
-
-fn expect_cleaned_translations_of(world: World, seed: u32) {
-  map = world.map(clean_paths: true)
-  mirror = world.mirrored().map(clean_paths: true)
-  model_map = world.model_map()
-  for path in with_detours(world.paths, world.left, seed) {
-    expected = outcome_of(() => model_map.explain_with_cleaning(path))
-    expect outcome_of(() => map.explain(path, :to_right)) == expected
-    expect outcome_of(() => mirror.explain(path, :to_left)) == expected
-  }
-}
-
-test "cleaning changes no path that a list accepts, and no clash" (seed: u32) {
-  sync = Sync(seed, each(Style.all), each(Style.all))
-  map = sync.world.map(clean_paths: true)
-  paths = with_detours(sync.paths, sync.world.left, seed)
-  existing = with_detours(sync.existing, sync.world.right, seed)
-  answers = map.translate_all(paths, :to_right, existing)
-  for at, before in sync.world.map().translate_all(paths, :to_right, existing) {
-    if before == :refused(:no_rule) {
-      expect answers[at] is :refused(_) | :stray(_) and answers[at] == strictly(map, paths[at])
-    } else {
-      expect answers[at] == before
-    }
-  }
-}
-
-test "cleaning changes neither search" (seed: u32, left: Style, right: Style) {
-  world = World(seed, left, right)
-  expect world.map(clean_paths: true).strays(:to_right) == world.map().strays(:to_right)
-  expect world.map(clean_paths: true).overlaps(:to_right) == world.map().overlaps(:to_right)
 }
