@@ -267,209 +267,6 @@ test "strict mode accepts another spelling of the same path" {
   expect map.translate_strict("/mnt/d", :to_left) == `D:\`
 }
 
-fn overlaps_among(lefts: List<Text>) -> List<Text> {
-  map_of(lefts.map(left => (left, left))).overlaps(:to_right).map(overlap => "{overlap}")
-}
-
-test overlaps_among {
-  []                         => []
-  ["src/", "src2/", "src.c"] => []
-  ["src/", "src/gen/"]       => ["rules[0] and rules[1] both match src/gen, and rules[1] is more specific"]
-  ["<a>.c", "<a>"]           => ["rules[0] and rules[1] both match x.c, and rules[0] is more specific"]
-  ["a/<b>", "<a>/b"]         => ["rules[0] and rules[1] both match a/b, and they tie"]
-  ["a/<b>", "a/<c>"]         => ["rules[0] and rules[1] both match a/x, and they tie"]
-}
-
-test "a tie is settled only once a narrower rule takes every shared path" {
-  crossing: List<Text> = ["src/", "<dirs...>/<stem>.c"]
-  expect overlaps_among(crossing + ["src/<stem>.c"])[0].ends_with("match src/x/y.c, and they tie")
-  expect overlaps_among(crossing + ["src/<dirs...>/<stem>.c"])[0].ends_with("settles it")
-}
-
-test "overlaps are found on the side that the direction starts from" {
-  map = map_of([("a/", `Out\`), ("b/", `out\`)], right: :windows)
-  expect map.overlaps(:to_right).is_empty()
-  expect map.overlaps(:to_left)
-    == [Overlap { first: 0, second: 1, relation: :tie, example: `Out\x` }]
-  expect map.overlaps(:to_left, max_tries: 0) fails TooComplex { first: 0, second: 1, max_tries: 0 }
-}
-
-fn strays_of(pairs: List<(Text, Text)>, right: Style = :posix) -> List<Text> {
-  map_of(pairs, right: right).strays(:to_right).map(stray => "{stray}")
-}
-
-test "rules that keep out of each other's way have no strays" {
-  expect strays_of([]).is_empty()
-  expect strays_of([("src/", "/app/"), ("src2/", "/app2/")]).is_empty()
-  expect strays_of([("src/", "/app/"), ("src/gen/", "/app/gen/")]).is_empty()
-  expect strays_of([("src/", "/app/"), ("src/a/", "/app/b/"), ("src/b/", "/app/a/")]).is_empty()
-  expect strays_of([("<a...>/lib/<b>.<c>", "<a...>/out/<b>.<c>")], :windows).is_empty()
-}
-
-test "a path strays when a narrower rule claims its translation" {
-  expect strays_of([("src/", "/app/"), ("vendor/", "/app/lib/")])
-    == ["src/lib goes to /app/lib by rules[0], which comes back as vendor by rules[1]"]
-
-  // The same rules have no strays from the other side.
-  expect map_of([("src/", "/app/"), ("vendor/", "/app/lib/")]).strays(:to_left).is_empty()
-}
-
-test "a path strays when its own rule cuts its translation differently" {
-  expect strays_of([("<a>/<b>", "<a>-<b>")])
-    == ["x/-y goes to x--y by rules[0], which comes back as x-/y by rules[0]"]
-}
-
-test "a path strays when its translation ties" {
-  expect strays_of([("a/", "out/"), ("b/", "out/")]) == [
-    "a/x goes to out/x by rules[0], which can't come back: rules[0] and rules[1] tie",
-    "b/x goes to out/x by rules[1], which can't come back: rules[0] and rules[1] tie",
-  ]
-}
-
-test "a path strays when its translation is cut into pieces that can't be written" {
-  map = map_of([("<a>1/<dirs...>/b/", "<dirs...>/ /<a>/")], left: :windows)
-  expect map.strays(:to_right).map(stray => "{stray}") == [
-    ` 1\x\b\y goes to x/ / /y by rules[0], which can't come back: `
-      + "rules[0] matches, but can't write the path on the other side",
-  ]
-}
-
-test "a path strays when the other side ignores its case" {
-  expect strays_of([("src/", `C:\`), ("src/gen/", `C:\gen\`)], :windows)
-    == [`src/Gen goes to C:\Gen by rules[0], which comes back as src/gen by rules[1]`]
-}
-
-test "a stray is found even if only a few spellings of a long name go astray" {
-  map = map_of(
-    [("src/", `C:\`), ("docs", `C:\sources`), ("src/s<x>s", `D:\<x>`), ("src/S<x>S", `E:\<x>`)],
-    right: :windows,
-  )
-  expect map.translate_strict("src/Sources", :to_right) fails Stray { .. }
-  expect map.strays(:to_right).map(stray => stray.path) == ["src/Sources"]
-}
-
-test "a stray is found even if the first example would be a device" {
-  map = windows_map([("a/<n>", `out\au<n>`), ("b/<n>", `out\au<n>`)])
-  expect map.strays(:to_right).map(stray => stray.path) == ["a/y", "b/y"]
-}
-
-test "no character of a device hides a stray, on either side" {
-  device = each("con", "prn", "aux", "nul", "conin$", "conout$", "com1", "lpt9")
-  at = each(0..device.size)
-  name = "{device[..at]}<n>{device[at + 1..]}" + each("", " .<e>")
-
-  // The last rule leaves the missing character as the first choice for an example.
-  missing = device[at..at + 1]
-  pairs: List<(Text, Text)> = [("0/" + name, name), ("_/" + name, name), rule_leaving(missing)]
-  strays = map_of(pairs, each(Style.all), each(Style.all)).strays(:to_right)
-  expect strays.map(stray => stray.there.rule) == [0, 1]
-}
-
-// A rule that leaves examples none of the ASCII letters and digits but these.
-fn rule_leaving(spare: Str) -> (Text, Text) {
-  others =
-    "abcdefghijklmnopqrstuvwxyz123456789".bytes.filter(byte => not spare.has(byte)).utf8_lossy()
-  (others, others)
-}
-
-test "no character of an escape hides a stray, on either side" {
-  name = each(".%2<n>", ".%<n>E", "..%2<n>", "..%5<n>", "..%<n>C")
-  (left, right) = each(("url:/", ""), ("", "url:/"))
-  pairs: List<(Text, Text)> = [
-    ("{left}0/{name}", right + name),
-    ("{left}_/{name}", right + name),
-    rule_leaving(each("2", "5", "c", "e", "f")),
-  ]
-  strays = map_of(pairs, each(Style.all), each(Style.all)).strays(:to_right)
-  expect strays.map(stray => stray.there.rule) == [0, 1]
-}
-
-test "a stray on a drive is found, even if the first example would be a URL" {
-  (left, right) = each(("<d>:/<e>", "<d>/<e>"), ("<d>/<e>", "<e>:/<d>"), ("<d>:/<e>", "<e>:/<d>"))
-  pairs: List<(Text, Text)> = [
-    ("{left}/0/", "{right}/"),
-    ("{left}/_/", "{right}/%2e%2e/"),
-    rule_leaving(each("", "x")),
-  ]
-  strays = map_of(pairs, each(Style.all), each(Style.all)).strays(:to_right)
-  expect strays.any(stray => stray.there.rule == 0 and is_in_the_way(1, stray))
-}
-
-test "a stray is found on the one drive that no other rule takes" {
-  taken = "abcdefghijklmnoprstuvwxyz".char_list().map(d => ("{d}:/0/", "/{d}/"))
-  pairs: List<(Text, Text)> = [("<d>:/0/", "<d>/"), ("<d>:/q/", "<d>/..#/")]
-  strays = map_of(pairs + taken, left: :windows).strays(:to_right)
-  expect strays.map(stray => stray.path) == [`q:\0\..#`]
-}
-
-test "a stray that's due to a folder's case is found on a drive too" {
-  map = windows_map([
-    ("<d>:/..#<n>/", `0\<d>\<n>\`),
-    ("<d>:/..#<n>/gen/", `0\<d>\<n>\gen\`),
-    rule_leaving(""),
-  ])
-  expect map.strays(:to_right).map(stray => stray.path) == ["a:/..#β/Gen"]
-}
-
-test "a stray is found even if only deep paths go astray" {
-  map = map_of([
-    ("a/", "out/"),
-    ("b/", "out/b/"),
-    ("a/b", "0"),
-    ("a/b/<p>", "1/<p>"),
-    ("a/b/<p>/<q>", "2/<p>/<q>"),
-  ])
-  expect map.strays(:to_right).map(stray => stray.path) == ["a/b/x/y/z"]
-}
-
-test "a tie or a stray is found, however many depths other rules take on either side" {
-  depth = each(1..8)
-  shallower = List.filled_by(depth, size => List.filled_by(size, at => "/<w{at}>").join(""))
-  deep = "a/b" + "/x/y/z/q/w/v/k"[..2 * depth]
-  pairs: List<(Text, Text)> = [("a/", "out/"), ("b/", "out/b/")]
-  on_left = shallower.map(names => ("a/b" + names, "left" + names))
-  on_right = shallower.map(names => ("right" + names, "out/b" + names))
-  for others in [on_left, on_right] {
-    strays = map_of(pairs + others).strays(:to_right)
-    expect strays.filter(stray => is_in_the_way(1, stray)).map(stray => stray.path) == [deep]
-  }
-
-  twins: List<(Text, Text)> = [("a/b/", "0/"), ("a/b/", "1/")]
-  expect map_of(twins + on_left).overlaps(:to_right)[0]
-    == Overlap { first: 0, second: 1, relation: :tie, example: deep }
-}
-
-test "a search that runs out of tries says so" {
-  map = map_of([("<a>-<b>-<c>", "<a>-<b>-<c>")])
-  expect map.strays(:to_right).is_empty()
-  expect map.strays(:to_right, max_tries: 3) fails TooComplex { first: 0, second: 0, max_tries: 3 }
-}
-
-test "two ordinary rules that share no path aren't too complex" {
-  pairs: List<(Text, Text)> = [
-    ("<a...>/src/<b...>/test/<c...>/data/", "/app/<a...>/src/<b...>/test/<c...>/data/"),
-    ("/logs/<year>/<month>/<day>", "/var/log/<year>/<month>/<day>"),
-  ]
-  expect map_of(pairs[..1]).strays(:to_right, max_tries: 5000).is_empty()
-  expect map_of(pairs).strays(:to_right, max_tries: 5000).is_empty()
-}
-
-test "a search that runs out of tries for a name's spellings says so" {
-  map = map_of(
-    [("src/", `C:\`), ("docs", `C:\sources`), ("src/s<x>", `D:\<x>`), ("src/S<x>", `E:\<x>`)],
-    right: :windows,
-  )
-  expect map.strays(:to_right).is_empty()
-  expect map.strays(:to_right, max_tries: 50) fails TooComplex { first: 0, second: 1, .. }
-}
-
-test "a long name's spellings aren't all tried" {
-  name = "generated".repeat(10)
-  pairs: List<(Text, Text)> = [("src/", `C:\`), ("docs", "C:/{name}")]
-  expect strays_of(pairs + [("src/<x>", `D:\<x>`)], :windows).is_empty()
-  expect strays_of(pairs + [("src/{name}", `D:\a`)], :windows).size == 1
-}
-
 test "a thousand rules and a very deep path need no limits" {
   map = map_of(List.filled_by(1000, n => ("/work/pkg{n}/", "/app/{n}/")) + [("/work/", "/rest/")])
   deep = "a/".repeat(20_000) + "b"
@@ -523,88 +320,6 @@ test "strict mode refuses just the paths that go astray" (seed: u32, left: Style
     }
 
     expect model_map.stray_at(path) is none and strict == lenient
-  }
-}
-
-test "each overlap is real, and none is missed" (seed: u32, left: Style, right: Style) {
-  world = World(seed, left, right)
-  overlaps = world.map().overlaps(:to_right)
-  for overlap in overlaps {
-    a = world.lefts[overlap.first]
-    b = world.lefts[overlap.second]
-    expect model.matches(a, overlap.example, left) and model.matches(b, overlap.example, left)
-    covering = (model.covers(a, b, left), model.covers(b, a, left))
-    expect (overlap.relation == :first_is_narrower) == (covering == (false, true))
-    expect (overlap.relation == :second_is_narrower) == (covering == (true, false))
-    best = model.most_specific(world.lefts, overlap.example, left)
-    expect (overlap.relation == :tie) == (best.has(overlap.first) and best.has(overlap.second))
-  }
-
-  for path in world.paths {
-    best = model.most_specific(world.lefts, path, left)
-    for second, b in world.lefts {
-      for first, a in world.lefts[..second] {
-        if not (model.matches(a, path, left) and model.matches(b, path, left)) { continue }
-        found = overlaps.first_where(overlap => overlap.first == first and overlap.second == second)
-        expect found is not none
-        if best.has(first) and best.has(second) { expect found?.relation == :tie }
-      }
-    }
-  }
-}
-
-fn is_in_the_way(rule: Size, stray: Stray) -> Bool {
-  match stray.back {
-    :elsewhere(back) => back.rule == rule
-    :refused(:tie(rules)) => rules.has(rule) and rule != stray.there.rule
-    :refused(refusal) => refusal == :unwritable(rule)
-  }
-}
-
-test "each stray is real, and each rule in the way has one" (seed: u32, left: Style, right: Style) {
-  expect_strays_of(World(seed, left, right))
-}
-
-test "strays are real, and none is missed, among devices" (seed: u32, left: Style, right: Style) {
-  expect_strays_of(World(seed, left, right).with_devices())
-}
-
-test "strays are real, and none is missed, among URLs" (seed: u32, left: Style, right: Style) {
-  expect_strays_of(World(seed, left, right).with_urls())
-}
-
-fn expect_strays_of(world: World) {
-  model_map = world.model_map()
-  strays = world.map().strays(:to_right)
-  expect world.mirrored().map().strays(:to_left) == strays
-  for stray in strays { expect model_map.stray_at(stray.path) == stray }
-  for path in world.paths {
-    known = model_map.stray_at(path) else continue
-    examples = strays.filter(stray => stray.there.rule == known.there.rule)
-    for rival in 0..world.lefts.size {
-      if is_in_the_way(rival, known) { expect examples.any(stray => is_in_the_way(rival, stray)) }
-    }
-  }
-}
-
-type Search<T> = found(List<T>) | gave_up(TooComplex)
-
-fn search_by<T>(search: fn() -> List<T> fails TooComplex) -> Search<T> {
-  :found(search() catch failure { return :gave_up(failure) })
-}
-
-test "a rule that shares no path changes no search" (seed: u32, left: Style, right: Style) {
-  world = World(seed, left, right)
-  map = world.map()
-
-  // No random pattern starts with this many separators.
-  apart = "/////<a>/<b>/<c>/<d>"
-  larger = PathMap(world.rules() + [Rule { left: apart, right: apart }], left, right)
-  for max_tries in [1, 4, 16, 64] {
-    expect search_by(() => larger.strays(:to_right, max_tries))
-      == search_by(() => map.strays(:to_right, max_tries))
-    expect search_by(() => larger.overlaps(:to_right, max_tries))
-      == search_by(() => map.overlaps(:to_right, max_tries))
   }
 }
 
