@@ -123,6 +123,16 @@ test "a bad rule and a refusal say which rules they're about" {
   expect "{Refusal.tie([0, 2])}" == "rules[0] and rules[2] tie"
 }
 
+test "the most specific of many Windows rules wins, however the path is spelled" {
+  projects = List.filled_by(20, k => ("C:\\Work\\P{k}\\", "/p/{k}/"))
+  wider: List<(Text, Text)> = [(`C:\Work\`, "/w/"), (`<d>:\Work\P7\`, "/q/<d>/")]
+  map = map_of(projects + wider, left: :windows)
+  expect map.translate("c:/work/p12/A.c", :to_right) == "/p/12/A.c"
+  expect map.translate(`C:\Work\P120\a`, :to_right) == "/w/P120/a"
+  expect map.translate(`C:\Work\P7\a`, :to_right) == "/p/7/a"
+  expect map.translate(`E:\work\p7\a`, :to_right) == "/q/E/a"
+}
+
 test "a thousand rules and a very deep path need no limits" {
   map = map_of(List.filled_by(1000, n => ("/work/pkg{n}/", "/app/{n}/")) + [("/work/", "/rest/")])
   deep = "a/".repeat(20_000) + "b"
