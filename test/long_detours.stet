@@ -1,16 +1,14 @@
 // Translates long paths that need cleaning, as a built program, and prints how long each took.
 
 import pathmap { PathMap, Rule }
+import ./support/timing { timed }
 
 fn check(title: Str, path: Str, expected: Str?) {
   rules = [Rule { left: "/app/", right: `C:\shop\` }, Rule { left: "https://h/./", right: `C:\` }]
   map = PathMap(rules, right: :windows, clean_paths: true)
-  start = Clock.monotonic()
-  there = some(map.translate(path, :to_right)) catch :no_rule { none }
-  elapsed = Clock.monotonic() - start
-  Console.print("{title}: {elapsed}")
+  there =
+    timed(title, () => some(map.translate(path, :to_right)) catch :no_rule { none }, limit: 10s)
   if there != expected { panic("the answer is wrong") }
-  if elapsed > 10s { panic("that should take well under ten seconds") }
 }
 
 fn main() {

@@ -1,12 +1,16 @@
 // Translates long lists, as a built program, and prints how long each took.
 
 import pathmap { Answer, ClashKind, PathMap, Rule }
+import ./support/timing { timed }
 
-fn answers_for(title: Str, paths: [Text], existing: [Text] = []) -> List<Answer> {
+fn answers_for(
+  title: Str,
+  paths: [Text],
+  existing: [Text] = [],
+  limit: Duration? = none,
+) -> List<Answer> {
   map = PathMap([Rule { left: "in/", right: `D:\out\` }], right: :windows)
-  start = Clock.monotonic()
-  answers = map.translate_all(paths, :to_right, existing)
-  Console.print("{title}: {Clock.monotonic() - start}")
+  answers = timed(title, () => map.translate_all(paths, :to_right, existing), limit)
   if answers.size != paths.size { panic("got {answers.size} answers") }
   answers
 }
@@ -36,9 +40,7 @@ fn every_spelling() -> List<Text> {
 fn main() {
   spellings = every_spelling()
   deep = "/d".repeat(50_000)
-  deadline = Clock.monotonic() + 10s
-  answers = answers_for("every spelling of a file", spellings + ["in" + deep])
-  if Clock.monotonic() > deadline { panic("that should take well under ten seconds") }
+  answers = answers_for("every spelling of a file", spellings + ["in" + deep], limit: 10s)
   check_clashes(answers[..spellings.size], :same_place)
   check_accepted(answers[spellings.size..])
 

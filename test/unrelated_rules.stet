@@ -2,34 +2,27 @@
 // how long that took.
 
 import pathmap { PathMap, Rule, Style }
-
-fn rule_for_each_k(count: Size, left: Str, right: Str) -> List<Rule> {
-  List.filled_by(count, k => Rule {
-    left: left.replace("K", "{k}"),
-    right: right.replace("K", "{k}"),
-  })
-}
+import ./support/rules { rule_for_each_k }
+import ./support/timing { measure, timed }
 
 fn search_cameras() {
   rules = rule_for_each_k(1000, "src/camK/<y>-<m>-<d>.<e>", "out/camK/<y>-<m>-<d>.<e>")
-  start = Clock.monotonic()
-  before = PathMap(rules).strays(:to_right)
-  after = PathMap(rules + [Rule { left: "extra/", right: "out/cam7/" }]).strays(:to_right)
-  elapsed = Clock.monotonic() - start
-  Console.print("two searches of a thousand cameras: {elapsed}")
+  extra = Rule { left: "extra/", right: "out/cam7/" }
+  (before, after) = timed(
+    "two searches of a thousand cameras",
+    () => (PathMap(rules).strays(:to_right), PathMap(rules + [extra]).strays(:to_right)),
+    limit: 10s,
+  )
   if not before.is_empty() { panic("found {before}") }
   [stray] = after else panic("found {after}")
   if not (stray.there.rule == 1000 and stray.back is :elsewhere(back) and back.rule == 7) {
     panic("found {stray}")
   }
-
-  if elapsed > 10s { panic("that should take well under ten seconds") }
 }
 
 fn time_to_search(rules: [Rule], right: Style) -> Duration {
-  start = Clock.monotonic()
-  _ = PathMap(rules, right: right).strays(:to_right)
-  Clock.monotonic() - start
+  (_, elapsed) = measure(() => PathMap(rules, right: right).strays(:to_right))
+  elapsed
 }
 
 // The rule for each K is searched along with the `common` ones, in one map and in a map for each.
