@@ -9,7 +9,7 @@
 
 pub module
 
-part overlaps, strays, clashes, laws, proofs/clashes
+part searches, overlaps, strays, clashes, laws, proofs/clashes
 
 import ./src/automaton { Automaton }
 import ./src/cleaning { cleaned }
