@@ -13,15 +13,17 @@ part searches, overlaps, strays, clashes, laws, proofs/clashes
 
 import ./src/automaton { Automaton }
 import ./src/cleaning { cleaned }
-import ./src/examples { Examples, GaveUp, Vocabulary, long_run_for }
+import ./src/examples { Examples, long_run_for }
+import ./src/fillers { Vocabulary }
 import ./src/folders { FolderIndex }
 import ./src/obstacles { are_file_and_folder, are_obstacles_of, find_obstacles }
 import ./src/pattern { Captures, Pattern }
 import ./src/places { Place, Route, are_destinations_of, destination, routes_of }
 import ./src/specificity { Choice, Ranked, are_tied, choose, is_beaten, wins }
 import ./src/spellings { Spellings }
-import ./style { Name }
 import ./src/syntax
+import ./src/tries { GaveUp }
+import ./style { Name }
 
 pub type Style = style.Style
 pub type Mistake = syntax.Mistake

@@ -7,64 +7,30 @@
 
 import ../style { Name, is_url }
 import ./automaton { Automaton, shared_by }
+import ./fillers { Avoided, Vocabulary }
 import ./pattern { Captures, Pattern }
-import ./special { Avoided }
-
-// The search used up its tries, or the rules left it no characters to build examples from.
-pub data GaveUp {}
-
-// The characters that the rules spell out, with letters in lower case.
-pub type Vocabulary { characters: Set<Char> = Set() }
-
-pub fn Vocabulary.new() -> Vocabulary { Vocabulary {} }
-
-pub fn Vocabulary.add(edit self, pattern: Pattern) {
-  for block in pattern.names.blocks {
-    for name in block {
-      for literal in name.blocks {
-        for character in literal.utf8_lossy().chars { @characters.add(character.lower_ascii()) }
-      }
-    }
-  }
-}
-
-const plain_fillers: List<Char> = "xyzqwvkjuhgfdcbaeimnoprstl123456789αβγδεζηθλμξπστφψω".char_list()
-const drive_letters: [u8] = "abcdefghijklmnopqrstuvwxyzABCDEFGHIJKLMNOPQRSTUVWXYZ"
-const first_ideograph = 0x4e00
-const last_character = 0x10_ffff
-
-// Returns the next character that no rule uses. `position` starts at 0.
-fn Vocabulary.next_filler(self, edit position: Int, avoided: Avoided = :nothing) -> Char
-    fails GaveUp {
-  while position <= last_character - first_ideograph {
-    candidate = plain_fillers.get(position) else Char.of(u32(first_ideograph + position))
-    position += 1
-    character = candidate else continue
-    if avoided.has(character) { continue }
-    if not @characters.has(character) { return character }
-  }
-
-  fail GaveUp {}
-}
+import ./tries { GaveUp, Tries }
 
 // Whether an example took this byte from a rule, and it has another case.
-fn Vocabulary.has_letter(self, byte: u8) -> Bool {
-  byte.is_letter() and @characters.has(Char(byte.lower_ascii()))
+fn is_letter_of_a_rule(byte: u8, vocabulary: Vocabulary) -> Bool {
+  byte.is_letter() and vocabulary.has(Char(byte.lower_ascii()))
 }
 
-fn Vocabulary.letter_count(self, example: Captures) -> Int {
-  example.values().sum(names => names.sum(name => name.count(byte => @has_letter(byte))))
+fn count_letters(example: Captures, vocabulary: Vocabulary) -> Int {
+  example.values().sum(names => {
+    names.sum(name => name.count(byte => is_letter_of_a_rule(byte, vocabulary)))
+  })
 }
 
 // `flips` says which of the example's letters change case, starting from its last. Those that it
 // doesn't reach become a character that no rule uses.
-fn Vocabulary.respell(self, example: Captures, flips: [Bool]) -> Captures fails GaveUp {
-  var spelling = example, letters_left = @letter_count(example), filler_position = 0
-  filler = "{@next_filler(edit filler_position)}"
+fn respell(example: Captures, flips: [Bool], vocabulary: Vocabulary) -> Captures fails GaveUp {
+  var spelling = example, letters_left = count_letters(example, vocabulary), filler_position = 0
+  filler = "{vocabulary.next_filler(edit filler_position)}"
   for _, edit names in spelling {
     for edit name in names {
       for byte in name.take() {
-        if not @has_letter(byte) {
+        if not is_letter_of_a_rule(byte, vocabulary) {
           name.push(byte)
           continue
         }
@@ -95,7 +61,7 @@ pub type Examples {
   vocabulary: read Vocabulary,
   // No rule can match a run of this many names in an example without a wildcard for many.
   long_run: Size,
-  tries_left: Size,
+  tries: Tries,
   untried_starts: List<Pair>,
   walk: List<Step> = [],
   // Remembering these keeps the time from one example to the next polynomial.
@@ -115,7 +81,8 @@ pub fn Examples.new(
     pairs_of(first.starts, second.starts)
   }
 
-  Examples { first, second, vocabulary, long_run, tries_left: max_tries, untried_starts }
+  tries = Tries { remaining: max_tries }
+  Examples { first, second, vocabulary, long_run, tries, untried_starts }
 }
 
 // The `long_run` for a pattern's paths, given its neighbors' positions in `automata`. Each extra
@@ -150,9 +117,11 @@ fn pairs_of(firsts: [Size], seconds: [Size]) -> List<Pair> {
 // since they'd make a name such as "..".
 pub fn Examples.next(edit self) -> Captures? fails GaveUp {
   if not @walk_to_end() { return none }
-  @use_try()
+  @tries.spend()
   @latest(:nothing)
 }
+
+const drive_letters: [u8] = "abcdefghijklmnopqrstuvwxyzABCDEFGHIJKLMNOPQRSTUVWXYZ"
 
 // If the pattern starts the example with a filler and a colon, this returns it with each ASCII
 // letter in that filler's place, since those make a drive where any other character makes a URL.
@@ -160,7 +129,7 @@ pub fn Examples.on_each_drive(self, example: Captures, pattern: Pattern) -> List
   names = pattern.fill(example) else return [example]
   if not is_url(names) { return [example] }
   [filler, ':'] = names[0].utf8_lossy().char_list() else return [example]
-  if @vocabulary.characters.has(filler) { return [example] }
+  if @vocabulary.has(filler) { return [example] }
 
   drive_letters.map(letter => {
     var on_drive = example
@@ -190,11 +159,6 @@ fn Examples.walk_to_end(edit self) -> Bool {
   false
 }
 
-fn Examples.use_try(edit self) fails GaveUp {
-  if @tries_left == 0 { fail GaveUp {} }
-  @tries_left -= 1
-}
-
 // Finds up to `count` usable ways to spell an example in upper and lower case. It decides one
 // letter at a time, so what's unusable with some letters undecided has to stay unusable.
 pub fn Examples.spellings(
@@ -203,10 +167,10 @@ pub fn Examples.spellings(
   count: Size,
   is_usable: fn(Captures) -> Bool,
 ) -> List<Captures> fails GaveUp {
-  letter_count = @vocabulary.letter_count(example)
+  letter_count = count_letters(example, @vocabulary)
   var spellings = List<Captures>(), untried: List<List<Bool>> = [[]]
   while spellings.size < count and untried.pop() is some(flips) {
-    if not is_usable(@vocabulary.respell(example, flips)) { continue }
+    if not is_usable(respell(example, flips, @vocabulary)) { continue }
 
     // The undecided letters are tried as they are, and each is left to be flipped later.
     var kept = flips
@@ -215,8 +179,8 @@ pub fn Examples.spellings(
       kept.push(false)
     }
 
-    spelling = @vocabulary.respell(example, kept)
-    if kept == flips or is_usable(spelling) { spellings.push(spelling) } else { @use_try() }
+    spelling = respell(example, kept, @vocabulary)
+    if kept == flips or is_usable(spelling) { spellings.push(spelling) } else { @tries.spend() }
   }
 
   spellings

@@ -42,7 +42,7 @@ test "the search gives up only after its last try" {
 }
 
 test "examples are built from characters that the patterns don't use" {
-  literal = plain_fillers.map(character => "{character}").join("")
+  literal = fillers.plain_fillers.map(character => "{character}").join("")
   [path] = shared_paths("{literal}/<a>", "<b>/<a>") else panic("they line up in one way")
   expect path.char_list()[path.char_count() - 1] > 'ω'
 }

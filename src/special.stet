@@ -29,8 +29,8 @@ fn is_special_on_windows(name: [u8]) -> Bool {
   })
 }
 
-const devices: List<Name> = ["con", "prn", "aux", "nul", "conin$", "conout$"]
-const ports: List<Name> = ["com", "lpt"]
+pub const devices: List<Name> = ["con", "prn", "aux", "nul", "conin$", "conout$"]
+pub const ports: List<Name> = ["com", "lpt"]
 
 fn is_device(stem: [u8]) -> Bool {
   claim result == names_a_device(stem.lower_ascii())
@@ -83,22 +83,6 @@ fn has_parent_part(text: [u8]) -> Bool {
   }
 
   false
-}
-
-// The characters that an example does without, so that it completes no special name.
-pub type Avoided = nothing | devices | devices_and_escapes
-
-pub fn Avoided.has(self, character: Char) -> Bool {
-  match self {
-    :nothing => false
-    :devices => is_in_a_device(character)
-    :devices_and_escapes => is_in_a_device(character) or character is '2' | '5' | 'c' | 'e' | 'f'
-  }
-}
-
-// Whether it's an ASCII character of some device's name.
-fn is_in_a_device(character: Char) -> Bool {
-  character is '1'..='9' or (devices + ports).any(name => name.any(byte => Char(byte) == character))
 }
 
 // Windows takes every name literally after `\\?\`.
