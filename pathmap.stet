@@ -12,6 +12,7 @@ pub module
 part searches, overlaps, strays, clashes, laws, proofs/clashes
 
 import ./src/automaton { Automaton }
+import ./src/casings { find_casings }
 import ./src/cleaning { cleaned }
 import ./src/examples { Examples, long_run_for }
 import ./src/fillers { Vocabulary }

@@ -64,17 +64,23 @@ fn PathMap.find_stray(
   while examples.next() is some(usual) {
     stand_ins = @stand_ins(rule, usual, examples)
 
-    // All the spellings come back as one path, so of any two, one goes astray. But a drive's letter
+    // All the casings come back as one path, so of any two, one goes astray. But a drive's letter
     // may come back in either case, and each side can have one.
     count = if stand_ins.size == 1 { 2 } else { 5 }
     for example in take stand_ins {
-      spellings: List<Captures> = if loses_case {
-        examples.spellings(example, count, captures => source.reads_back(rule, captures))
+      casings: List<Captures> = if loses_case {
+        find_casings(
+          example,
+          count,
+          examples.vocabulary,
+          edit examples.tries,
+          captures => source.reads_back(rule, captures),
+        )
       } else {
         [example]
       }
 
-      for captures in spellings {
+      for captures in casings {
         path = source.style.join(source.patterns[rule].pattern.fill(captures) else continue)
         stray = @stray_at(path, direction) else continue
         if stray.there.rule == rule and stray.rivals().has(rival) { return stray }

@@ -11,43 +11,6 @@ import ./fillers { Avoided, Vocabulary }
 import ./pattern { Captures, Pattern }
 import ./tries { GaveUp, Tries }
 
-// Whether an example took this byte from a rule, and it has another case.
-fn is_letter_of_a_rule(byte: u8, vocabulary: Vocabulary) -> Bool {
-  byte.is_letter() and vocabulary.has(Char(byte.lower_ascii()))
-}
-
-fn count_letters(example: Captures, vocabulary: Vocabulary) -> Int {
-  example.values().sum(names => {
-    names.sum(name => name.count(byte => is_letter_of_a_rule(byte, vocabulary)))
-  })
-}
-
-// `flips` says which of the example's letters change case, starting from its last. Those that it
-// doesn't reach become a character that no rule uses.
-fn respell(example: Captures, flips: [Bool], vocabulary: Vocabulary) -> Captures fails GaveUp {
-  var spelling = example, letters_left = count_letters(example, vocabulary), filler_position = 0
-  filler = "{vocabulary.next_filler(edit filler_position)}"
-  for _, edit names in spelling {
-    for edit name in names {
-      for byte in name.take() {
-        if not is_letter_of_a_rule(byte, vocabulary) {
-          name.push(byte)
-          continue
-        }
-
-        letters_left -= 1
-        match flips.get(letters_left) {
-          some(true) => name.push(byte ^ 'a' ^ 'A')
-          some(false) => name.push(byte)
-          none => name.extend(filler)
-        }
-      }
-    }
-  }
-
-  spelling
-}
-
 // A position in each of the two automata.
 type Pair = (Size, Size)
 
@@ -58,10 +21,10 @@ data Step { pair: Pair, untried: List<Pair>, has_led_to_end: Bool = false }
 pub type Examples {
   first: read Automaton,
   second: read Automaton,
-  vocabulary: read Vocabulary,
+  pub readonly vocabulary: read Vocabulary,
   // No rule can match a run of this many names in an example without a wildcard for many.
   long_run: Size,
-  tries: Tries,
+  pub tries: Tries,
   untried_starts: List<Pair>,
   walk: List<Step> = [],
   // Remembering these keeps the time from one example to the next polynomial.
@@ -157,33 +120,6 @@ fn Examples.walk_to_end(edit self) -> Bool {
   }
 
   false
-}
-
-// Finds up to `count` usable ways to spell an example in upper and lower case. It decides one
-// letter at a time, so what's unusable with some letters undecided has to stay unusable.
-pub fn Examples.spellings(
-  edit self,
-  example: Captures,
-  count: Size,
-  is_usable: fn(Captures) -> Bool,
-) -> List<Captures> fails GaveUp {
-  letter_count = count_letters(example, @vocabulary)
-  var spellings = List<Captures>(), untried: List<List<Bool>> = [[]]
-  while spellings.size < count and untried.pop() is some(flips) {
-    if not is_usable(respell(example, flips, @vocabulary)) { continue }
-
-    // The undecided letters are tried as they are, and each is left to be flipped later.
-    var kept = flips
-    while kept.size < letter_count {
-      untried.push(kept + [true])
-      kept.push(false)
-    }
-
-    spelling = respell(example, kept, @vocabulary)
-    if kept == flips or is_usable(spelling) { spellings.push(spelling) } else { @tries.spend() }
-  }
-
-  spellings
 }
 
 // Backs up to the latest step that has something left to try.
