@@ -22,6 +22,7 @@ import ./src/pattern { Captures, Pattern }
 import ./src/places { Place, Route, are_destinations_of, destination, routes_of }
 import ./src/specificity { Choice, Ranked, are_tied, choose, is_beaten, wins }
 import ./src/spellings { Spellings }
+import ./src/stand_ins { StandIns }
 import ./src/syntax
 import ./src/tries { GaveUp }
 import ./style { Name }

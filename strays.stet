@@ -1,8 +1,10 @@
 // Finds paths that translate, but don't come back.
 //
 // That takes a second reading of the translated path: by another rule, or by the same rule with its
-// pieces cut elsewhere. So the candidates are the paths that two target patterns share, written
-// back into the source's layout. Each is then sent on the real trip.
+// pieces cut elsewhere. The rule that gets in the way is the rival. So the examples are the paths
+// that a rule and a rival share on the target's side. Each example has one or more stand-ins, and
+// each of those may be tried in several casings. Those are written in the source's layout, and sent
+// on the real trip.
 
 part of pathmap
 
@@ -48,6 +50,13 @@ pub fn PathMap.strays(
   strays
 }
 
+// All of an example's casings come back as one path, so of any two, one goes astray.
+const enough_casings = 2
+
+// A drive's letter may come back in either case, and each side can have one. So four casings can
+// all come back, and it takes one more.
+const enough_casings_on_drives = 5
+
 fn PathMap.find_stray(
   self,
   rule: Size,
@@ -58,29 +67,12 @@ fn PathMap.find_stray(
   claim if succeeds and result is some(found) { @sends_astray(found, direction) }
 
   source = @source(direction)
-
-  // Then "Gen" can slip past the rule for "gen" on the way out, and meet it on the way back.
-  loses_case = @loses_case(direction)
   while examples.next() is some(usual) {
-    stand_ins = @stand_ins(rule, usual, examples)
-
-    // All the casings come back as one path, so of any two, one goes astray. But a drive's letter
-    // may come back in either case, and each side can have one.
-    count = if stand_ins.size == 1 { 2 } else { 5 }
-    for example in take stand_ins {
-      casings: List<Captures> = if loses_case {
-        find_casings(
-          example,
-          count,
-          examples.vocabulary,
-          edit examples.tries,
-          captures => source.reads_back(rule, captures),
-        )
-      } else {
-        [example]
-      }
-
-      for captures in casings {
+    stand_ins =
+      StandIns(usual, examples, @left.patterns[rule].pattern, @right.patterns[rule].pattern)
+    count = if stand_ins.are_on_drives { enough_casings_on_drives } else { enough_casings }
+    for example in take stand_ins.examples {
+      for captures in @casings_to_try(rule, example, count, direction, edit examples) {
         path = source.style.join(source.patterns[rule].pattern.fill(captures) else continue)
         stray = @stray_at(path, direction) else continue
         if stray.there.rule == rule and stray.rivals().has(rival) { return stray }
@@ -91,27 +83,20 @@ fn PathMap.find_stray(
   none
 }
 
-// What to try for the latest example. A filler may make a name special, as the x of "aux" does, or
-// the 1 of "1:/%2e%2e". If these all have a special name, so does every path that lines up that
-// way.
-fn PathMap.stand_ins(self, rule: Size, take usual: Captures, examples: Examples) -> List<Captures>
-    fails GaveUp {
-  if not @makes_special_name(rule, usual) { return [usual] }
-  without_devices = examples.latest(:devices)
-  if not @makes_special_name(rule, without_devices) { return [without_devices] }
-
-  on_left =
-    examples.on_each_drive(examples.latest(:devices_and_escapes), @left.patterns[rule].pattern)
-  on_left.flat_map(example => examples.on_each_drive(example, @right.patterns[rule].pattern))
-}
-
-fn PathMap.makes_special_name(self, rule: Size, captures: Captures) -> Bool {
-  @left.makes_special_name(rule, captures) or @right.makes_special_name(rule, captures)
-}
-
-fn Side.makes_special_name(self, rule: Size, captures: Captures) -> Bool {
-  own = @patterns[rule].pattern
-  own.fill(captures) is some(names) and own.carries_special_name(names)
+// If the trip loses case, "Gen" can slip past the rule for "gen" on the way out, and meet it on the
+// way back.
+fn PathMap.casings_to_try(
+  self,
+  rule: Size,
+  take example: Captures,
+  count: Size,
+  direction: Direction,
+  edit examples: Examples,
+) -> List<Captures> fails GaveUp {
+  if not @loses_case(direction) { return [example] }
+  find_casings(example, count, examples.vocabulary, edit examples.tries, captures => {
+    @source(direction).reads_back(rule, captures)
+  })
 }
 
 // Whether the rule wins the path that has these captures, and cuts it into the same ones.

@@ -5,10 +5,10 @@
 // that matches such an example matches every path that lines up that way, so if any of those paths
 // slips past the other rules, the example does too.
 
-import ../style { Name, is_url }
+import ../style { Name }
 import ./automaton { Automaton, shared_by }
 import ./fillers { Avoided, Vocabulary }
-import ./pattern { Captures, Pattern }
+import ./pattern { Captures }
 import ./tries { GaveUp, Tries }
 
 // A position in each of the two automata.
@@ -48,34 +48,6 @@ pub fn Examples.new(
   Examples { first, second, vocabulary, long_run, tries, untried_starts }
 }
 
-// The `long_run` for a pattern's paths, given its neighbors' positions in `automata`. Each extra
-// name multiplies the number of examples, so it's only lengthened for a pattern that could match
-// one.
-pub fn long_run_for(own: Automaton, automata: [Automaton], neighbors: [Size]) -> Size {
-  var run: Size = own.any_name_count + 1
-  for at in neighbors {
-    other = automata[at]
-    if other.any_name_count >= run and share_a_path(own, other) { run = other.any_name_count + 1 }
-  }
-
-  run
-}
-
-fn share_a_path(first: Automaton, second: Automaton) -> Bool {
-  vocabulary = Vocabulary()
-  var examples = Examples(first, second, vocabulary, long_run: 1, max_tries: 1)
-  examples.walk_to_end()
-}
-
-fn pairs_of(firsts: [Size], seconds: [Size]) -> List<Pair> {
-  var pairs = List<Pair>()
-  for a in reverse firsts {
-    for b in reverse seconds { pairs.push((a, b)) }
-  }
-
-  pairs
-}
-
 // Returns what the first pattern's wildcards stand for in the next example. A few can't be written,
 // since they'd make a name such as "..".
 pub fn Examples.next(edit self) -> Captures? fails GaveUp {
@@ -84,24 +56,28 @@ pub fn Examples.next(edit self) -> Captures? fails GaveUp {
   @latest(:nothing)
 }
 
-const drive_letters: [u8] = "abcdefghijklmnopqrstuvwxyzABCDEFGHIJKLMNOPQRSTUVWXYZ"
+// Returns the latest example, with none of these characters for a filler.
+pub fn Examples.latest(self, avoided: Avoided) -> Captures fails GaveUp {
+  var captures = Captures(), piece = Name(), filler_position = 0
+  for node in @first.nodes {
+    if node.token is :part(wildcard) | :many(wildcard) { captures[wildcard] = [] }
+  }
 
-// If the pattern starts the example with a filler and a colon, this returns it with each ASCII
-// letter in that filler's place, since those make a drive where any other character makes a URL.
-pub fn Examples.on_each_drive(self, example: Captures, pattern: Pattern) -> List<Captures> {
-  names = pattern.fill(example) else return [example]
-  if not is_url(names) { return [example] }
-  [filler, ':'] = names[0].utf8_lossy().char_list() else return [example]
-  if @vocabulary.has(filler) { return [example] }
+  for index, step in @walk {
+    token = @first.nodes[step.pair.0].token
+    if token is :part(wildcard) | :many(wildcard) {
+      if @second.nodes[step.pair.1].token is :capturable(byte) {
+        piece.push(byte)
+      } else {
+        piece.extend("{@vocabulary.next_filler(edit filler_position, avoided)}")
+      }
 
-  drive_letters.map(letter => {
-    var on_drive = example
-    for _, edit pieces in on_drive {
-      for edit piece in pieces { piece = piece.replace("{filler}", [letter]) }
+      following = @walk.get(index + 1) else panic("a walk ends in a separator")
+      if following.pair.0 != step.pair.0 { captures.get_or_insert(wildcard, []).push(piece.take()) }
     }
+  }
 
-    on_drive
-  })
+  captures
 }
 
 // Finds the next way to line the patterns up, or returns false if there are no more.
@@ -142,26 +118,30 @@ fn Examples.can_step_to(self, pair: Pair) -> Bool {
   not (a is :many(_) and b is :many(_)) or @walk.count(step => step.pair == pair) < @long_run
 }
 
-// Returns the latest example, with none of these characters for a filler.
-pub fn Examples.latest(self, avoided: Avoided) -> Captures fails GaveUp {
-  var captures = Captures(), piece = Name(), filler_position = 0
-  for node in @first.nodes {
-    if node.token is :part(wildcard) | :many(wildcard) { captures[wildcard] = [] }
+fn pairs_of(firsts: [Size], seconds: [Size]) -> List<Pair> {
+  var pairs = List<Pair>()
+  for a in reverse firsts {
+    for b in reverse seconds { pairs.push((a, b)) }
   }
 
-  for index, step in @walk {
-    token = @first.nodes[step.pair.0].token
-    if token is :part(wildcard) | :many(wildcard) {
-      if @second.nodes[step.pair.1].token is :capturable(byte) {
-        piece.push(byte)
-      } else {
-        piece.extend("{@vocabulary.next_filler(edit filler_position, avoided)}")
-      }
+  pairs
+}
 
-      following = @walk.get(index + 1) else panic("a walk ends in a separator")
-      if following.pair.0 != step.pair.0 { captures.get_or_insert(wildcard, []).push(piece.take()) }
-    }
+// The `long_run` for a pattern's paths, given its neighbors' positions in `automata`. Each extra
+// name multiplies the number of examples, so it's only lengthened for a pattern that could match
+// one.
+pub fn long_run_for(own: Automaton, automata: [Automaton], neighbors: [Size]) -> Size {
+  var run: Size = own.any_name_count + 1
+  for at in neighbors {
+    other = automata[at]
+    if other.any_name_count >= run and share_a_path(own, other) { run = other.any_name_count + 1 }
   }
 
-  captures
+  run
+}
+
+fn share_a_path(first: Automaton, second: Automaton) -> Bool {
+  vocabulary = Vocabulary()
+  var examples = Examples(first, second, vocabulary, long_run: 1, max_tries: 1)
+  examples.walk_to_end()
 }
