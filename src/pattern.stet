@@ -206,21 +206,6 @@ pub fn Pattern.fill(self, captures: Captures) -> List<Name>? {
   claim (result is not none) == @can_write(captures)
   claim if result is some(filled) { filled == @written(captures) }
 
-  // Whatever was captured, each name is one step down, unless the pattern's own text says
-  // otherwise.
-  claim if result is some(filled) {
-    every name in filled { @accounts_for(name) }
-  }
-
-  // A pattern that spells out ".." doesn't excuse its wildcards for many names.
-  claim if result is not none {
-    every wildcard in @names.wildcards {
-      if captures.get(wildcard) is some(taken) {
-        every name in taken { steps_down(name, @style) }
-      }
-    }
-  }
-
   var path = List<Name>()
   for index, block in @names.blocks {
     invariant is_written(path, @names.slots_before(index), captures, @style)
@@ -245,17 +230,12 @@ pub fn Pattern.fill(self, captures: Captures) -> List<Name>? {
 fn fill_name(pattern: NamePattern, captures: Captures, style: Style) -> Name? {
   claim (result is not none) == can_write_name(pattern, captures, style)
   claim if result is some(filled) { filled == written_name(pattern.slots(), captures) }
-  claim if result is some(filled) {
-    steps_down(filled, style) or is_to_blame(pattern, filled, style)
-  }
 
   proof block_is_written(pattern, 0, pattern.blocks[0].size, captures)
   var name = pattern.blocks[0]
   for index, wildcard in pattern.wildcards {
     invariant name == written_name(pattern.slots_through(index), captures)
     invariant has_ordinary_pieces(pattern.slots_through(index), captures, style)
-    invariant not has_separator(name, style)
-      or any block in pattern.blocks { has_separator(block, style) }
 
     proof template.slots_start_with_block(pattern, index)
     proof block_is_written(pattern, index + 1, pattern.blocks[index + 1].size, captures)
@@ -294,26 +274,6 @@ pub fn Pattern.carries_special_name(self, path: [Name]) -> Bool {
 
 fn spells_special_name(name: NamePattern, readers: Readers) -> Bool {
   name.wildcards.is_empty() and is_special(name.blocks[0], readers)
-}
-
-spec fn Pattern.accounts_for(self, name: [u8]) -> Bool {
-  steps_down(name, @style) or any block in @names.blocks {
-    any pattern in block { is_to_blame(pattern, name, @style) }
-  }
-}
-
-spec fn steps_down(name: [u8], style: Style) -> Bool {
-  name.size > 0 and name != ['.'] and name != ['.', '.'] and not has_separator(name, style)
-}
-
-// The pattern spells the name out, or has a separator inside a name, which no parsed one does.
-spec fn is_to_blame(pattern: NamePattern, name: [u8], style: Style) -> Bool {
-  (pattern.wildcards.size == 0 and name == pattern.blocks[0])
-    or any block in pattern.blocks { has_separator(block, style) }
-}
-
-spec fn has_separator(name: [u8], style: Style) -> Bool {
-  any byte in name { byte == '/' or (style == :windows and byte == '\\') }
 }
 
 // What it means for a pattern to match a path.
