@@ -4,8 +4,9 @@
 part proofs/folders
 
 import ../style { Name, Style }
-import ./pattern { Pattern }
+import ./pattern { Pattern, literal_is_matched_whole }
 import ./specificity { Ranked, are_candidates }
+import ./template
 
 // Its letters are folded.
 type Folder = List<Name>

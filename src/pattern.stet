@@ -46,31 +46,7 @@ pub type Captures = Map<Text, List<Name>>
 pub fn Pattern.matches(self, path: [Name]) -> Bool {
   claim result == @accepts(path)
 
-  // A name that the pattern spells out is the whole of one of the path's names. Those before the
-  // first wildcard for many names are in the same places too.
-  claim if result {
-    every at, name in @names.blocks[0] {
-      at < path.size and is_whole_if_literal(name, path[at], @style)
-    }
-  }
-
-  claim if result {
-    every block in @names.blocks {
-      every name in block {
-        any whole in path { is_whole_if_literal(name, whole, @style) }
-      }
-    }
-  }
-
   @find_spans(path) is not none
-}
-
-spec fn is_whole_if_literal(pattern: NamePattern, name: [u8], style: Style) -> Bool {
-  literal = pattern.blocks[0]
-  pattern.wildcards.size > 0
-    or (name.size == literal.size and every at, byte in literal {
-      name[at] == byte or (style == :windows and name[at].lower_ascii() == byte.lower_ascii())
-    })
 }
 
 pub fn Pattern.capture(self, path: [Name]) -> Captures? {
@@ -173,7 +149,6 @@ fn Pattern.find_spans(self, path: [Name]) -> List<Span>? {
 
 pub fn matches_name(pattern: NamePattern, name: [u8], style: Style) -> Bool {
   claim result == accepts_name(pattern, name, style)
-  claim if result { is_whole_if_literal(pattern, name, style) }
   claim never panics
   claim terminates
 

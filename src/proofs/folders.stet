@@ -37,4 +37,18 @@ proof fn matched_path_starts_with_folder(pattern: Pattern, path: [Name]) {
 
   folder = spelled_folder(pattern)
   claim folder.size <= path.size and folder_at(path, folder.size, pattern.style) == folder
+
+  template.slots_start_with_block(pattern.names, 0)
+  prove every at, name in pattern.names.blocks[0][..folder.size] {
+    at < path.size and pattern.style.is_same_name(name.blocks[0], path[at])
+  } by {
+    literal_is_matched_whole(
+      pattern.names.slots(),
+      at,
+      name.blocks[0],
+      path,
+      path.size,
+      pattern.style,
+    )
+  }
 }

@@ -78,3 +78,60 @@ pub proof fn matched_bytes_are_alike(slots: [Slot<u8>], name: [u8], end: Int, st
     }
   }
 }
+
+// A name with no wildcard is the whole of one of the path's names. If no wildcard for many names
+// comes before it, it's in the same place too. The laws on whole names and the index of folders
+// both rest on this.
+pub proof fn literal_is_matched_whole(
+  slots: [Slot<NamePattern>],
+  at: Int,
+  literal: [u8],
+  path: [[u8]],
+  end: Int,
+  style: Style,
+) {
+  require 0 <= at < slots.size, accepts_path(slots, path, end, style)
+  require slots[at] is :fixed(own) and own.wildcards.size == 0 and own.blocks[0] == literal
+  decreases slots.size
+
+  is_found = any name in path { style.is_same_name(literal, name) }
+  is_leading = every i in 0..at { slots[i] is :fixed(_) }
+  is_in_place = at < path.size and style.is_same_name(literal, path[at])
+  claim is_found
+  claim if is_leading { is_in_place }
+
+  earlier = slots[..slots.size - 1]
+  if at < earlier.size {
+    prove every start in 0..=end {
+      if accepts_path(earlier, path, start, style) { is_found and (is_in_place or not is_leading) }
+    } by {
+      literal_is_matched_whole(earlier, at, literal, path, start, style)
+    }
+  } else if slots[at] is :fixed(name) {
+    template.block_is_accepted(
+      name,
+      0,
+      path[end - 1],
+      path[end - 1].size,
+      1,
+      (a, b) => style.is_same_byte(a, b),
+      byte => style.is_ordinary(byte),
+    )
+    if is_leading { fixed_slots_take_one_name_each(slots, path, end, style) }
+  }
+}
+
+proof fn fixed_slots_take_one_name_each(
+  slots: [Slot<NamePattern>],
+  path: [[u8]],
+  end: Int,
+  style: Style,
+) {
+  require accepts_path(slots, path, end, style), every slot in slots { slot is :fixed(_) }
+  decreases slots.size
+  claim end == slots.size
+
+  if slots.size > 0 {
+    fixed_slots_take_one_name_each(slots[..slots.size - 1], path, end - 1, style)
+  }
+}

@@ -34,16 +34,12 @@ proof fn spelling_has_fixed_bytes(slots: [Slot<u8>]) {
   if slots.size > 0 { spelling_has_fixed_bytes(slots[..slots.size - 1]) }
 }
 
-proof fn plain_name_is_matched_whole(slots: [Slot<u8>], name: [u8], end: Int, style: Style) {
-  require 0 <= end <= name.size,
-    is_plain(name_spelling(slots)),
-    accepts_bytes(slots, name, end, style)
+proof fn plain_slots_are_fixed(slots: [Slot<u8>]) {
+  require is_plain(name_spelling(slots))
   decreases slots.size
-  claim style.is_same_name(name_spelling(slots), name[..end])
+  claim identical(slots, name_spelling(slots).map(byte => Slot<u8>.fixed(byte)))
 
-  if slots.size > 0 {
-    plain_name_is_matched_whole(slots[..slots.size - 1], name, end - 1, style)
-  }
+  if slots.size > 0 { plain_slots_are_fixed(slots[..slots.size - 1]) }
 }
 
 // Each plain name is one of the path's, and those that start the pattern start the path.
@@ -51,32 +47,21 @@ proof fn plain_slot_is_matched_whole(
   slots: [Slot<NamePattern>],
   at: Int,
   path: [[u8]],
-  end: Int,
   style: Style,
 ) {
   require 0 <= at < slots.size, is_plain(spelling_of(slots[at]))
-  require accepts_path(slots, path, end, style)
-  decreases slots.size
+  require accepts_path(slots, path, path.size, style)
 
   text = spelling_of(slots[at])
-  is_found = any name in path { style.is_same_name(text, name) }
-  is_leading = every i in 0..at { is_plain(spelling_of(slots[i])) }
-  is_in_place = at < path.size and style.is_same_name(text, path[at])
-  claim is_found
-  claim if is_leading { is_in_place and (at < slots.size - 1 or end == slots.size) }
+  claim any name in path { style.is_same_name(text, name) }
+  claim if every i in 0..at { is_plain(spelling_of(slots[i])) } {
+    at < path.size and style.is_same_name(text, path[at])
+  }
 
-  earlier = slots[..slots.size - 1]
-  if at < earlier.size {
-    prove every start in 0..=end {
-      if accepts_path(earlier, path, start, style) { is_found and (is_in_place or not is_leading) }
-    } by {
-      plain_slot_is_matched_whole(earlier, at, path, start, style)
-    }
-  } else if slots[at] is :fixed(name) {
-    plain_name_is_matched_whole(name.slots(), path[end - 1], path[end - 1].size, style)
-    if is_leading and at > 0 {
-      plain_slot_is_matched_whole(earlier, at - 1, path, end - 1, style)
-    }
+  if slots[at] is :fixed(name) {
+    plain_slots_are_fixed(name.slots())
+    template.slots_start_with_block(name, 0)
+    pattern.literal_is_matched_whole(slots, at, text, path, path.size, style)
   }
 }
 
@@ -90,7 +75,7 @@ pub proof fn plain_names_are_matched_whole(text: [u8], pattern: Pattern, path: [
       any whole in path { style.is_same_name(name, whole) }
     }
   } by {
-    plain_slot_is_matched_whole(pattern.names.slots(), at, path, path.size, style)
+    plain_slot_is_matched_whole(pattern.names.slots(), at, path, style)
   }
 }
 
@@ -110,7 +95,7 @@ pub proof fn plain_folder_starts_path(folder: [u8], text: [u8], pattern: Pattern
   prove every at, name in folders {
     at < names.size and pattern.style.is_same_name(name, names[at])
   } by {
-    plain_slot_is_matched_whole(pattern.names.slots(), at, names, names.size, pattern.style)
+    plain_slot_is_matched_whole(pattern.names.slots(), at, names, pattern.style)
   }
 
   prove folders.size > 0

@@ -36,7 +36,7 @@ proof fn fixed_slots_are_accepted<T, Item: Exact>(
   }
 }
 
-proof fn block_is_accepted<T: Owned, Item: Exact>(
+pub proof fn block_is_accepted<T: Owned, Item: Exact>(
   template: Template<T>,
   at: Int,
   items: [Item],
