@@ -288,7 +288,7 @@ fn PathMap.strays_if_respelled(
   end: Size,
   direction: Direction,
 ) -> Bool {
-  @target(direction).style.start_alike(there, other, end)
+  @target(direction).style.is_same_path_up_to(there, other, end)
     and @wrong_return(path, other[..end] + there[end..], direction) is not none
 }
 

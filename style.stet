@@ -3,7 +3,7 @@
 // A path is the list of names between its separators. Nothing is normalized, so "/a" is ["", "a"],
 // and roots, drives, network shares and URLs are matched like any other names.
 
-part proofs/style
+part starts, proofs/style
 
 pub type Name = List<u8>
 
@@ -43,7 +43,7 @@ internal fn Style.join(self, names: [Name], has_final_separator: Bool = false) -
 
   // Only a root gains a separator. An empty last name can't be written without one.
   claim if names.last() is some(last) and last != "" and not @has_separator(last) {
-    @has_final_separator(result) == (has_final_separator or @is_bare_root(names))
+    @has_final_separator(result) == (has_final_separator or @is_volume_spec(names))
   }
 
   if names.is_empty() { return "" }
@@ -56,38 +56,12 @@ internal fn Style.join(self, names: [Name], has_final_separator: Bool = false) -
   path.into_text() else panic("names are only cut between characters")
 }
 
-fn Style.is_root(self, names: [Name]) -> Bool {
-  names.last() is some(last) and (last.is_empty() or (self == :windows and is_volume(names)))
-}
-
 // It goes by the text alone, and any other path is taken for a file.
 internal fn Style.is_folder(self, path: Str) -> Bool {
   claim result == not @is_file(path)
 
   proof last_name_is_empty_after_separator(self, path)
   path.is_empty() or @ends_in_separator(path) or @is_root(@split(path))
-}
-
-// Without a separator, `C:` is the drive's current folder, and `\\?\C:` is the raw disk. With one,
-// `COM1:` and `\\?\COM10` would no longer be devices.
-fn is_volume(names: [Name]) -> Bool {
-  match names {
-    [only] => is_drive(only)
-    ["", "", "?", last] => is_drive(last) or last.lower_ascii().starts_with(`volume{`)
-    else => false
-  }
-}
-
-internal fn is_drive(name: [u8]) -> Bool {
-  claim result == names_a_drive(name)
-
-  name is [letter, ':'] and letter.is_letter()
-}
-
-internal fn is_url(names: [Name]) -> Bool {
-  claim result == names_a_url(names)
-
-  names.first() is some(first) and first.ends_with(":") and not is_drive(first)
 }
 
 internal fn Style.fold(self, byte: u8) -> u8 {
@@ -110,7 +84,7 @@ pub fn Style.is_same_path(self, a: Str, b: Str) -> Bool {
 }
 
 // Whether a name ends after `end` bytes of both paths, and they have the same names up to there.
-internal fn Style.start_alike(self, a: Str, b: Str, end: Size) -> Bool {
+internal fn Style.is_same_path_up_to(self, a: Str, b: Str, end: Size) -> Bool {
   @ends_name(a, end) and @ends_name(b, end) and @is_same_path(a[..end], b[..end])
 }
 
@@ -198,24 +172,7 @@ internal spec fn Style.share_names(self, a: [u8], b: [u8], depth: Int) -> Bool {
 
 // It isn't empty, has no final separator, and isn't a root that lacks one.
 internal spec fn Style.is_file(self, path: [u8]) -> Bool {
-  path.size > 0 and not @has_final_separator(path) and not @is_bare_root(@names_in(path))
-}
-
-spec fn Style.is_bare_root(self, names: [[u8]]) -> Bool {
-  last = names.last() else return false
-  is_long = names.size == 4 and names[0] == "" and names[1] == "" and names[2] == "?"
-  self == :windows
-    and if is_long {
-      names_a_drive(last) or last.lower_ascii().starts_with(`volume{`)
-    } else {
-      names.size == 1 and names_a_drive(last)
-    }
-}
-
-internal spec fn names_a_drive(name: [u8]) -> Bool { name is ['a'..='z' | 'A'..='Z', ':'] }
-
-internal spec fn names_a_url(names: [[u8]]) -> Bool {
-  names.size > 0 and names[0].last() == ':' and not names_a_drive(names[0])
+  path.size > 0 and not @has_final_separator(path) and not @is_volume_spec(@names_in(path))
 }
 
 internal spec fn Style.folded_names_in(self, path: [u8]) -> [[u8]] {

@@ -11,7 +11,7 @@ pub data Readers { windows: Bool, url_parser: Bool }
 pub fn readers_of(path: [Name], style: Style) -> Readers {
   claim result == who_reads(path, style)
 
-  Readers { windows: style == :windows and path is not ["", "", "?", ..], url_parser: is_url(path) }
+  Readers { windows: style == :windows and not style.is_long_path(path), url_parser: is_url(path) }
 }
 
 pub fn is_special(name: [u8], readers: Readers) -> Bool {
@@ -85,10 +85,11 @@ fn has_parent_part(text: [u8]) -> Bool {
   false
 }
 
-// Windows takes every name literally after `\\?\`.
 pub spec fn who_reads(path: [[u8]], style: Style) -> Readers {
-  is_long = path.size >= 3 and path[0] == "" and path[1] == "" and path[2] == "?"
-  Readers { windows: style == :windows and not is_long, url_parser: names_a_url(path) }
+  Readers {
+    windows: style == :windows and not style.is_long_path_spec(path),
+    url_parser: names_a_url(path),
+  }
 }
 
 pub spec fn is_misread(name: [u8], readers: Readers) -> Bool {

@@ -241,7 +241,7 @@ fn with_next_name(start: Str, path: Str) -> Text {
 
 // The start of a path whose separators are all "/".
 fn start_of(path: Str, style: Style) -> Text {
-  var start = root_of(path, style)
+  var start = prefix_of(path, style)
   if is_url(names_in(path, style)) and start.count("/") == 2 { start = with_next_name(start, path) }
   if style == :windows and start.upper_ascii() == "//./UNC/" {
     start = with_next_name(with_next_name(start, path), path)
@@ -250,7 +250,7 @@ fn start_of(path: Str, style: Style) -> Text {
   if is_drive(path[start.size..].cut('/').0) { with_next_name(start, path) } else { start }
 }
 
-fn root_of(path: Str, style: Style) -> Text {
+fn prefix_of(path: Str, style: Style) -> Text {
   if style == :windows and leading_slashes(path) == "//" {
     return with_next_name(with_next_name("//", path), path)
   }
