@@ -153,10 +153,11 @@ fn Answer.far_path(self) -> Text {
 type FarSide {
   paths: List<Text>,
   routes: List<Route>,
-  rivals: List<Size?>,
-  obstacles: List<Size?>,
+  // For each path, one that it has this kind of clash with.
+  same_place: List<Size?>,
+  file_and_folder: List<Size?>,
   // Only a trip that loses case can be spoiled by another spelling.
-  spellings: Spellings?,
+  respelled_folders: RespelledFolders?,
 }
 
 fn PathMap.far_side(self, take paths: List<Text>, direction: Direction) -> FarSide {
@@ -164,51 +165,15 @@ fn PathMap.far_side(self, take paths: List<Text>, direction: Direction) -> FarSi
 
   far_style = @target(direction).style
   routes = routes_of(paths, far_style)
-  rivals = @find_rivals(paths, routes.map(destination), direction)
-  obstacles = find_obstacles(paths, routes, far_style)
-  spellings = if @loses_case(direction) { some(Spellings(paths, routes, far_style)) } else { none }
-  FarSide { paths, routes, rivals, obstacles, spellings }
-}
-
-// For each path, one that ends at the same place, but doesn't translate back as it does.
-fn PathMap.find_rivals(self, paths: [Text], ends: [Place], direction: Direction) -> List<Size?> {
-  proved require are_destinations_of(ends, paths, @target(direction).style)
-  claim @are_rivals_of(result, paths, direction)
-
-  // Each path is only compared with the first at its place.
-  var first_at = Map<Place, Size>(), rivals = List<Size?>()
-  for at, path in paths {
-    invariant rivals.size == at
-    invariant every place, first in first_at { first < at and ends[first] == place }
-    invariant every i, rival in rivals {
-      first_at.get(ends[i]) is some(first) and match rival {
-        some(j) => j < at
-          and ends[j] == ends[i]
-          and rivals[first] is not none
-          and @origin_of(paths[j], direction) != @origin_of(paths[i], direction)
-        none => @origin_of(paths[i], direction) == @origin_of(paths[first], direction)
-      }
-    }
-
-    first = first_at.get_or_insert(ends[at], at)
-    if path == paths[first] or @origin(path, direction) == @origin(paths[first], direction) {
-      rivals.push(none)
-    } else {
-      rivals.push(first)
-      rivals[first] = at
-    }
+  same_place = @find_same_place_clashes(paths, routes.map(destination), direction)
+  file_and_folder = find_file_and_folder_clashes(paths, routes, far_style)
+  respelled_folders = if @loses_case(direction) {
+    some(RespelledFolders(paths, routes, far_style))
+  } else {
+    none
   }
 
-  // One that agrees with the first has the same rivals.
-  List.filled_by(paths.size, at => rivals[at] else rivals[first_at[ends[at]]])
-}
-
-// What a path on the far side translates back to, in one spelling.
-fn PathMap.origin(self, path: Str, direction: Direction) -> List<Name>? {
-  claim result == @origin_of(path, direction)
-
-  back = @translate(path, direction.reversed()) catch _ { return none }
-  @source(direction).style.folded_names(back)
+  FarSide { paths, routes, same_place, file_and_folder, respelled_folders }
 }
 
 // Returns the first kind of clash that the listed path at `own` has, and the other's position.
@@ -236,22 +201,28 @@ fn PathMap.find_clash(
   }
 
   prove every other in far.paths {
-    @are_rivals(far.paths[own], other, direction)
+    @share_place_but_not_origin(far.paths[own], other, direction)
       == @has_clash(:same_place, path, far.paths[own], other, direction)
   } by {
-    rivals_are_in_the_same_place(self, path, far.paths[own], other, direction)
+    origins_show_same_place_clash(self, path, far.paths[own], other, direction)
   }
 
   proof empty_path_never_clashes(self, path, far.paths[own], direction)
-  if far.rivals[own] is some(other) { return (:same_place, other) }
-  if far.obstacles[own] is some(other) { return (:file_and_folder, other) }
-  (:respelled_folder, try @find_respeller(path, own, far, direction))
+  if far.same_place[own] is some(other) { return (:same_place, other) }
+  if far.file_and_folder[own] is some(other) { return (:file_and_folder, other) }
+  (:respelled_folder, try @find_respelled_folder_clash(path, own, far, direction))
 }
 
 // Case changes neither the rule that brings a path back, nor where that cuts it. So a respelled
 // path comes back just if each captured byte is as it was, whichever others its folders were
 // spelled by.
-fn PathMap.find_respeller(self, path: Str, own: Size, far: FarSide, direction: Direction) -> Size? {
+fn PathMap.find_respelled_folder_clash(
+  self,
+  path: Str,
+  own: Size,
+  far: FarSide,
+  direction: Direction,
+) -> Size? {
   claim if result is some(other) {
     own < far.paths.size
       and other < far.paths.size
@@ -259,7 +230,7 @@ fn PathMap.find_respeller(self, path: Str, own: Size, far: FarSide, direction: D
   }
 
   there = far.paths[own]
-  respellings = (try far.spellings).respellings(there, far.routes[own])
+  respellings = (try far.respelled_folders).respellings(there, far.routes[own])
   if respellings.is_empty() { return none }
 
   is_captured = @target(direction).captured_bytes(there) else panic("strict mode brought it back")
@@ -268,7 +239,14 @@ fn PathMap.find_respeller(self, path: Str, own: Size, far: FarSide, direction: D
     panic("a captured byte is carried back")
   }
 
-  proof respelling_is_a_clash(self, path, there, far.paths[found.other], found.name_end, direction)
+  proof stray_shows_respelled_folder_clash(
+    self,
+    path,
+    there,
+    far.paths[found.other],
+    found.name_end,
+    direction,
+  )
   found.other
 }
 

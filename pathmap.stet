@@ -9,19 +9,21 @@
 
 pub module
 
-part searches, overlaps, strays, clashes, laws, proofs/clashes
+part searches, overlaps, strays, clashes, src/same_place, laws, proofs/clashes
 
 import ./src/automaton { Automaton }
 import ./src/casings { find_casings }
 import ./src/cleaning { cleaned }
 import ./src/examples { Examples, long_run_for }
+import ./src/file_and_folder {
+  are_file_and_folder, are_file_and_folder_clashes, find_file_and_folder_clashes,
+}
 import ./src/fillers { Vocabulary }
 import ./src/folders { FolderIndex }
-import ./src/obstacles { are_file_and_folder, are_obstacles_of, find_obstacles }
 import ./src/pattern { Captures, Pattern }
 import ./src/places { Place, Route, are_destinations_of, destination, routes_of }
+import ./src/respelled_folder { RespelledFolders }
 import ./src/specificity { Choice, Ranked, are_tied, choose, is_beaten, wins }
-import ./src/spellings { Spellings }
 import ./src/stand_ins { StandIns }
 import ./src/syntax
 import ./src/tries { GaveUp }

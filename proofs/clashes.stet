@@ -3,33 +3,11 @@
 part of pathmap
 
 spec fn PathMap.is_surveyed(self, far: FarSide, direction: Direction) -> Bool {
-  @are_rivals_of(far.rivals, far.paths, direction)
-    and are_obstacles_of(far.obstacles, far.paths, @target(direction).style)
+  @are_same_place_clashes(far.same_place, far.paths, direction)
+    and are_file_and_folder_clashes(far.file_and_folder, far.paths, @target(direction).style)
 }
 
-spec fn PathMap.are_rivals_of(self, rivals: [Size?], paths: [Text], direction: Direction) -> Bool {
-  rivals.size == paths.size and every at, path in paths {
-    match rivals[at] {
-      some(other) => other < paths.size and @are_rivals(path, paths[other], direction)
-      none => every other in paths { not @are_rivals(path, other, direction) }
-    }
-  }
-}
-
-spec fn PathMap.are_rivals(self, a: Str, b: Str, direction: Direction) -> Bool {
-  @target(direction).style.have_same_names(a, b)
-    and @origin_of(a, direction) != @origin_of(b, direction)
-}
-
-spec fn PathMap.origin_of(self, path: Str, direction: Direction) -> [[u8]]? {
-  if @translate(path, direction.reversed()) returns back {
-    @source(direction).style.folded_names_in(back)
-  } else {
-    none
-  }
-}
-
-proof fn rivals_are_in_the_same_place(
+proof fn origins_show_same_place_clash(
   map: PathMap,
   path: Str,
   there: Str,
@@ -37,7 +15,7 @@ proof fn rivals_are_in_the_same_place(
   direction: Direction,
 ) {
   require map.returns_as(there, path, direction)
-  claim map.are_rivals(there, other, direction)
+  claim map.share_place_but_not_origin(there, other, direction)
     == map.has_clash(:same_place, path, there, other, direction)
 
   near = map.source(direction).style
@@ -65,7 +43,7 @@ proof fn no_clash_is_no_harm(map: PathMap, a: Str, x: Str, b: Str, y: Str, direc
   claim map.can_both_be_written(a, x, b, y, direction)
 }
 
-proof fn respelling_is_a_clash(
+proof fn stray_shows_respelled_folder_clash(
   map: PathMap,
   path: Str,
   there: Str,

@@ -1,6 +1,6 @@
 // Finds the paths that need a file and a folder in one place.
 
-part proofs/obstacles
+part proofs/file_and_folder
 
 import ./places { Place, Route, are_routes_of, meet_at_shared_names }
 import ../style { Style }
@@ -15,9 +15,9 @@ fn need_at(route: [Place], depth: Size, ends_in_file: Bool) -> Need {
 fn Need.opposite(self) -> Need { Need { ..self, is_file: not @is_file } }
 
 // For each path, the position of one that needs a folder where it needs a file, or the reverse.
-pub fn find_obstacles(paths: [Text], routes: [Route], style: Style) -> List<Size?> {
+pub fn find_file_and_folder_clashes(paths: [Text], routes: [Route], style: Style) -> List<Size?> {
   proved require are_routes_of(routes, paths, style)
-  claim are_obstacles_of(result, paths, style)
+  claim are_file_and_folder_clashes(result, paths, style)
 
   is_file = paths.map(path => not style.is_folder(path))
   var needs = Map<Need, Size>()
@@ -33,7 +33,7 @@ pub fn find_obstacles(paths: [Text], routes: [Route], style: Style) -> List<Size
     }
   }
 
-  obstacles = List.filled_by(paths.size, at => first_obstacle(needs, routes[at], is_file[at]))
+  others = List.filled_by(paths.size, at => first_clash(needs, routes[at], is_file[at]))
   prove every i, a in paths {
     every j, b in paths {
       are_file_and_folder(a, b, style) == are_at_odds(routes[i], is_file[i], routes[j], is_file[j])
@@ -42,10 +42,10 @@ pub fn find_obstacles(paths: [Text], routes: [Route], style: Style) -> List<Size
     routes_show_file_and_folder(a, routes[i], b, routes[j], style)
   }
 
-  obstacles
+  others
 }
 
-fn first_obstacle(needs: Map<Need, Size>, route: [Place], ends_in_file: Bool) -> Size? {
+fn first_clash(needs: Map<Need, Size>, route: [Place], ends_in_file: Bool) -> Size? {
   claim is_found_in(needs, result, route, ends_in_file)
 
   for depth in 0..route.size {
@@ -55,9 +55,9 @@ fn first_obstacle(needs: Map<Need, Size>, route: [Place], ends_in_file: Bool) ->
   none
 }
 
-pub spec fn are_obstacles_of(obstacles: [Size?], paths: [Text], style: Style) -> Bool {
-  obstacles.size == paths.size and every at, path in paths {
-    match obstacles[at] {
+pub spec fn are_file_and_folder_clashes(others: [Size?], paths: [Text], style: Style) -> Bool {
+  others.size == paths.size and every at, path in paths {
+    match others[at] {
       some(other) => other < paths.size and are_file_and_folder(path, paths[other], style)
       none => every other in paths { not are_file_and_folder(path, other, style) }
     }

@@ -1,4 +1,5 @@
-// Finds the bytes of a path that other paths spell in another case.
+// Finds the bytes of a path that other paths spell in another case. Such a folder is a clash if the
+// trip back captures one of those bytes.
 //
 // A name can have as many spellings as there are paths. So a place keeps only its first one, and
 // for each byte of that, one path that spells the byte differently.
@@ -6,12 +7,12 @@
 import ./places { Place, Route }
 import ../style { Name, Style }
 
-pub type Spellings { style: Style, places: Map<Place, Spelling> }
+pub type RespelledFolders { style: Style, places: Map<Place, Spelling> }
 
 // `dissenters` stays empty while every path agrees with the first.
 data Spelling { name: Name, first: Size, dissenters: List<Size?> = [] }
 
-pub fn Spellings.new(paths: [Text], routes: [Route], style: Style) -> Spellings {
+pub fn RespelledFolders.new(paths: [Text], routes: [Route], style: Style) -> RespelledFolders {
   var places = Map<Place, Spelling>()
   for at, path in paths {
     for depth, name in style.split(path) {
@@ -20,7 +21,7 @@ pub fn Spellings.new(paths: [Text], routes: [Route], style: Style) -> Spellings 
     }
   }
 
-  Spellings { style, places }
+  RespelledFolders { style, places }
 }
 
 fn Spelling.add(edit self, name: [u8], speller: Size) {
@@ -41,7 +42,7 @@ fn Spelling.dissenter(self, offset: Size, byte: u8) -> Size? {
 pub data Respelling { other: Size, offset: Size, name_end: Size }
 
 // Lists one for each byte that has any. The path has to be one of those that were given.
-pub fn Spellings.respellings(self, path: Str, route: [Place]) -> List<Respelling> {
+pub fn RespelledFolders.respellings(self, path: Str, route: [Place]) -> List<Respelling> {
   var found = List<Respelling>(), start = 0
   for depth, name in @style.split(path) {
     spelling = @places[route[depth + 1]]

@@ -1,6 +1,6 @@
 // Lemmas on why a table of what's needed at each place shows every file that's in a folder's way.
 
-part of obstacles
+part of file_and_folder
 
 spec fn are_real(needs: Map<Need, Size>, routes: [Route], is_file: [Bool]) -> Bool {
   routes.size == is_file.size and every need, at in needs {
