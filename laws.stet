@@ -21,7 +21,9 @@ pub proof fn folder_is_matched_whole(
 ) {
   side = map.source(direction)
 
-  require map.is_made_from(rules), syntax.is_plain(folder), side.style.has_final_separator(folder)
+  require map.is_made_from(rules),
+    syntax.is_plain(folder),
+    side.style.ends_in_separator_spec(folder)
 
   reading = map.reading_of(path, direction)
   starts_with_folder = side.style.canonical(folder).is_prefix_of(side.style.canonical(reading))
@@ -56,20 +58,20 @@ pub proof fn name_is_matched_whole(
   require map.is_made_from(rules), syntax.is_plain(name)
 
   reading = map.reading_of(path, direction)
-  has_name = any whole in side.style.names_in(reading) { side.style.is_same_name(name, whole) }
+  has_name = any whole in side.style.split_spec(reading) { side.style.is_same_name(name, whole) }
   claim if map.explain(path, direction) returns found {
-    if side.style.names_in(rules[found.rule].source(direction)).has(name) { has_name }
+    if side.style.split_spec(rules[found.rule].source(direction)).has(name) { has_name }
   }
 
   prove every at, rule in rules {
-    if side.accepts(at, reading) and side.style.names_in(rule.source(direction)).has(name) {
+    if side.accepts(at, reading) and side.style.split_spec(rule.source(direction)).has(name) {
       has_name
     }
   } by {
     syntax.plain_names_are_matched_whole(
       rule.source(direction),
       side.patterns[at].pattern,
-      side.style.names_in(reading),
+      side.style.split_spec(reading),
     )
   }
 }
@@ -86,13 +88,15 @@ pub proof fn translation_stays_in_folder(
 ) {
   side = map.target(direction)
 
-  require map.is_made_from(rules), syntax.is_plain(folder), side.style.has_final_separator(folder)
+  require map.is_made_from(rules),
+    syntax.is_plain(folder),
+    side.style.ends_in_separator_spec(folder)
 
-  folders = side.style.names_in(folder)
-  later = side.style.names_in(rest)
+  folders = side.style.split_spec(folder)
+  later = side.style.split_spec(rest)
   claim if map.explain(path, direction) returns found {
     if rules[found.rule].target(direction) == folder + rest {
-      syntax.stays_in(folders, later, side.style.names_in(found.path), side.style)
+      syntax.stays_in(folders, later, side.style.split_spec(found.path), side.style)
     }
   }
 
@@ -118,12 +122,12 @@ pub proof fn special_names_are_spelled_out(
 
   source = map.source(direction)
   target = map.target(direction)
-  given = source.style.names_in(map.reading_of(path, direction))
+  given = source.style.split_spec(map.reading_of(path, direction))
   claim if map.explain(path, direction) returns found {
     syntax.has_special_names_of(rules[found.rule].source(direction), given, source.style)
       and syntax.has_special_names_of(
         rules[found.rule].target(direction),
-        target.style.names_in(found.path),
+        target.style.split_spec(found.path),
         target.style,
       )
   }
@@ -162,5 +166,5 @@ spec fn Rule.target(self, direction: Direction) -> [u8] {
 }
 
 spec fn Side.accepts(self, rule: Int, path: [u8]) -> Bool {
-  0 <= rule < @patterns.size and @patterns[rule].pattern.accepts(@style.names_in(path))
+  0 <= rule < @patterns.size and @patterns[rule].pattern.accepts(@style.split_spec(path))
 }

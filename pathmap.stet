@@ -200,7 +200,7 @@ spec fn PathMap.reading_of(self, path: Str, direction: Direction) -> Text {
 }
 
 spec fn Side.has_rule_for(self, path: [u8]) -> Bool {
-  any ranked in @patterns { ranked.pattern.accepts(@style.names_in(path)) }
+  any ranked in @patterns { ranked.pattern.accepts(@style.split_spec(path)) }
 }
 
 fn PathMap.explain_as_given(self, path: Str, direction: Direction) -> Translation fails Refusal {
@@ -237,8 +237,10 @@ fn PathMap.explain_as_given(self, path: Str, direction: Direction) -> Translatio
     }
   }
 
-  claim if succeeds and result.path != "" and @source(direction).style.has_final_separator(path) {
-    written_style.has_final_separator(result.path)
+  claim if succeeds
+      and result.path != ""
+      and @source(direction).style.ends_in_separator_spec(path) {
+    written_style.ends_in_separator_spec(result.path)
   }
 
   // A winner only refuses a path for a piece that would mean something else on the other side, or
@@ -278,7 +280,7 @@ fn PathMap.explain_as_given(self, path: Str, direction: Direction) -> Translatio
 spec fn Side.writes(self, rule: Size, pieces: Captures, path: [u8]) -> Bool {
   @patterns.get(rule) is some(ranked)
     and @can_take(rule, pieces)
-    and @style.names_in(path) == ranked.pattern.written(pieces)
+    and @style.split_spec(path) == ranked.pattern.written(pieces)
 }
 
 spec fn Side.can_take(self, rule: Size, pieces: Captures) -> Bool {

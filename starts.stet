@@ -8,13 +8,13 @@
 part of style
 
 internal fn is_drive(name: [u8]) -> Bool {
-  claim result == names_a_drive(name)
+  claim result == is_drive_spec(name)
 
   name is [letter, ':'] and letter.is_letter()
 }
 
 internal fn is_url(names: [Name]) -> Bool {
-  claim result == names_a_url(names)
+  claim result == is_url_spec(names)
 
   names.first() is some(first) and first.ends_with(":") and not is_drive(first)
 }
@@ -92,10 +92,10 @@ fn Style.is_unc_device(self, prefix: [Name]) -> Bool {
   self == :windows and prefix is ["", "", ".", device] and device.equals_no_case_ascii("unc")
 }
 
-internal spec fn names_a_drive(name: [u8]) -> Bool { name is ['a'..='z' | 'A'..='Z', ':'] }
+internal spec fn is_drive_spec(name: [u8]) -> Bool { name is ['a'..='z' | 'A'..='Z', ':'] }
 
-internal spec fn names_a_url(names: [[u8]]) -> Bool {
-  names.size > 0 and names[0].last() == ':' and not names_a_drive(names[0])
+internal spec fn is_url_spec(names: [[u8]]) -> Bool {
+  names.size > 0 and names[0].last() == ':' and not is_drive_spec(names[0])
 }
 
 internal spec fn Style.is_long_path_spec(self, names: [[u8]]) -> Bool {
@@ -109,9 +109,9 @@ internal spec fn Style.is_nt_path_spec(self, names: [[u8]]) -> Bool {
 spec fn Style.is_volume_spec(self, names: [[u8]]) -> Bool {
   last = names.last() else return false
   if @is_long_path_spec(names) {
-    names.size == 4 and (names_a_drive(last) or last.lower_ascii().starts_with(`volume{`))
+    names.size == 4 and (is_drive_spec(last) or last.lower_ascii().starts_with(`volume{`))
   } else {
-    self == :windows and names.size == 1 and names_a_drive(last)
+    self == :windows and names.size == 1 and is_drive_spec(last)
   }
 }
 
@@ -119,13 +119,13 @@ internal spec fn Style.start_of_spec(self, names: [[u8]]) -> [[u8]] {
   claim result.is_prefix_of(names)
 
   prefix = @prefix_of_spec(names)
-  has_host = names_a_url(names) and names.size >= 3 and names[1] == "" and names[2] != ""
+  has_host = is_url_spec(names) and names.size >= 3 and names[1] == "" and names[2] != ""
   has_share =
     self == :windows and names is ["", "", ".", device, ..] and device.lower_ascii() == "unc"
 
   // "https://host" has three names, and `\\.\UNC\nas\code` has six.
   size = if has_host { 3 } else if has_share { min(6, names.size) } else { prefix.size }
-  has_drive = size < names.size and names_a_drive(names[size])
+  has_drive = size < names.size and is_drive_spec(names[size])
   if has_drive { names[..size + 1] } else { names[..size] }
 }
 
@@ -134,7 +134,7 @@ spec fn Style.prefix_of_spec(self, names: [[u8]]) -> [[u8]] {
 
   first = names.first() else return []
   is_share = names.size >= 3 and first == "" and names[1] == "" and names[2] != ""
-  if self == :windows and names_a_drive(first) { return [first] }
+  if self == :windows and is_drive_spec(first) { return [first] }
   if self == :windows and is_share { return names.first_items(4) }
   if first != "" and not first.has(':') { return [] }
   empty_count = names[1..].find_where(name => name != "") else return names

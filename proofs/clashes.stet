@@ -20,7 +20,8 @@ proof fn origins_show_same_place_clash(
 
   near = map.source(direction).style
   prove every back: Text {
-    near.have_same_names(path, back) == (near.folded_names_in(path) == near.folded_names_in(back))
+    near.have_same_names(path, back)
+      == (near.folded_names_spec(path) == near.folded_names_spec(back))
   }
 }
 

@@ -7,7 +7,7 @@ pub data Cleaned { plain: Text, with_dot: Text? = none }
 
 // Leaves the path alone if its start would change, or on Windows it begins `\\?\` or `\??\`.
 pub fn cleaned(path: Str, style: Style) -> Cleaned {
-  spec given = style.names_in(path)
+  spec given = style.split_spec(path)
   spec given_start = style.start_of_spec(given)
   spec kept = resolved(given[given_start.size..])
   spec is_left_alone = style.is_long_path_spec(given)
@@ -15,24 +15,24 @@ pub fn cleaned(path: Str, style: Style) -> Cleaned {
     or style.start_of_spec(given_start + kept) != given_start
 
   // The path is never moved to another root, host, drive or share.
-  claim style.start_of_spec(style.names_in(result.plain)) == given_start
+  claim style.start_of_spec(style.split_spec(result.plain)) == given_start
   claim if result.with_dot is some(form) {
-    style.start_of_spec(style.names_in(form)) == given_start
+    style.start_of_spec(style.split_spec(form)) == given_start
   }
 
   claim if is_left_alone {
     result.plain == path
   } else {
-    style.names_in(result.plain) == given_start + kept
+    style.split_spec(result.plain) == given_start + kept
   }
 
   claim (result.with_dot is not none)
     == (not is_left_alone and given.get(given_start.size) is some("."))
-  claim if result.with_dot is some(form) { style.names_in(form) == given_start + [['.']] + kept }
+  claim if result.with_dot is some(form) { style.split_spec(form) == given_start + [['.']] + kept }
 
-  claim if style.has_final_separator(path) or given.last() is some("." | "..") {
-    (is_left_alone or result.plain == "" or style.has_final_separator(result.plain))
-      and (result.with_dot is not some(form) or style.has_final_separator(form))
+  claim if style.ends_in_separator_spec(path) or given.last() is some("." | "..") {
+    (is_left_alone or result.plain == "" or style.ends_in_separator_spec(result.plain))
+      and (result.with_dot is not some(form) or style.ends_in_separator_spec(form))
   }
 
   names = style.split(path)

@@ -70,8 +70,8 @@ pub spec fn are_file_and_folder(a: [u8], b: [u8], style: Style) -> Bool {
 }
 
 spec fn is_file_in_way_of(file: [u8], other: [u8], style: Style) -> Bool {
-  depth = style.names_in(file).size
-  style.is_file(file)
+  depth = style.split_spec(file).size
+  not style.is_folder_spec(file)
     and style.share_names(file, other, depth)
-    and (not style.is_file(other) or style.names_in(other).size > depth)
+    and (style.is_folder_spec(other) or style.split_spec(other).size > depth)
 }

@@ -164,7 +164,7 @@ fn find_parts(pattern: NamePattern, name: [u8], style: Style) -> List<Span>? {
     name,
     1,
     (a, b) => style.is_same_byte(a, b),
-    byte => style.is_ordinary(byte),
+    byte => style.can_capture_spec(byte),
   )
   if not pattern.wildcards.is_empty() and style.is_navigation(name) { return none }
   pattern.find_spans(
@@ -210,7 +210,7 @@ fn fill_name(pattern: NamePattern, captures: Captures, style: Style) -> Name? {
   var name = pattern.blocks[0]
   for index, wildcard in pattern.wildcards {
     invariant name == written_name(pattern.slots_through(index), captures)
-    invariant has_ordinary_pieces(pattern.slots_through(index), captures, style)
+    invariant has_capturable_pieces(pattern.slots_through(index), captures, style)
 
     proof template.slots_start_with_block(pattern, index)
     proof block_is_written(pattern, index + 1, pattern.blocks[index + 1].size, captures)
@@ -270,18 +270,25 @@ pub spec fn accepts_path(slots: [Slot<NamePattern>], path: [[u8]], end: Int, sty
     end,
     0,
     (pattern, name) => accepts_name(pattern, name, style),
-    name => style.is_ordinary_name(name),
+    name => style.can_capture_name_spec(name),
   )
 }
 
 pub spec fn accepts_name(pattern: NamePattern, name: [u8], style: Style) -> Bool {
   opaque
-  (pattern.wildcards.size == 0 or not style.is_dots(name))
+  (pattern.wildcards.size == 0 or not style.is_navigation_spec(name))
     and accepts_bytes(pattern.slots(), name, name.size, style)
 }
 
 pub spec fn accepts_bytes(slots: [Slot<u8>], name: [u8], end: Int, style: Style) -> Bool {
-  accepts(slots, name, end, 1, (a, b) => style.is_same_byte(a, b), byte => style.is_ordinary(byte))
+  accepts(
+    slots,
+    name,
+    end,
+    1,
+    (a, b) => style.is_same_byte(a, b),
+    byte => style.can_capture_spec(byte),
+  )
 }
 
 pub spec fn are_well_formed(slots: [Slot<NamePattern>], style: Style) -> Bool {
@@ -293,7 +300,7 @@ pub spec fn are_well_formed(slots: [Slot<NamePattern>], style: Style) -> Bool {
 // A name spells out no separator, and no byte 0xff, which text never has.
 pub spec fn is_well_formed(slots: [Slot<u8>], style: Style) -> Bool {
   every slot in slots {
-    if slot is :fixed(byte) { byte != 0xff and not style.is_separator(byte) }
+    if slot is :fixed(byte) { byte != 0xff and not style.is_separator_spec(byte) }
   }
 }
 
@@ -383,7 +390,7 @@ pub spec fn can_write_path(slots: [Slot<NamePattern>], captures: Captures, style
     match slot {
       :fixed(name) => can_write_name(name, captures, style)
       :wildcard(wildcard) => every name in names_for(wildcard, captures) {
-        style.is_ordinary_name(name)
+        style.can_capture_name_spec(name)
       }
     }
   }
@@ -391,14 +398,15 @@ pub spec fn can_write_path(slots: [Slot<NamePattern>], captures: Captures, style
 
 spec fn can_write_name(pattern: NamePattern, captures: Captures, style: Style) -> Bool {
   opaque
-  has_ordinary_pieces(pattern.slots(), captures, style)
-    and (pattern.wildcards.size == 0 or not style.is_dots(written_name(pattern.slots(), captures)))
+  has_capturable_pieces(pattern.slots(), captures, style)
+    and (pattern.wildcards.size == 0
+      or not style.is_navigation_spec(written_name(pattern.slots(), captures)))
 }
 
-spec fn has_ordinary_pieces(slots: [Slot<u8>], captures: Captures, style: Style) -> Bool {
+spec fn has_capturable_pieces(slots: [Slot<u8>], captures: Captures, style: Style) -> Bool {
   every slot in slots {
     if slot is :wildcard(wildcard) {
-      every byte in piece_for(wildcard, captures) { style.is_ordinary(byte) }
+      every byte in piece_for(wildcard, captures) { style.can_capture_spec(byte) }
     }
   }
 }

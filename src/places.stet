@@ -28,7 +28,7 @@ pub fn routes_of(paths: [Text], style: Style) -> List<Route> {
 
     // Each route so far still follows its path's names through the table.
     invariant every i, names in followed {
-      names == style.folded_names_in(paths[i]) and follows(routes[i], names, places)
+      names == style.folded_names_spec(paths[i]) and follows(routes[i], names, places)
     }
 
     names = style.folded_names(path)
@@ -60,7 +60,7 @@ fn add_route(edit places: Places, names: [Name]) -> Route {
 // Each path has a place for each depth, which it shares just with those that have its names so far.
 pub spec fn are_routes_of(routes: [Route], paths: [Text], style: Style) -> Bool {
   routes.size == paths.size and every i, a in paths {
-    routes[i].size == style.names_in(a).size + 1
+    routes[i].size == style.split_spec(a).size + 1
       and every j, b in paths { meet_at_shared_names(a, routes[i], b, routes[j], style) }
   }
 }

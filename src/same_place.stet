@@ -71,7 +71,7 @@ spec fn PathMap.share_place_but_not_origin(self, a: Str, b: Str, direction: Dire
 
 spec fn PathMap.origin_of(self, path: Str, direction: Direction) -> [[u8]]? {
   if @translate(path, direction.reversed()) returns back {
-    @source(direction).style.folded_names_in(back)
+    @source(direction).style.folded_names_spec(back)
   } else {
     none
   }

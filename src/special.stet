@@ -3,7 +3,7 @@
 
 part proofs/special
 
-import ../style { Name, Style, is_url, names_a_url }
+import ../style { Name, Style, is_url, is_url_spec }
 
 // Who may read a path's names as something else. A URL on a Windows side has both.
 pub data Readers { windows: Bool, url_parser: Bool }
@@ -88,7 +88,7 @@ fn has_parent_part(text: [u8]) -> Bool {
 pub spec fn who_reads(path: [[u8]], style: Style) -> Readers {
   Readers {
     windows: style == :windows and not style.is_long_path_spec(path),
-    url_parser: names_a_url(path),
+    url_parser: is_url_spec(path),
   }
 }
 

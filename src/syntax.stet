@@ -146,9 +146,9 @@ fn check_has_wildcards_of(pattern: Pattern, other: Pattern) fails Mistake {
 // Writing the pattern out again gives the text's names, and a final separator for a folder.
 pub spec fn spells(text: [u8], pattern: Pattern) -> Bool {
   opaque
-  names = pattern.style.names_in(text)
+  names = pattern.style.split_spec(text)
   slots = pattern.names.slots()
-  is_complete = if pattern.style.has_final_separator(text) {
+  is_complete = if pattern.style.ends_in_separator_spec(text) {
     slots.size == names.size + 1
       and slots[names.size] is :wildcard(last)
       and last == folder_contents
@@ -179,15 +179,16 @@ pub spec fn is_plain(text: [u8]) -> Bool { not text.has('<') and not text.has('>
 
 // The path is in `folder`, and after that has no "", "." or ".." but those that `later` lists.
 pub spec fn stays_in(folder: [[u8]], later: [[u8]], path: [[u8]], style: Style) -> Bool {
-  folder.is_prefix_of(path)
-    and every at in folder.size..path.size { not style.is_dots(path[at]) or later.has(path[at]) }
+  folder.is_prefix_of(path) and every at in folder.size..path.size {
+    not style.is_navigation_spec(path[at]) or later.has(path[at])
+  }
 }
 
 // The text has each of the path's special names, apart from any with a bracket.
 pub spec fn has_special_names_of(text: [u8], path: [[u8]], style: Style) -> Bool {
   every name in path {
     if is_misread(name, who_reads(path, style)) and is_plain(name) {
-      any spelled in style.names_in(text) { style.is_same_name(spelled, name) }
+      any spelled in style.split_spec(text) { style.is_same_name(spelled, name) }
     }
   }
 }

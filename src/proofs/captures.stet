@@ -38,7 +38,7 @@ proof fn parts_cut_name(
     parts,
     1,
     (a, b) => style.is_same_byte(a, b),
-    byte => style.is_ordinary(byte),
+    byte => style.can_capture_spec(byte),
   )
   require every i, part in parts { has_piece(captures, pattern.wildcards[i], name, part) }
   decreases (at, offset)
@@ -121,7 +121,7 @@ pub proof fn written_names_have_no_separator(
 }
 
 proof fn written_name_has_no_separator(slots: [Slot<u8>], captures: Captures, style: Style) {
-  require is_well_formed(slots, style), has_ordinary_pieces(slots, captures, style)
+  require is_well_formed(slots, style), has_capturable_pieces(slots, captures, style)
   decreases slots.size
   claim not style.has_separator(written_name(slots, captures))
 

@@ -186,9 +186,9 @@ proof fn name_outline_stands_for_names(
     name.size,
     1,
     (a, b) => style.is_same_byte(a, b),
-    byte => style.is_ordinary(byte),
+    byte => style.can_capture_spec(byte),
     (a, b) => style.is_same_byte(a, b),
-    byte => style.is_ordinary(byte),
+    byte => style.can_capture_spec(byte),
   )
   name_is_like_outline(narrow, name, style)
 }
@@ -198,8 +198,8 @@ proof fn name_is_like_outline(narrow: NamePattern, name: [u8], style: Style) {
 
   require accepts_name(narrow, name, style)
 
-  claim if style.is_dots(name) { style.is_dots(outline) }
-  claim if style.is_ordinary_name(outline) { style.is_ordinary_name(name) }
+  claim if style.is_navigation_spec(name) { style.is_navigation_spec(outline) }
+  claim if style.can_capture_name_spec(outline) { style.can_capture_name_spec(name) }
 
   pattern.matched_bytes_are_alike(narrow.slots(), name, name.size, style)
 }
@@ -208,8 +208,8 @@ spec fn accepts_step(outer: NamePattern, step: Step, style: Style) -> Bool {
   step is :name(name) and accepts_name(outer, name, style)
 }
 
-spec fn is_ordinary_step(step: Step, style: Style) -> Bool {
-  step is not :name(name) or style.is_ordinary_name(name)
+spec fn is_capturable_step(step: Step, style: Style) -> Bool {
+  step is not :name(name) or style.can_capture_name_spec(name)
 }
 
 proof fn outline_stands_for_path(
@@ -226,7 +226,7 @@ proof fn outline_stands_for_path(
     outline.size,
     0,
     (outer, step) => accepts_step(outer, step, style),
-    step => is_ordinary_step(step, style),
+    step => is_capturable_step(step, style),
   )
   require accepts_path(narrow, path, path.size, style)
   claim accepts_path(wide, path, path.size, style)
@@ -246,9 +246,9 @@ proof fn outline_stands_for_path(
     path.size,
     0,
     (outer, step) => accepts_step(outer, step, style),
-    step => is_ordinary_step(step, style),
+    step => is_capturable_step(step, style),
     (outer, name) => accepts_name(outer, name, style),
-    name => style.is_ordinary_name(name),
+    name => style.can_capture_name_spec(name),
   )
 }
 
@@ -265,11 +265,12 @@ spec fn stands_for(
 }
 
 spec fn is_like(name: [u8], step: Step, wide: [Slot<NamePattern>], style: Style) -> Bool {
-  (style.is_ordinary_name(name) or not is_ordinary_step(step, style)) and every slot in wide {
-    if slot is :fixed(outer) and accepts_step(outer, step, style) {
-      accepts_name(outer, name, style)
+  (style.can_capture_name_spec(name) or not is_capturable_step(step, style))
+    and every slot in wide {
+      if slot is :fixed(outer) and accepts_step(outer, step, style) {
+        accepts_name(outer, name, style)
+      }
     }
-  }
 }
 
 proof fn step_stands_for_names(
@@ -306,7 +307,7 @@ proof fn outline_stands_for_paths(wide: Ranked, narrow: Ranked, spans: [Span]) {
     spans,
     0,
     (outer, step) => accepts_step(outer, step, style),
-    step => is_ordinary_step(step, style),
+    step => is_capturable_step(step, style),
   )
 
   claim wide.pattern.includes(narrow.pattern)
@@ -316,7 +317,7 @@ proof fn outline_stands_for_paths(wide: Ranked, narrow: Ranked, spans: [Span]) {
     narrow.outline,
     0,
     (outer, step) => accepts_step(outer, step, style),
-    step => is_ordinary_step(step, style),
+    step => is_capturable_step(step, style),
   )
   prove every path: List<Name> {
     if narrow.pattern.accepts(path) { wide.pattern.accepts(path) }

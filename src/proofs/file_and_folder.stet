@@ -44,13 +44,13 @@ proof fn routes_show_file_and_folder(
   b_route: Route,
   style: Style,
 ) {
-  require a_route.size == style.names_in(a).size + 1, b_route.size == style.names_in(b).size + 1
+  require a_route.size == style.split_spec(a).size + 1, b_route.size == style.split_spec(b).size + 1
   require meet_at_shared_names(a, a_route, b, b_route, style)
   claim are_file_and_folder(a, b, style)
-    == are_at_odds(a_route, style.is_file(a), b_route, style.is_file(b))
+    == are_at_odds(a_route, not style.is_folder_spec(a), b_route, not style.is_folder_spec(b))
 
   depth = min(a_route.size, b_route.size) - 1
   prove are_file_and_folder(a, b, style)
-    == (need_at(a_route, depth, style.is_file(a)).opposite()
-      == need_at(b_route, depth, style.is_file(b)))
+    == (need_at(a_route, depth, not style.is_folder_spec(a)).opposite()
+      == need_at(b_route, depth, not style.is_folder_spec(b)))
 }

@@ -165,25 +165,25 @@ proof fn any_name_swaps_in_path(
   slot = Slot<NamePattern>.fixed(one)
   ends_in_names = end <= path.size and any start in 0..end {
     accepts_path(slots, path, start, style)
-      and every at in start..end { style.is_ordinary_name(path[at]) }
+      and every at in start..end { style.can_capture_name_spec(path[at]) }
   }
 
   claim accepts_path(then_many(slots) + [slot], path, end, style) == ends_in_names
   claim accepts_path(then_many(slots + [slot]), path, end, style) == ends_in_names
 
   prove every name in path {
-    accepts_name(one, name, style) == style.is_ordinary_name(name)
+    accepts_name(one, name, style) == style.can_capture_name_spec(name)
   } by {
-    any_name_accepts_ordinary_names(one, name, style)
+    any_name_accepts_capturable_names(one, name, style)
   }
 
   prove every at, name in path {
     accepts_path(slots + [slot], path, at + 1, style)
-      == (accepts_path(slots, path, at, style) and style.is_ordinary_name(name))
+      == (accepts_path(slots, path, at, style) and style.can_capture_name_spec(name))
   }
 }
 
-proof fn any_name_accepts_ordinary_names(one: NamePattern, name: [u8], style: Style) {
+proof fn any_name_accepts_capturable_names(one: NamePattern, name: [u8], style: Style) {
   require are_any_names([one])
-  claim accepts_name(one, name, style) == style.is_ordinary_name(name)
+  claim accepts_name(one, name, style) == style.can_capture_name_spec(name)
 }

@@ -7,7 +7,7 @@ proof fn path_matcher_is_exact(names: Template<NamePattern>, path: [Name], style
   claim names.is_uniform_on(
     path,
     (pattern, name) => accepts_name(pattern, name, style),
-    name => style.is_ordinary_name(name),
+    name => style.can_capture_name_spec(name),
   )
   claim accepts_path(names.slots(), path, path.size, style) == any spans: List<Span> {
     names.fits(
@@ -15,7 +15,7 @@ proof fn path_matcher_is_exact(names: Template<NamePattern>, path: [Name], style
       spans,
       0,
       (pattern, name) => accepts_name(pattern, name, style),
-      name => style.is_ordinary_name(name),
+      name => style.can_capture_name_spec(name),
     )
   }
 
@@ -23,7 +23,7 @@ proof fn path_matcher_is_exact(names: Template<NamePattern>, path: [Name], style
     every pattern in block {
       every name in path {
         if accepts_name(pattern, name, style) {
-          style.is_ordinary_name(name) == matches_ordinary_names(pattern, style)
+          style.can_capture_name_spec(name) == matches_capturable_names(pattern, style)
         }
       }
     }
@@ -34,27 +34,27 @@ proof fn path_matcher_is_exact(names: Template<NamePattern>, path: [Name], style
     path,
     0,
     (pattern, name) => accepts_name(pattern, name, style),
-    name => style.is_ordinary_name(name),
+    name => style.can_capture_name_spec(name),
   )
 }
 
-spec fn matches_ordinary_names(pattern: NamePattern, style: Style) -> Bool {
+spec fn matches_capturable_names(pattern: NamePattern, style: Style) -> Bool {
   opaque
-  has_ordinary_bytes(pattern.slots(), style)
-    and (pattern.wildcards.size > 0 or not style.is_dots(pattern.blocks[0]))
+  has_capturable_bytes(pattern.slots(), style)
+    and (pattern.wildcards.size > 0 or not style.is_navigation_spec(pattern.blocks[0]))
 }
 
-spec fn has_ordinary_bytes(slots: [Slot<u8>], style: Style) -> Bool {
+spec fn has_capturable_bytes(slots: [Slot<u8>], style: Style) -> Bool {
   every slot in slots {
-    if slot is :fixed(byte) { style.is_ordinary(byte) }
+    if slot is :fixed(byte) { style.can_capture_spec(byte) }
   }
 }
 
-// The names that one pattern matches are all ordinary, or none of them is.
+// The names that one pattern matches are all capturable, or none of them is.
 proof fn matched_names_are_alike(pattern: NamePattern, name: [u8], style: Style) {
-  about accepts_name(pattern, name, style), matches_ordinary_names(pattern, style)
+  about accepts_name(pattern, name, style), matches_capturable_names(pattern, style)
   claim if accepts_name(pattern, name, style) {
-    style.is_ordinary_name(name) == matches_ordinary_names(pattern, style)
+    style.can_capture_name_spec(name) == matches_capturable_names(pattern, style)
   }
 
   if accepts_name(pattern, name, style) {
@@ -65,13 +65,15 @@ proof fn matched_names_are_alike(pattern: NamePattern, name: [u8], style: Style)
 pub proof fn matched_bytes_are_alike(slots: [Slot<u8>], name: [u8], end: Int, style: Style) {
   require 0 <= end <= name.size, accepts_bytes(slots, name, end, style)
   decreases slots.size
-  claim has_ordinary_bytes(slots, style) == every at in 0..end { style.is_ordinary(name[at]) }
+  claim has_capturable_bytes(slots, style)
+    == every at in 0..end { style.can_capture_spec(name[at]) }
 
   if slots.size > 0 {
     earlier = slots[..slots.size - 1]
     prove every start in 0..end {
       if accepts_bytes(earlier, name, start, style) {
-        has_ordinary_bytes(earlier, style) == every at in 0..start { style.is_ordinary(name[at]) }
+        has_capturable_bytes(earlier, style)
+          == every at in 0..start { style.can_capture_spec(name[at]) }
       }
     } by {
       matched_bytes_are_alike(earlier, name, start, style)
@@ -115,7 +117,7 @@ pub proof fn literal_is_matched_whole(
       path[end - 1].size,
       1,
       (a, b) => style.is_same_byte(a, b),
-      byte => style.is_ordinary(byte),
+      byte => style.can_capture_spec(byte),
     )
     if is_leading { fixed_slots_take_one_name_each(slots, path, end, style) }
   }

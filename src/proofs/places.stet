@@ -51,11 +51,12 @@ proof fn routes_agree(
   style: Style,
 ) {
   require is_numbered(places), follows(a_route, a_names, places), follows(b_route, b_names, places)
-  require a_names == style.folded_names_in(a), b_names == style.folded_names_in(b)
+  require a_names == style.folded_names_spec(a), b_names == style.folded_names_spec(b)
   claim meet_at_shared_names(a, a_route, b, b_route, style)
 
   prove every at in 0..min(a_names.size, b_names.size) {
-    (a_names[at] == b_names[at]) == style.is_same_name(style.names_in(a)[at], style.names_in(b)[at])
+    (a_names[at] == b_names[at])
+      == style.is_same_name(style.split_spec(a)[at], style.split_spec(b)[at])
   }
 
   prove every a_depth, a_place in a_route {

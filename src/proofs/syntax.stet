@@ -3,14 +3,14 @@
 part of syntax
 
 proof fn parsed_names_are_well_formed(slots: [Slot<NamePattern>], text: [u8], style: Style) {
-  require is_utf8(text), slots.map(slot => spelling_of(slot)) == style.names_in(text)
+  require is_utf8(text), slots.map(slot => spelling_of(slot)) == style.split_spec(text)
   claim are_well_formed(slots, style)
 
   names_lack_byte(style, text, 0xff)
   prove every at, slot in slots {
     if slot is :fixed(name) { is_well_formed(name.slots(), style) }
   } by {
-    prove spelling_of(slot) == style.names_in(text)[at]
+    prove spelling_of(slot) == style.split_spec(text)[at]
     if slot is :fixed(own) { spelling_has_fixed_bytes(own.slots()) }
   }
 }
@@ -18,9 +18,9 @@ proof fn parsed_names_are_well_formed(slots: [Slot<NamePattern>], text: [u8], st
 proof fn names_lack_byte(style: Style, text: [u8], byte: u8) {
   require not text.has(byte)
   decreases text.size
-  claim every name in style.names_in(text) { not name.has(byte) }
+  claim every name in style.split_spec(text) { not name.has(byte) }
 
-  if text.find_where(each => style.is_separator(each)) is some(end) {
+  if text.find_where(each => style.is_separator_spec(each)) is some(end) {
     names_lack_byte(style, text[end + 1..], byte)
   }
 }
@@ -70,7 +70,7 @@ pub proof fn plain_names_are_matched_whole(text: [u8], pattern: Pattern, path: [
 
   require spells(text, pattern), pattern.accepts(path)
 
-  claim every at, name in style.names_in(text) {
+  claim every at, name in style.split_spec(text) {
     if is_plain(name) {
       any whole in path { style.is_same_name(name, whole) }
     }
@@ -80,15 +80,15 @@ pub proof fn plain_names_are_matched_whole(text: [u8], pattern: Pattern, path: [
 }
 
 pub proof fn plain_folder_starts_path(folder: [u8], text: [u8], pattern: Pattern, path: [u8]) {
-  names = pattern.style.names_in(path)
+  names = pattern.style.split_spec(path)
 
   require spells(text, pattern), pattern.accepts(names)
-  require folder.is_prefix_of(text), is_plain(folder), pattern.style.has_final_separator(folder)
+  require folder.is_prefix_of(text), is_plain(folder), pattern.style.ends_in_separator_spec(folder)
 
   claim pattern.style.canonical(folder).is_prefix_of(pattern.style.canonical(path))
 
   last = folder.size - 1
-  folders = pattern.style.names_in(folder)
+  folders = pattern.style.split_spec(folder)
   style.names_after_separator(pattern.style, folder[..last], folder[last], text[folder.size..])
   names_lack_byte(pattern.style, folder, '<')
   names_lack_byte(pattern.style, folder, '>')
@@ -142,7 +142,7 @@ proof fn plain_slots_start_written_path(
   }
 
   if slots[earlier.size] is :fixed(name)
-      and (is_in_folder or style.is_dots(written_name(name.slots(), captures))) {
+      and (is_in_folder or style.is_navigation_spec(written_name(name.slots(), captures))) {
     plain_name_is_written_as_spelled(name.slots(), captures)
   }
 }
@@ -154,10 +154,10 @@ pub proof fn plain_folder_holds_written_path(
   captures: Captures,
 ) {
   require spells(folder + rest, pattern), pattern.can_write(captures)
-  require is_plain(folder), pattern.style.has_final_separator(folder)
+  require is_plain(folder), pattern.style.ends_in_separator_spec(folder)
 
-  folders = pattern.style.names_in(folder)
-  later = pattern.style.names_in(rest)
+  folders = pattern.style.split_spec(folder)
+  later = pattern.style.split_spec(rest)
   claim stays_in(folders, later, pattern.written(captures), pattern.style)
 
   last = folder.size - 1
@@ -195,7 +195,7 @@ pub proof fn written_special_names_are_spelled(text: [u8], pattern: Pattern, cap
 
   readers = who_reads(path, pattern.style)
   prove every name in path {
-    if is_misread(name, readers) and is_plain(name) { pattern.style.names_in(text).has(name) }
+    if is_misread(name, readers) and is_plain(name) { pattern.style.split_spec(text).has(name) }
   } by {
     special_name_has_a_slot(pattern.names.slots(), captures, name, readers)
   }

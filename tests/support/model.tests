@@ -60,7 +60,7 @@ fn is_piece(text: Str, style: Style) -> Bool {
   not text.is_empty() and not text.bytes.any(byte => byte < lowest or forbidden.has(byte))
 }
 
-fn is_dots(name: Str, style: Style) -> Bool {
+fn is_navigation(name: Str, style: Style) -> Bool {
   name is "" | "." | ".." or (style == :windows and name.replace(".", " ").is_blank())
 }
 
@@ -73,7 +73,7 @@ fn match_names(patterns: [Text], names: [Text], style: Style) -> Pieces? {
   if pattern.strip_suffix("...>") is some(opening) {
     for size in reverse 0..=names.size {
       taken = names[..size]
-      if taken.any(name => is_dots(name, style) or not is_piece(name, style)) { continue }
+      if taken.any(name => is_navigation(name, style) or not is_piece(name, style)) { continue }
       var pieces = match_names(patterns[1..], names[size..], style) else continue
       pieces[opening[1..]] = taken.map(name => "{name}/").join("")
       return pieces
@@ -83,7 +83,7 @@ fn match_names(patterns: [Text], names: [Text], style: Style) -> Pieces? {
   }
 
   name = try names.first()
-  if pattern.has('<') and is_dots(name, style) { return none }
+  if pattern.has('<') and is_navigation(name, style) { return none }
   own = try match_name(pattern, name, style)
   var pieces = try match_names(patterns[1..], names[1..], style)
   for wildcard, piece in own { pieces[wildcard] = piece }
@@ -153,7 +153,7 @@ pub fn written(pattern: Str, pieces: Pieces, style: Style) -> List<Text>? {
   for name in pattern_names(pattern, style) {
     if name.strip_suffix("...>") is some(opening) {
       for taken in names_in(pieces[opening[1..]], :posix) {
-        if is_dots(taken, style) or not is_piece(taken, style) { return none }
+        if is_navigation(taken, style) or not is_piece(taken, style) { return none }
         path.push(taken)
       }
     } else {
@@ -163,7 +163,7 @@ pub fn written(pattern: Str, pieces: Pieces, style: Style) -> List<Text>? {
         filled = filled.replace("<{wildcard}>", piece)
       }
 
-      if name.has('<') and is_dots(filled, style) { return none }
+      if name.has('<') and is_navigation(filled, style) { return none }
       path.push(with_brackets(filled))
     }
   }
