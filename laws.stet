@@ -134,7 +134,8 @@ pub proof fn special_names_are_spelled_out(
 
   prove every at, ranked in source.patterns {
     every pieces: Captures {
-      if ranked.pattern.cuts(given, pieces) and not ranked.pattern.is_misread_with(given, pieces) {
+      if ranked.pattern.cuts(given, pieces)
+          and not ranked.pattern.carries_special_name_spec(given, pieces) {
         syntax.has_special_names_of(rules[at].source(direction), given, source.style)
       }
     }

@@ -232,7 +232,7 @@ fn PathMap.explain_as_given(self, path: Str, direction: Direction) -> Translatio
   claim if succeeds {
     any pieces: Captures {
       patterns[result.rule].pattern.cuts(parts, pieces)
-        and not patterns[result.rule].pattern.is_misread_with(parts, pieces)
+        and not patterns[result.rule].pattern.carries_special_name_spec(parts, pieces)
         and @target(direction).writes(result.rule, pieces, result.path)
     }
   }
@@ -248,7 +248,7 @@ fn PathMap.explain_as_given(self, path: Str, direction: Direction) -> Translatio
   claim if fails :unwritable(winner) {
     winner < patterns.size and wins(patterns, winner, parts) and any pieces: Captures {
       patterns[winner].pattern.cuts(parts, pieces)
-        and (patterns[winner].pattern.is_misread_with(parts, pieces)
+        and (patterns[winner].pattern.carries_special_name_spec(parts, pieces)
           or not @target(direction).can_take(winner, pieces))
     }
   }
@@ -286,7 +286,7 @@ spec fn Side.writes(self, rule: Size, pieces: Captures, path: [u8]) -> Bool {
 spec fn Side.can_take(self, rule: Size, pieces: Captures) -> Bool {
   @patterns.get(rule) is some(ranked)
     and ranked.pattern.can_write(pieces)
-    and not ranked.pattern.is_misread_with(ranked.pattern.written(pieces), pieces)
+    and not ranked.pattern.carries_special_name_spec(ranked.pattern.written(pieces), pieces)
 }
 
 // A path that translates, but doesn't translate back to itself.

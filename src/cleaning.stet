@@ -9,7 +9,7 @@ pub data Cleaned { plain: Text, with_dot: Text? = none }
 pub fn cleaned(path: Str, style: Style) -> Cleaned {
   spec given = style.split_spec(path)
   spec given_start = style.start_of_spec(given)
-  spec kept = resolved(given[given_start.size..])
+  spec kept = without_detours_spec(given[given_start.size..])
   spec is_left_alone = style.is_long_path_spec(given)
     or style.is_nt_path_spec(given)
     or style.start_of_spec(given_start + kept) != given_start
@@ -49,7 +49,7 @@ pub fn cleaned(path: Str, style: Style) -> Cleaned {
 }
 
 fn without_detours(names: [Name]) -> List<Name> {
-  claim result == resolved(names)
+  claim result == without_detours_spec(names)
 
   var kept = List<Name>()
   for name in names {
@@ -64,13 +64,13 @@ fn without_detours(names: [Name]) -> List<Name> {
 }
 
 // What's left of the names after a start.
-spec fn resolved(names: [[u8]]) -> [[u8]] {
+spec fn without_detours_spec(names: [[u8]]) -> [[u8]] {
   // No name is made up, and a ".." is only left where there's nothing for it to undo.
   claim every name in result { names.has(name) and name != "" and name != "." }
   claim every at in 1..result.size { result[at] != ".." or result[at - 1] == ".." }
 
   last = names.last() else return []
-  earlier = resolved(names[..names.size - 1])
+  earlier = without_detours_spec(names[..names.size - 1])
   if last == "" or last == "." { return earlier }
   stays = last != ".." or earlier.size == 0 or earlier[earlier.size - 1] == ".."
   if stays { earlier + [last] } else { earlier[..earlier.size - 1] }

@@ -3,7 +3,7 @@
 part proofs/pattern, proofs/captures, proofs/counting
 
 import ../style { Name, Style }
-import ./special { Readers, is_misread, is_special, who_reads }
+import ./special { Readers, is_special_spec, is_special, readers_of_spec }
 import ./template { Slot, Span, Template, accepts, block_start }
 
 pub type NamePattern = Template<u8>
@@ -232,7 +232,7 @@ fn captured_by(captures: Captures, wildcard: Str) -> [Name] {
 pub fn Pattern.carries_special_name(self, path: [Name]) -> Bool {
   claim every captures: Captures {
     if @cuts(path, captures) or path == @written(captures) {
-      result == @is_misread_with(path, captures)
+      result == @carries_special_name_spec(path, captures)
     }
   } by {
     path_count_tells(self, path, captures)
@@ -412,18 +412,22 @@ spec fn has_capturable_pieces(slots: [Slot<u8>], captures: Captures, style: Styl
 }
 
 // With these pieces, a wildcard stands for all or part of a name that's special in the path.
-pub spec fn Pattern.is_misread_with(self, path: [[u8]], captures: Captures) -> Bool {
-  any slot in @names.slots() { makes_special_name(slot, captures, who_reads(path, @style)) }
+pub spec fn Pattern.carries_special_name_spec(self, path: [[u8]], captures: Captures) -> Bool {
+  any slot in @names.slots() {
+    slot_carries_special_name(slot, captures, readers_of_spec(path, @style))
+  }
 }
 
-pub spec fn makes_special_name(
+pub spec fn slot_carries_special_name(
   slot: Slot<NamePattern>,
   captures: Captures,
   readers: Readers,
 ) -> Bool {
   match slot {
     :fixed(name) =>
-      name.wildcards.size > 0 and is_misread(written_name(name.slots(), captures), readers)
-    :wildcard(wildcard) => any name in names_for(wildcard, captures) { is_misread(name, readers) }
+      name.wildcards.size > 0 and is_special_spec(written_name(name.slots(), captures), readers)
+    :wildcard(wildcard) => any name in names_for(wildcard, captures) {
+      is_special_spec(name, readers)
+    }
   }
 }

@@ -9,20 +9,20 @@ import ../style { Name, Style, is_url, is_url_spec }
 pub data Readers { windows: Bool, url_parser: Bool }
 
 pub fn readers_of(path: [Name], style: Style) -> Readers {
-  claim result == who_reads(path, style)
+  claim result == readers_of_spec(path, style)
 
   Readers { windows: style == :windows and not style.is_long_path(path), url_parser: is_url(path) }
 }
 
 pub fn is_special(name: [u8], readers: Readers) -> Bool {
-  claim result == is_misread(name, readers)
+  claim result == is_special_spec(name, readers)
 
   (readers.windows and is_special_on_windows(name))
     or (readers.url_parser and is_special_in_url(name))
 }
 
 fn is_special_on_windows(name: [u8]) -> Bool {
-  claim result == is_misread_by_windows(name)
+  claim result == is_special_on_windows_spec(name)
 
   name.split(':').any(part => {
     part.last() is some('.' | ' ') or is_device(part.cut('.').0.trim_end_chars(" "))
@@ -33,7 +33,7 @@ pub const devices: List<Name> = ["con", "prn", "aux", "nul", "conin$", "conout$"
 pub const ports: List<Name> = ["com", "lpt"]
 
 fn is_device(stem: [u8]) -> Bool {
-  claim result == names_a_device(stem.lower_ascii())
+  claim result == is_device_spec(stem.lower_ascii())
 
   if stem.size > 3 and stem[3..] is ['1'..='9'] | "¹" | "²" | "³" {
     ports.any(port => stem[..3].equals_no_case_ascii(port))
@@ -43,7 +43,7 @@ fn is_device(stem: [u8]) -> Bool {
 }
 
 fn is_special_in_url(name: [u8]) -> Bool {
-  claim result == is_misread_in_url(name)
+  claim result == is_special_in_url_spec(name)
 
   if name.any(byte => byte < 32) { return true }
   if name.has('%') { has_parent_part(unescaped(name)) } else { has_parent_part(name) }
@@ -51,12 +51,12 @@ fn is_special_in_url(name: [u8]) -> Bool {
 
 // Decodes just the escapes of a dot and of both slashes.
 fn unescaped(name: [u8]) -> Name {
-  claim result == decoded(name)
+  claim result == unescaped_spec(name)
 
   var text = Name(), rest = name
   while rest.first() is some(first) {
     decreases rest.size
-    invariant text + decoded(rest) == decoded(name)
+    invariant text + unescaped_spec(rest) == unescaped_spec(name)
 
     (byte, size) = match rest {
       ['%', '2', 'e' | 'E', ..] => (u8('.'), 3)
@@ -85,51 +85,51 @@ fn has_parent_part(text: [u8]) -> Bool {
   false
 }
 
-pub spec fn who_reads(path: [[u8]], style: Style) -> Readers {
+pub spec fn readers_of_spec(path: [[u8]], style: Style) -> Readers {
   Readers {
     windows: style == :windows and not style.is_long_path_spec(path),
     url_parser: is_url_spec(path),
   }
 }
 
-pub spec fn is_misread(name: [u8], readers: Readers) -> Bool {
+pub spec fn is_special_spec(name: [u8], readers: Readers) -> Bool {
   opaque
-  (readers.windows and is_misread_by_windows(name))
-    or (readers.url_parser and is_misread_in_url(name))
+  (readers.windows and is_special_on_windows_spec(name))
+    or (readers.url_parser and is_special_in_url_spec(name))
 }
 
-spec fn is_misread_by_windows(name: [u8]) -> Bool {
+spec fn is_special_on_windows_spec(name: [u8]) -> Bool {
   opaque
-  any part in name.parts(':') { is_misread_part(part) }
+  any part in name.parts(':') { is_special_part(part) }
 }
 
-spec fn is_misread_part(part: [u8]) -> Bool {
-  part.ends_with(".") or part.ends_with(" ") or names_a_device(stem_of(part).lower_ascii())
+spec fn is_special_part(part: [u8]) -> Bool {
+  part.ends_with(".") or part.ends_with(" ") or is_device_spec(stem_of(part).lower_ascii())
 }
 
 spec fn stem_of(part: [u8]) -> [u8] { part[..part.find_or_end('.')].trim_end_chars(" ") }
 
-spec fn names_a_device(stem: [u8]) -> Bool {
+spec fn is_device_spec(stem: [u8]) -> Bool {
   stem is "con" | "prn" | "aux" | "nul" | "conin$" | "conout$"
     or (stem.size > 3 and stem[..3] is "com" | "lpt" and stem[3..] is ['1'..='9'] | "¹" | "²" | "³")
 }
 
-spec fn is_misread_in_url(name: [u8]) -> Bool {
+spec fn is_special_in_url_spec(name: [u8]) -> Bool {
   opaque
-  text = decoded(name)
+  text = unescaped_spec(name)
   (any byte in name { byte < 32 }) or any at in 0..text.size { is_parent_part_at(text, at) }
 }
 
-spec fn decoded(name: [u8]) -> [u8] {
+spec fn unescaped_spec(name: [u8]) -> [u8] {
   decreases name.size
   claim name.has('%') or result == name
 
   if name.size < 3 { return name }
   match (name[0], name[1], name[2].lower_ascii()) {
-    ('%', '2', 'e') => ['.'] + decoded(name[3..])
-    ('%', '2', 'f') => ['/'] + decoded(name[3..])
-    ('%', '5', 'c') => ['\\'] + decoded(name[3..])
-    else => [name[0]] + decoded(name[1..])
+    ('%', '2', 'e') => ['.'] + unescaped_spec(name[3..])
+    ('%', '2', 'f') => ['/'] + unescaped_spec(name[3..])
+    ('%', '5', 'c') => ['\\'] + unescaped_spec(name[3..])
+    else => [name[0]] + unescaped_spec(name[1..])
   }
 }
 

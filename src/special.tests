@@ -30,7 +30,7 @@ test "every name of four fragments agrees with the model" {
   halves = fragments.flat_map(a => fragments.map(b => a + b))
   for a in halves {
     for b in halves {
-      expect is_special_on_windows(a + b) == model.is_special(a + b)
+      expect is_special_on_windows(a + b) == model.is_special_on_windows(a + b)
     }
   }
 }

@@ -5,10 +5,10 @@ part proofs/syntax
 import ./pattern {
   Captures, NamePattern, Pattern, can_write_path, written_name, written_path, accepts_bytes,
   accepts_name, accepts_path, are_well_formed, cut_path_is_written, folder_contents, is_well_formed,
-  makes_special_name,
+  slot_carries_special_name,
 }
 import ../style { Name, Style }
-import ./special { Readers, is_misread, who_reads }
+import ./special { Readers, is_special_spec, readers_of_spec }
 import ./template { Slot, Template }
 
 // What's wrong with a rule. A case that holds text names a wildcard.
@@ -187,7 +187,7 @@ pub spec fn stays_in(folder: [[u8]], later: [[u8]], path: [[u8]], style: Style) 
 // The text has each of the path's special names, apart from any with a bracket.
 pub spec fn has_special_names_of(text: [u8], path: [[u8]], style: Style) -> Bool {
   every name in path {
-    if is_misread(name, who_reads(path, style)) and is_plain(name) {
+    if is_special_spec(name, readers_of_spec(path, style)) and is_plain(name) {
       any spelled in style.split_spec(text) { style.is_same_name(spelled, name) }
     }
   }

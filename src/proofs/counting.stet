@@ -3,14 +3,14 @@
 part of pattern
 
 spec fn special_count(path: [[u8]], readers: Readers) -> Int {
-  path.count(name => is_misread(name, readers))
+  path.count(name => is_special_spec(name, readers))
 }
 
 spec fn spelled_count(slots: [Slot<NamePattern>], readers: Readers) -> Int {
   slots.count(
     slot => slot is :fixed(name)
       and name.wildcards.size == 0
-      and is_misread(name.blocks[0], readers)
+      and is_special_spec(name.blocks[0], readers)
   )
 }
 
@@ -23,7 +23,7 @@ spec fn count_tells(
 ) -> Bool {
   special_count(path, readers) >= spelled_count(slots, readers)
     and (special_count(path, readers) > spelled_count(slots, readers))
-      == any slot in slots { makes_special_name(slot, captures, readers) }
+      == any slot in slots { slot_carries_special_name(slot, captures, readers) }
 }
 
 proof fn written_count_tells(slots: [Slot<NamePattern>], captures: Captures, readers: Readers) {
@@ -86,7 +86,7 @@ proof fn same_names_count_alike(a: [[u8]], b: [[u8]], style: Style, readers: Rea
 }
 
 proof fn path_count_tells(pattern: Pattern, path: [[u8]], captures: Captures) {
-  readers = who_reads(path, pattern.style)
+  readers = readers_of_spec(path, pattern.style)
 
   require pattern.cuts(path, captures) or path == pattern.written(captures)
 

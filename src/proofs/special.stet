@@ -4,7 +4,7 @@ part of special
 
 pub proof fn case_is_ignored(a: [u8], b: [u8], readers: Readers) {
   require Style.windows.is_same_name(a, b)
-  claim is_misread(a, readers) == is_misread(b, readers)
+  claim is_special_spec(a, readers) == is_special_spec(b, readers)
 
   case_is_ignored_by_windows(a, b)
   case_is_ignored_in_url(a, b)
@@ -13,7 +13,7 @@ pub proof fn case_is_ignored(a: [u8], b: [u8], readers: Readers) {
 proof fn case_is_ignored_by_windows(a: [u8], b: [u8]) {
   require Style.windows.is_same_name(a, b)
   decreases a.size
-  claim is_misread_by_windows(a) == is_misread_by_windows(b)
+  claim is_special_on_windows_spec(a) == is_special_on_windows_spec(b)
 
   end = a.find_or_end(':')
   case_is_ignored_in_part(a[..end], b[..end])
@@ -22,7 +22,7 @@ proof fn case_is_ignored_by_windows(a: [u8], b: [u8]) {
 
 proof fn case_is_ignored_in_part(a: [u8], b: [u8]) {
   require Style.windows.is_same_name(a, b)
-  claim is_misread_part(a) == is_misread_part(b)
+  claim is_special_part(a) == is_special_part(b)
 
   prove a.find_or_end('.') == b.find_or_end('.')
   prove stem_of(a).size == stem_of(b).size
@@ -30,7 +30,7 @@ proof fn case_is_ignored_in_part(a: [u8], b: [u8]) {
 
 proof fn case_is_ignored_in_url(a: [u8], b: [u8]) {
   require Style.windows.is_same_name(a, b)
-  claim is_misread_in_url(a) == is_misread_in_url(b)
+  claim is_special_in_url_spec(a) == is_special_in_url_spec(b)
 
   case_is_ignored_in_escapes(a, b)
 }
@@ -38,7 +38,7 @@ proof fn case_is_ignored_in_url(a: [u8], b: [u8]) {
 proof fn case_is_ignored_in_escapes(a: [u8], b: [u8]) {
   require Style.windows.is_same_name(a, b)
   decreases a.size
-  claim Style.windows.is_same_name(decoded(a), decoded(b))
+  claim Style.windows.is_same_name(unescaped_spec(a), unescaped_spec(b))
 
   if a.size >= 3 {
     case_is_ignored_in_escapes(a[1..], b[1..])

@@ -173,8 +173,8 @@ proof fn special_name_has_a_slot(
   name: [u8],
   readers: Readers,
 ) {
-  require written_path(slots, captures).has(name), is_misread(name, readers), is_plain(name)
-  require every slot in slots { not makes_special_name(slot, captures, readers) }
+  require written_path(slots, captures).has(name), is_special_spec(name, readers), is_plain(name)
+  require every slot in slots { not slot_carries_special_name(slot, captures, readers) }
   decreases slots.size
   claim any slot in slots { spelling_of(slot) == name }
 
@@ -189,13 +189,15 @@ proof fn special_name_has_a_slot(
 pub proof fn written_special_names_are_spelled(text: [u8], pattern: Pattern, captures: Captures) {
   path = pattern.written(captures)
 
-  require spells(text, pattern), not pattern.is_misread_with(path, captures)
+  require spells(text, pattern), not pattern.carries_special_name_spec(path, captures)
 
   claim has_special_names_of(text, path, pattern.style)
 
-  readers = who_reads(path, pattern.style)
+  readers = readers_of_spec(path, pattern.style)
   prove every name in path {
-    if is_misread(name, readers) and is_plain(name) { pattern.style.split_spec(text).has(name) }
+    if is_special_spec(name, readers) and is_plain(name) {
+      pattern.style.split_spec(text).has(name)
+    }
   } by {
     special_name_has_a_slot(pattern.names.slots(), captures, name, readers)
   }
@@ -208,17 +210,17 @@ pub proof fn cut_special_names_are_spelled(
   captures: Captures,
 ) {
   require spells(text, pattern), pattern.cuts(path, captures)
-  require not pattern.is_misread_with(path, captures)
+  require not pattern.carries_special_name_spec(path, captures)
   claim has_special_names_of(text, path, pattern.style)
 
-  readers = who_reads(path, pattern.style)
+  readers = readers_of_spec(path, pattern.style)
   written = pattern.written(captures)
   cut_path_is_written(pattern.names.slots(), path, path.size, captures, pattern.style)
-  prove who_reads(written, pattern.style) == readers
+  prove readers_of_spec(written, pattern.style) == readers
   written_special_names_are_spelled(text, pattern, captures)
   prove every at, name in path {
-    if is_misread(name, readers) and is_plain(name) {
-      is_misread(written[at], readers) and is_plain(written[at])
+    if is_special_spec(name, readers) and is_plain(name) {
+      is_special_spec(written[at], readers) and is_plain(written[at])
     }
   } by {
     special.case_is_ignored(written[at], name, readers)

@@ -174,8 +174,11 @@ pub fn written(pattern: Str, pieces: Pieces, style: Style) -> List<Text>? {
 const devices: List<Text> = ["CON", "PRN", "AUX", "NUL", "CONIN$", "CONOUT$"]
 const ports: List<Text> = "123456789¹²³".char_list().flat_map(digit => ["COM{digit}", "LPT{digit}"])
 
-pub fn is_special(name: Str) -> Bool {
-  if name.has(':') { return name.split(':').any(part => is_special(part)) }
+pub fn is_special_on_windows(name: Str) -> Bool {
+  if name.has(':') {
+    return name.split(':').any(part => is_special_on_windows(part))
+  }
+
   var stem = name.cut('.').0
   while stem.ends_with(" ") { stem = stem.trim_suffix(" ") }
   name.ends_with(".") or name.ends_with(" ") or (devices + ports).has(stem.upper_ascii())
@@ -198,7 +201,7 @@ pub fn carries_special_name(pattern: Str, pieces: Pieces, style: Style) -> Bool 
   pattern_names(pattern, style).any(name => {
     filled = written(name, pieces, style) else panic("the pieces can be written")
     name.has('<') and filled.any(own => {
-      (has_devices and is_special(own)) or (is_url(path) and is_special_in_url(own))
+      (has_devices and is_special_on_windows(own)) or (is_url(path) and is_special_in_url(own))
     })
   })
 }
