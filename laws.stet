@@ -167,5 +167,5 @@ spec fn Rule.target(self, direction: Direction) -> [u8] {
 }
 
 spec fn Side.accepts(self, rule: Int, path: [u8]) -> Bool {
-  0 <= rule < @patterns.size and @patterns[rule].pattern.accepts(@style.split_spec(path))
+  0 <= rule < @patterns.size and @patterns[rule].pattern.matches_spec(@style.split_spec(path))
 }

@@ -200,7 +200,7 @@ spec fn PathMap.reading_of(self, path: Str, direction: Direction) -> Text {
 }
 
 spec fn Side.has_rule_for(self, path: [u8]) -> Bool {
-  any ranked in @patterns { ranked.pattern.accepts(@style.split_spec(path)) }
+  any ranked in @patterns { ranked.pattern.matches_spec(@style.split_spec(path)) }
 }
 
 fn PathMap.explain_as_given(self, path: Str, direction: Direction) -> Translation fails Refusal {

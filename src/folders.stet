@@ -53,7 +53,7 @@ pub fn FolderIndex.new(patterns: [Ranked], style: Style) -> FolderIndex {
 }
 
 fn folder_of(pattern: Pattern) -> Folder {
-  claim result == spelled_folder(pattern)
+  claim result == folder_of_spec(pattern)
 
   names = pattern.names.blocks[0]
   depth = names.find_where(name => not name.wildcards.is_empty()) else names.size
@@ -96,7 +96,7 @@ pub spec fn FolderIndex.is_index_of(self, patterns: [Ranked], style: Style) -> B
       every at in listed { at < patterns.size }
     })
     and every at, ranked in patterns {
-      folder = spelled_folder(ranked.pattern)
+      folder = folder_of_spec(ranked.pattern)
       ranked.pattern.style == style
         and @depths.has(folder.size)
         and @patterns_in.get(folder) is some(listed)
@@ -104,7 +104,7 @@ pub spec fn FolderIndex.is_index_of(self, patterns: [Ranked], style: Style) -> B
     }
 }
 
-spec fn spelled_folder(pattern: Pattern) -> [[u8]] {
+spec fn folder_of_spec(pattern: Pattern) -> [[u8]] {
   names = pattern.names.blocks[0]
   depth = names.find_where(name => name.wildcards.size > 0) else names.size
   names[..depth].map(name => name.blocks[0].map(byte => pattern.style.fold(byte)))

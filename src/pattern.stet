@@ -44,13 +44,13 @@ pub fn Pattern.wildcards(self) -> List<(Text, Reach)> {
 pub type Captures = Map<Text, List<Name>>
 
 pub fn Pattern.matches(self, path: [Name]) -> Bool {
-  claim result == @accepts(path)
+  claim result == @matches_spec(path)
 
   @find_spans(path) is not none
 }
 
 pub fn Pattern.capture(self, path: [Name]) -> Captures? {
-  claim (result is not none) == @accepts(path)
+  claim (result is not none) == @matches_spec(path)
   claim if result is some(found) { @cuts(path, found) }
 
   spans = try @find_spans(path)
@@ -136,7 +136,7 @@ pub fn Pattern.captured_bytes(self, path: [Name]) -> List<Bool>? {
 }
 
 fn Pattern.find_spans(self, path: [Name]) -> List<Span>? {
-  claim (result is not none) == @accepts(path)
+  claim (result is not none) == @matches_spec(path)
 
   proof path_matcher_is_exact(@names, path, @style)
   @names.find_spans(
@@ -148,7 +148,7 @@ fn Pattern.find_spans(self, path: [Name]) -> List<Span>? {
 }
 
 pub fn matches_name(pattern: NamePattern, name: [u8], style: Style) -> Bool {
-  claim result == accepts_name(pattern, name, style)
+  claim result == matches_name_spec(pattern, name, style)
   claim never panics
   claim terminates
 
@@ -157,7 +157,7 @@ pub fn matches_name(pattern: NamePattern, name: [u8], style: Style) -> Bool {
 
 // A name such as ".." is only matched by a pattern that spells it out.
 fn find_parts(pattern: NamePattern, name: [u8], style: Style) -> List<Span>? {
-  claim (result is not none) == accepts_name(pattern, name, style)
+  claim (result is not none) == matches_name_spec(pattern, name, style)
 
   proof template.accepts_just_what_fits(
     pattern,
@@ -252,14 +252,14 @@ fn spells_special_name(name: NamePattern, readers: Readers) -> Bool {
 }
 
 // What it means for a pattern to match a path.
-pub spec fn Pattern.accepts(self, path: [[u8]]) -> Bool {
+pub spec fn Pattern.matches_spec(self, path: [[u8]]) -> Bool {
   accepts_path(@names.slots(), path, path.size, @style)
 }
 
 // It matches every path that the other does.
 pub spec fn Pattern.includes(self, other: Pattern) -> Bool {
   every path: List<Name> {
-    if other.accepts(path) { @accepts(path) }
+    if other.matches_spec(path) { @matches_spec(path) }
   }
 }
 
@@ -269,12 +269,12 @@ pub spec fn accepts_path(slots: [Slot<NamePattern>], path: [[u8]], end: Int, sty
     path,
     end,
     0,
-    (pattern, name) => accepts_name(pattern, name, style),
+    (pattern, name) => matches_name_spec(pattern, name, style),
     name => style.can_capture_name_spec(name),
   )
 }
 
-pub spec fn accepts_name(pattern: NamePattern, name: [u8], style: Style) -> Bool {
+pub spec fn matches_name_spec(pattern: NamePattern, name: [u8], style: Style) -> Bool {
   opaque
   (pattern.wildcards.size == 0 or not style.is_navigation_spec(name))
     and accepts_bytes(pattern.slots(), name, name.size, style)

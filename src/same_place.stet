@@ -23,8 +23,8 @@ fn PathMap.find_same_place_clashes(
         some(j) => j < at
           and ends[j] == ends[i]
           and others[first] is not none
-          and @origin_of(paths[j], direction) != @origin_of(paths[i], direction)
-        none => @origin_of(paths[i], direction) == @origin_of(paths[first], direction)
+          and @origin_spec(paths[j], direction) != @origin_spec(paths[i], direction)
+        none => @origin_spec(paths[i], direction) == @origin_spec(paths[first], direction)
       }
     }
 
@@ -43,7 +43,7 @@ fn PathMap.find_same_place_clashes(
 
 // What a path on the far side translates back to, in one spelling.
 fn PathMap.origin(self, path: Str, direction: Direction) -> List<Name>? {
-  claim result == @origin_of(path, direction)
+  claim result == @origin_spec(path, direction)
 
   back = @translate(path, direction.reversed()) catch _ { return none }
   @source(direction).style.folded_names(back)
@@ -66,10 +66,10 @@ spec fn PathMap.are_same_place_clashes(
 
 spec fn PathMap.share_place_but_not_origin(self, a: Str, b: Str, direction: Direction) -> Bool {
   @target(direction).style.have_same_names(a, b)
-    and @origin_of(a, direction) != @origin_of(b, direction)
+    and @origin_spec(a, direction) != @origin_spec(b, direction)
 }
 
-spec fn PathMap.origin_of(self, path: Str, direction: Direction) -> [[u8]]? {
+spec fn PathMap.origin_spec(self, path: Str, direction: Direction) -> [[u8]]? {
   if @translate(path, direction.reversed()) returns back {
     @source(direction).style.folded_names_spec(back)
   } else {

@@ -4,8 +4,8 @@
 part proofs/covering, proofs/loosening
 
 import ./pattern {
-  NamePattern, Pattern, accepts_bytes, accepts_name, accepts_path, are_well_formed, is_any_name,
-  is_well_formed, matches_name,
+  NamePattern, Pattern, accepts_bytes, matches_name_spec, accepts_path, are_well_formed,
+  is_any_name, is_well_formed, matches_name,
 }
 import ../style { Name, Style }
 import ./template { Slot, Span, Template, accepts }

@@ -4,8 +4,8 @@ part proofs/syntax
 
 import ./pattern {
   Captures, NamePattern, Pattern, can_write_path, written_name, written_path, accepts_bytes,
-  accepts_name, accepts_path, are_well_formed, cut_path_is_written, folder_contents, is_well_formed,
-  slot_carries_special_name,
+  matches_name_spec, accepts_path, are_well_formed, cut_path_is_written, folder_contents,
+  is_well_formed, slot_carries_special_name,
 }
 import ../style { Name, Style }
 import ./special { Readers, is_special_spec, readers_of_spec }

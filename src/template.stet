@@ -72,7 +72,7 @@ pub fn Template.find_spans<T: Owned, Item>(
   for index in reverse 0..@wildcards.size {
     invariant end + @blocks[index].size == block_end(spans, index, items.size)
     invariant every at in index..@blocks.size {
-      block_ends_at(@blocks[at], items, block_end(spans, at, items.size), matches)
+      ends_at_spec(@blocks[at], items, block_end(spans, at, items.size), matches)
     }
 
     invariant every at in index + 1..@blocks.size {
@@ -163,7 +163,7 @@ fn ends_at<T, Item>(
   end: Int,
   matches: pure fn(T, Item) -> Bool,
 ) -> Bool {
-  claim result == block_ends_at(block, items, end, matches)
+  claim result == ends_at_spec(block, items, end, matches)
 
   if not (block.size <= end <= items.size) { return false }
 
@@ -199,7 +199,7 @@ spec fn Template.fits_up_to<T: Owned, Item: Exact>(
 ) -> Bool {
   spans.size <= @wildcards.size
     and (every at in 0..=spans.size {
-      block_ends_at(@blocks[at], items, block_end(spans, at, end), matches)
+      ends_at_spec(@blocks[at], items, block_end(spans, at, end), matches)
         and block_start(spans, at) + @blocks[at].size == block_end(spans, at, end)
     })
     and every span in spans {
@@ -207,7 +207,7 @@ spec fn Template.fits_up_to<T: Owned, Item: Exact>(
     }
 }
 
-spec fn block_ends_at<T, Item: Exact>(
+spec fn ends_at_spec<T, Item: Exact>(
   block: [T],
   items: [Item],
   end: Int,

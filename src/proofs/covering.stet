@@ -173,9 +173,9 @@ proof fn name_outline_stands_for_names(
   outline = name_outline(narrow.slots())
 
   require is_well_formed(wide.slots(), style)
-  require accepts_name(wide, outline, style), accepts_name(narrow, name, style)
+  require matches_name_spec(wide, outline, style), matches_name_spec(narrow, name, style)
 
-  claim accepts_name(wide, name, style)
+  claim matches_name_spec(wide, name, style)
 
   accepting_is_transitive(
     wide.slots(),
@@ -196,7 +196,7 @@ proof fn name_outline_stands_for_names(
 proof fn name_is_like_outline(narrow: NamePattern, name: [u8], style: Style) {
   outline = name_outline(narrow.slots())
 
-  require accepts_name(narrow, name, style)
+  require matches_name_spec(narrow, name, style)
 
   claim if style.is_navigation_spec(name) { style.is_navigation_spec(outline) }
   claim if style.can_capture_name_spec(outline) { style.can_capture_name_spec(name) }
@@ -205,7 +205,7 @@ proof fn name_is_like_outline(narrow: NamePattern, name: [u8], style: Style) {
 }
 
 spec fn accepts_step(outer: NamePattern, step: Step, style: Style) -> Bool {
-  step is :name(name) and accepts_name(outer, name, style)
+  step is :name(name) and matches_name_spec(outer, name, style)
 }
 
 spec fn is_capturable_step(step: Step, style: Style) -> Bool {
@@ -247,7 +247,7 @@ proof fn outline_stands_for_path(
     0,
     (outer, step) => accepts_step(outer, step, style),
     step => is_capturable_step(step, style),
-    (outer, name) => accepts_name(outer, name, style),
+    (outer, name) => matches_name_spec(outer, name, style),
     name => style.can_capture_name_spec(name),
   )
 }
@@ -260,7 +260,7 @@ spec fn stands_for(
   style: Style,
 ) -> Bool {
   every name in path {
-    if accepts_name(inner, name, style) { is_like(name, step, wide, style) }
+    if matches_name_spec(inner, name, style) { is_like(name, step, wide, style) }
   }
 }
 
@@ -268,7 +268,7 @@ spec fn is_like(name: [u8], step: Step, wide: [Slot<NamePattern>], style: Style)
   (style.can_capture_name_spec(name) or not is_capturable_step(step, style))
     and every slot in wide {
       if slot is :fixed(outer) and accepts_step(outer, step, style) {
-        accepts_name(outer, name, style)
+        matches_name_spec(outer, name, style)
       }
     }
 }
@@ -285,12 +285,12 @@ proof fn step_stands_for_names(
   claim stands_for(step, inner, wide, path, style)
 
   prove every name in path {
-    if accepts_name(inner, name, style) { is_like(name, step, wide, style) }
+    if matches_name_spec(inner, name, style) { is_like(name, step, wide, style) }
   } by {
     name_is_like_outline(inner, name, style)
     prove every slot in wide {
       if slot is :fixed(outer) and accepts_step(outer, step, style) {
-        accepts_name(outer, name, style)
+        matches_name_spec(outer, name, style)
       }
     } by {
       if slot is :fixed(own) { name_outline_stands_for_names(own, inner, name, style) }
@@ -320,7 +320,7 @@ proof fn outline_stands_for_paths(wide: Ranked, narrow: Ranked, spans: [Span]) {
     step => is_capturable_step(step, style),
   )
   prove every path: List<Name> {
-    if narrow.pattern.accepts(path) { wide.pattern.accepts(path) }
+    if narrow.pattern.matches_spec(path) { wide.pattern.matches_spec(path) }
   } by {
     outline_stands_for_path(
       wide.loosened.slots(),

@@ -35,7 +35,7 @@ proof fn no_match_is_left_out(index: FolderIndex, patterns: [Ranked], found: [Si
 proof fn matched_path_starts_with_folder(pattern: Pattern, path: [Name]) {
   require pattern.matches(path)
 
-  folder = spelled_folder(pattern)
+  folder = folder_of_spec(pattern)
   claim folder.size <= path.size and folder_at(path, folder.size, pattern.style) == folder
 
   template.slots_start_with_block(pattern.names, 0)

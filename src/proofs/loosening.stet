@@ -172,7 +172,7 @@ proof fn any_name_swaps_in_path(
   claim accepts_path(then_many(slots + [slot]), path, end, style) == ends_in_names
 
   prove every name in path {
-    accepts_name(one, name, style) == style.can_capture_name_spec(name)
+    matches_name_spec(one, name, style) == style.can_capture_name_spec(name)
   } by {
     any_name_accepts_capturable_names(one, name, style)
   }
@@ -185,5 +185,5 @@ proof fn any_name_swaps_in_path(
 
 proof fn any_name_accepts_capturable_names(one: NamePattern, name: [u8], style: Style) {
   require are_any_names([one])
-  claim accepts_name(one, name, style) == style.can_capture_name_spec(name)
+  claim matches_name_spec(one, name, style) == style.can_capture_name_spec(name)
 }

@@ -6,7 +6,7 @@ proof fn path_matcher_is_exact(names: Template<NamePattern>, path: [Name], style
   require path.size <= Size.max_items()
   claim names.is_uniform_on(
     path,
-    (pattern, name) => accepts_name(pattern, name, style),
+    (pattern, name) => matches_name_spec(pattern, name, style),
     name => style.can_capture_name_spec(name),
   )
   claim accepts_path(names.slots(), path, path.size, style) == any spans: List<Span> {
@@ -14,7 +14,7 @@ proof fn path_matcher_is_exact(names: Template<NamePattern>, path: [Name], style
       path,
       spans,
       0,
-      (pattern, name) => accepts_name(pattern, name, style),
+      (pattern, name) => matches_name_spec(pattern, name, style),
       name => style.can_capture_name_spec(name),
     )
   }
@@ -22,7 +22,7 @@ proof fn path_matcher_is_exact(names: Template<NamePattern>, path: [Name], style
   prove every block in names.blocks {
     every pattern in block {
       every name in path {
-        if accepts_name(pattern, name, style) {
+        if matches_name_spec(pattern, name, style) {
           style.can_capture_name_spec(name) == matches_capturable_names(pattern, style)
         }
       }
@@ -33,7 +33,7 @@ proof fn path_matcher_is_exact(names: Template<NamePattern>, path: [Name], style
     names,
     path,
     0,
-    (pattern, name) => accepts_name(pattern, name, style),
+    (pattern, name) => matches_name_spec(pattern, name, style),
     name => style.can_capture_name_spec(name),
   )
 }
@@ -52,12 +52,12 @@ spec fn has_capturable_bytes(slots: [Slot<u8>], style: Style) -> Bool {
 
 // The names that one pattern matches are all capturable, or none of them is.
 proof fn matched_names_are_alike(pattern: NamePattern, name: [u8], style: Style) {
-  about accepts_name(pattern, name, style), matches_capturable_names(pattern, style)
-  claim if accepts_name(pattern, name, style) {
+  about matches_name_spec(pattern, name, style), matches_capturable_names(pattern, style)
+  claim if matches_name_spec(pattern, name, style) {
     style.can_capture_name_spec(name) == matches_capturable_names(pattern, style)
   }
 
-  if accepts_name(pattern, name, style) {
+  if matches_name_spec(pattern, name, style) {
     matched_bytes_are_alike(pattern.slots(), name, name.size, style)
   }
 }

@@ -68,7 +68,7 @@ proof fn plain_slot_is_matched_whole(
 pub proof fn plain_names_are_matched_whole(text: [u8], pattern: Pattern, path: [[u8]]) {
   style = pattern.style
 
-  require spells(text, pattern), pattern.accepts(path)
+  require spells(text, pattern), pattern.matches_spec(path)
 
   claim every at, name in style.split_spec(text) {
     if is_plain(name) {
@@ -82,7 +82,7 @@ pub proof fn plain_names_are_matched_whole(text: [u8], pattern: Pattern, path: [
 pub proof fn plain_folder_starts_path(folder: [u8], text: [u8], pattern: Pattern, path: [u8]) {
   names = pattern.style.split_spec(path)
 
-  require spells(text, pattern), pattern.accepts(names)
+  require spells(text, pattern), pattern.matches_spec(names)
   require folder.is_prefix_of(text), is_plain(folder), pattern.style.ends_in_separator_spec(folder)
 
   claim pattern.style.canonical(folder).is_prefix_of(pattern.style.canonical(path))

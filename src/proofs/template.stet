@@ -20,7 +20,7 @@ proof fn fixed_slots_are_accepted<T, Item: Exact>(
     matches,
     can_capture,
   )
-    == (block_ends_at(block, items, end, matches)
+    == (ends_at_spec(block, items, end, matches)
       and accepts(earlier, items, end - block.size, min_span, matches, can_capture))
 
   if block.size > 0 {
@@ -49,7 +49,7 @@ pub proof fn block_is_accepted<T: Owned, Item: Exact>(
 
   block = template.blocks[at]
   claim accepts(template.slots_through(at), items, end, min_span, matches, can_capture)
-    == (block_ends_at(block, items, end, matches)
+    == (ends_at_spec(block, items, end, matches)
       and accepts(
         template.slots_before(at),
         items,
@@ -215,7 +215,7 @@ proof fn one_more_span_fits<T: Owned, Item: Exact>(
 
   require template.fits_up_to(items, span.start, earlier, min_span, matches, can_capture)
   require span.start + min_span <= span.end, can_stretch(items, span.start, span.end, can_capture)
-  require span.end + block.size == end, block_ends_at(block, items, end, matches)
+  require span.end + block.size == end, ends_at_spec(block, items, end, matches)
 
   claim any spans: List<Span> {
     spans.size == earlier.size + 1
@@ -233,7 +233,7 @@ spec fn Template.can_end_block<T: Owned, Item: Exact>(
   matches: fn(T, Item) -> Bool,
 ) -> Bool {
   @blocks.get(at) is some(block)
-    and block_ends_at(block, items, end, matches)
+    and ends_at_spec(block, items, end, matches)
     and (at > 0 or end == block.size)
 }
 
@@ -288,7 +288,7 @@ proof fn slack_can_be_captured<T: Owned, Item: Exact>(
   block = template.blocks[at]
 
   require template.is_uniform_on(items, matches, can_capture)
-  require block_ends_at(block, items, left, matches), block_ends_at(block, items, right, matches)
+  require ends_at_spec(block, items, left, matches), ends_at_spec(block, items, right, matches)
   require left < right, can_stretch(items, left, right, can_capture)
   require left - block.size <= i < right
   decreases right - i
