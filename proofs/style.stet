@@ -10,7 +10,6 @@ internal proof fn names_after_separator(style: Style, start: [u8], separator: u8
 
   if start.find_where(byte => style.is_separator_spec(byte)) is some(end) {
     names_after_separator(style, start[end + 1..], separator, rest)
-    first_name(style, start[..end], start[end], start[end + 1..] + [separator])
   }
 }
 

@@ -65,9 +65,7 @@ fn parse_names(texts: [Name]) -> Template<NamePattern> fails Mistake {
   claim if succeeds { result.slots().map(slot => spelling_of(slot)) == texts }
 
   var names = Template<NamePattern>.new()
-  for at, text in texts {
-    invariant names.slots().size == at
-
+  for text in texts {
     if many_wildcard(text) is some(wildcard) {
       add_wildcard(edit names, wildcard_name(wildcard))
     } else {

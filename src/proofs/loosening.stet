@@ -173,17 +173,10 @@ proof fn any_name_swaps_in_path(
 
   prove every name in path {
     matches_name_spec(one, name, style) == style.can_capture_name_spec(name)
-  } by {
-    any_name_accepts_capturable_names(one, name, style)
   }
 
   prove every at, name in path {
     accepts_path(slots + [slot], path, at + 1, style)
       == (accepts_path(slots, path, at, style) and style.can_capture_name_spec(name))
   }
-}
-
-proof fn any_name_accepts_capturable_names(one: NamePattern, name: [u8], style: Style) {
-  require are_any_names([one])
-  claim matches_name_spec(one, name, style) == style.can_capture_name_spec(name)
 }

@@ -119,21 +119,5 @@ pub proof fn literal_is_matched_whole(
       (a, b) => style.is_same_byte(a, b),
       byte => style.can_capture_spec(byte),
     )
-    if is_leading { fixed_slots_take_one_name_each(slots, path, end, style) }
-  }
-}
-
-proof fn fixed_slots_take_one_name_each(
-  slots: [Slot<NamePattern>],
-  path: [[u8]],
-  end: Int,
-  style: Style,
-) {
-  require accepts_path(slots, path, end, style), every slot in slots { slot is :fixed(_) }
-  decreases slots.size
-  claim end == slots.size
-
-  if slots.size > 0 {
-    fixed_slots_take_one_name_each(slots[..slots.size - 1], path, end - 1, style)
   }
 }

@@ -60,7 +60,6 @@ proof fn plain_slot_is_matched_whole(
 
   if slots[at] is :fixed(name) {
     plain_slots_are_fixed(name.slots())
-    template.slots_start_with_block(name, 0)
     pattern.literal_is_matched_whole(slots, at, text, path, path.size, style)
   }
 }
@@ -98,9 +97,6 @@ pub proof fn plain_folder_starts_path(folder: [u8], text: [u8], pattern: Pattern
     plain_slot_is_matched_whole(pattern.names.slots(), at, names, pattern.style)
   }
 
-  prove folders.size > 0
-    and folders.size - 1 < names.size
-    and pattern.style.is_same_name(folders[folders.size - 1], names[folders.size - 1])
   style.canonical_by_names(pattern.style, path, folder)
 }
 
