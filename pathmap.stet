@@ -262,6 +262,7 @@ fn PathMap.explain_as_given(self, path: Str, direction: Direction) -> Translatio
     :no_match => fail :no_rule
   }
 
+  prove rule < patterns.size and wins(patterns, rule, parts)
   captures = source.patterns[rule].pattern.capture(names) else panic("the winner matches")
   written = target.patterns[rule].pattern.fill(captures) else fail :unwritable(rule)
   if source.patterns[rule].pattern.carries_special_name(names)
